@@ -1,0 +1,36 @@
+// One purchase item, and the rules for clearing it. Other modules can't write its fields.
+import bytes { Bytes }
+
+pub const max_addenda = 10_000
+
+const id_bytes = ascii_set_where(c => c is '!'..='~')
+
+// An id is printed in replies, so it can't have a space or a control character.
+pub type ItemId = Text where 1 <= it.size <= 64 and it.bytes.all(byte => id_bytes.has(byte))
+pub type Cents = Int
+pub type Count = Int where 0 <= it <= max_addenda
+
+// Why a submitter stopped waiting.
+pub type Ending = timeout | interrupted
+
+pub type Grade = full | downgraded(Ending)
+
+pub type Item {
+  pub readonly base: Cents,
+  pub readonly expected: Count,
+  pub readonly total: Cents,
+  pub readonly grade: Grade?,  // none until the item clears
+}
+
+pub Item is Bytes
+
+pub fn Item.new(base: Cents, expected: Count) -> Item {
+  Item { base, expected, total: base, grade: if expected == 0 { :full } else { none } }
+}
+
+pub fn Item.is_cleared(self) -> Bool { @grade is not none }
+
+// Clears the item with what it has, unless it has cleared already.
+pub fn Item.end_wait(edit self, ending: Ending) {
+  if not @is_cleared() { @grade = :downgraded(ending) }
+}

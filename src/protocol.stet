@@ -1,0 +1,50 @@
+// Reads requests and words replies. README.md describes the protocol.
+import ./book { Status }
+import ./item { Cents, Count, ItemId }
+import ./refusal { Refusal }
+
+const max_wait = 24h
+
+pub data Submission { id: ItemId, base: Cents, expected: Count, wait: Duration }
+
+pub type Request = submit(Submission)
+
+pub fn parse(line: [u8]) -> Request {
+  text = line.utf8() else fail Refusal.unknown_command
+  match text.words().list() {
+    ["SUBMIT", id, base, expected, wait] => :submit(Submission {
+      id: parse_id(id),
+      base: parse_cents(base),
+      expected: parse_count(expected),
+      wait: parse_wait(wait),
+    })
+    ["SUBMIT", ..] => fail Refusal.bad_arguments
+    else => fail Refusal.unknown_command
+  }
+}
+
+fn parse_id(word: Str) -> ItemId { ItemId.of(word) else fail Refusal.bad_item }
+
+fn parse_cents(word: Str) -> Cents { word.to_int() else fail Refusal.bad_amount }
+
+fn parse_count(word: Str) -> Count {
+  number = word.parse_digits(10) else fail Refusal.bad_count
+  Count.of(number) else fail Refusal.bad_count
+}
+
+fn parse_wait(word: Str) -> Duration {
+  ms = word.parse_digits(10) else fail Refusal.bad_wait
+  if ms > max_wait.ms() { fail Refusal.bad_wait }
+  Duration.from_ms(ms)
+}
+
+pub fn status_line(status: Status) -> Text {
+  facts = "{status.id} {status.total} {status.applied}/{status.expected}"
+  match status.grade {
+    none => "WAITING {facts}\n"
+    some(:full) => "CLEARED {facts} full\n"
+    some(:downgraded(ending)) => "CLEARED {facts} downgraded {ending.name}\n"
+  }
+}
+
+pub fn refusal_line(refusal: Refusal) -> Text { "ERR {refusal.name}\n" }

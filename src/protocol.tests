@@ -1,0 +1,17 @@
+test "a submission may be at every limit" {
+  id = "x".repeat(64)
+  expect parse("SUBMIT {id} -9223372036854775808 10000 86400000")
+    == :submit(Submission { id, base: Int.min_value(), expected: 10_000, wait: 24h })
+}
+
+test "a bad submission is refused with the part that's wrong" {
+  expect parse("") fails :unknown_command
+  expect parse([0xff]) fails :unknown_command
+  expect parse("SUBMIT a 1 1") fails :bad_arguments
+  expect parse("SUBMIT {"x".repeat(65)} 1 1 1") fails :bad_item
+  expect parse("SUBMIT café 1 1 1") fails :bad_item
+  expect parse("SUBMIT a 1.50 1 1") fails :bad_amount
+  expect parse("SUBMIT a 9223372036854775808 1 1") fails :bad_amount
+  expect parse("SUBMIT a 1 {each("-1", "10001")} 1") fails :bad_count
+  expect parse("SUBMIT a 1 1 {each("-1", "86400001", "99999999999999999999")}") fails :bad_wait
+}

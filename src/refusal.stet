@@ -1,0 +1,10 @@
+// Why a request was refused, which the client is told as `ERR name`. A refusal changes nothing.
+pub type Refusal =
+  | unknown_command
+  | bad_arguments  // too many or too few
+  | bad_item
+  | bad_amount
+  | bad_count
+  | bad_wait
+  | exists  // the item has been submitted before
+  | unknown_item
