@@ -2,10 +2,12 @@
 // logged commands again after a restart gives the same book.
 import bytes { Bytes }
 import server/state_machine
-import ./item { Cents, Count, Ending, Grade, Item, ItemId }
+import ./item { Cents, Count, Ending, Grade, Item, ItemId, Receipt, Sequence }
 import ./refusal { Refusal }
 
 pub type Book { items: Map<ItemId, Item> = Map() }
+
+pub data Addendum { id: ItemId, sequence: Sequence, cents: Cents }
 
 // What clients are told about an item.
 pub data Status { id: ItemId, grade: Grade?, total: Cents, applied: Size, expected: Count }
@@ -17,6 +19,11 @@ pub fn Book.submit(edit self, id: ItemId, base: Cents, expected: Count) {
   @items[id] = Item(base, expected)
 }
 
+pub fn Book.post(edit self, addendum: Addendum) -> Receipt {
+  edit item = @items.get(addendum.id) else fail Refusal.unknown_item
+  item.receive(addendum.sequence, addendum.cents)
+}
+
 pub fn Book.end_wait(edit self, id: ItemId, ending: Ending) {
   edit item = @items.get(id) else fail Refusal.unknown_item
   item.end_wait(ending)
@@ -24,7 +31,13 @@ pub fn Book.end_wait(edit self, id: ItemId, ending: Ending) {
 
 pub fn Book.status(self, id: ItemId) -> Status? {
   item = try @items.get(id)
-  Status { id, grade: item.grade, total: item.total, applied: 0, expected: item.expected }
+  Status {
+    id,
+    grade: item.grade,
+    total: item.total,
+    applied: item.addenda.size,
+    expected: item.expected,
+  }
 }
 
 // The book only grows, so a snapshot is written in rows, and needs no second copy of it in memory.

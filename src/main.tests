@@ -52,3 +52,14 @@ test "a line that isn't a command closes the connection, but a bad argument does
     expect long.bytes() == "ERR line_too_long\n" and long.is_closed()
   })
 }
+
+test "a timeout keeps the addenda so far, and a later one is late" {
+  with_server(() => {
+    expect send("feed", "ADD po-1 1 250\n") == "ERR unknown_item\n"
+    expect send("clerk", "SUBMIT po-1 1000 2 5000\n") == ""
+    expect send("feed", "ADD po-1 1 250\nADD po-1 1 250\n") == "APPLIED\nDUPLICATE\n"
+    wait(5s)
+    expect receive("clerk") == "CLEARED po-1 1250 1/2 downgraded timeout\n"
+    expect send("feed", "ADD po-1 2 40\n") == "LATE\n"
+  })
+}

@@ -1,13 +1,13 @@
 // Reads requests and words replies. README.md describes the protocol.
-import ./book { Status }
-import ./item { Cents, Count, ItemId }
+import ./book { Addendum, Status }
+import ./item { Cents, Count, ItemId, Receipt, Sequence }
 import ./refusal { Refusal }
 
 const max_wait = 24h
 
 pub data Submission { id: ItemId, base: Cents, expected: Count, wait: Duration }
 
-pub type Request = submit(Submission)
+pub type Request = submit(Submission) | post(Addendum)
 
 pub fn parse(line: [u8]) -> Request {
   text = line.utf8() else fail Refusal.unknown_command
@@ -18,7 +18,12 @@ pub fn parse(line: [u8]) -> Request {
       expected: parse_count(expected),
       wait: parse_wait(wait),
     })
-    ["SUBMIT", ..] => fail Refusal.bad_arguments
+    ["ADD", id, sequence, cents] => :post(Addendum {
+      id: parse_id(id),
+      sequence: parse_sequence(sequence),
+      cents: parse_cents(cents),
+    })
+    ["SUBMIT" | "ADD", ..] => fail Refusal.bad_arguments
     else => fail Refusal.unknown_command
   }
 }
@@ -31,6 +36,8 @@ fn parse_count(word: Str) -> Count {
   number = word.parse_digits(10) else fail Refusal.bad_count
   Count.of(number) else fail Refusal.bad_count
 }
+
+fn parse_sequence(word: Str) -> Sequence { word.parse_digits(10) else fail Refusal.bad_sequence }
 
 fn parse_wait(word: Str) -> Duration {
   ms = word.parse_digits(10) else fail Refusal.bad_wait
@@ -46,5 +53,7 @@ pub fn status_line(status: Status) -> Text {
     some(:downgraded(ending)) => "CLEARED {facts} downgraded {ending.name}\n"
   }
 }
+
+pub fn receipt_line(receipt: Receipt) -> Text { "{receipt.name.upper_ascii()}\n" }
 
 pub fn refusal_line(refusal: Refusal) -> Text { "ERR {refusal.name}\n" }

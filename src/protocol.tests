@@ -15,3 +15,10 @@ test "a bad submission is refused with the part that's wrong" {
   expect parse("SUBMIT a 1 {each("-1", "10001")} 1") fails :bad_count
   expect parse("SUBMIT a 1 1 {each("-1", "86400001", "99999999999999999999")}") fails :bad_wait
 }
+
+test "an addendum has a sequence number and a signed amount" {
+  expect parse("ADD a 2 -75") == :post(Addendum { id: "a", sequence: 2, cents: -75 })
+  expect parse("ADD a 2") fails :bad_arguments
+  expect parse("ADD a {each("-1", "two", "9223372036854775808")} 1") fails :bad_sequence
+  expect parse("ADD a 1 -9223372036854775809") fails :bad_amount
+}

@@ -6,5 +6,8 @@ pub type Refusal =
   | bad_amount
   | bad_count
   | bad_wait
+  | bad_sequence
   | exists  // the item has been submitted before
   | unknown_item
+  | conflict  // that sequence number was applied with another amount
+  | overflow  // the total wouldn't fit in 64 bits

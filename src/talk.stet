@@ -43,6 +43,10 @@ fn respond(edit connection: listener.Connection, line: [u8]) {
       connection.flush()  // Earlier replies mustn't be held back for the whole wait.
       connection.send(protocol.status_line(submit_and_wait(submission)))
     }
+    :post(addendum) => {
+      (receipt, _) = engine.post(addendum)
+      connection.send(protocol.receipt_line(receipt))
+    }
   }
 }
 
