@@ -12,8 +12,8 @@ pub type Cents = Int
 pub type Count = Int where 0 <= it <= max_addenda
 pub type Sequence = Int where 0 <= it
 
-// Why a submitter stopped waiting.
-pub type Ending = timeout | interrupted
+// Why a submitter stopped waiting. A wait is interrupted if the server stops or fails.
+pub type Ending = timeout | hangup | interrupted
 
 pub type Grade = full | downgraded(Ending)
 

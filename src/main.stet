@@ -11,6 +11,7 @@ import server/listener
 import server/state_machine
 import ./engine { Engine }
 import ./talk
+import ./waits { Desk, Waits }
 
 data Options is cli.Cli {
   listen: net.Address,  // where submitters, feeds and operators connect
@@ -18,7 +19,7 @@ data Options is cli.Cli {
 }
 
 fn serve(address: net.Address, folder: Path) {
-  with Engine = state_machine.new() {
+  with Engine = state_machine.new(), Waits = Desk.new() {
     engine.run(folder, () => {
       has_listened = listener.serve(
         address.host,

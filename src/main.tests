@@ -1,6 +1,7 @@
 // These tests run the real main on a simulated network, disk and clock, so a wait takes no time and
 // a race can be repeated.
-import server/scenarios { kill, send_sigterm, start, wait, write_bytes }
+import tasks
+import server/scenarios { checkpoint, close, kill, send_sigterm, start, wait, write_bytes }
 
 with scenarios
 
@@ -61,5 +62,67 @@ test "a timeout keeps the addenda so far, and a later one is late" {
     wait(5s)
     expect receive("clerk") == "CLEARED po-1 1250 1/2 downgraded timeout\n"
     expect send("feed", "ADD po-1 2 40\n") == "LATE\n"
+  })
+}
+
+test "the last addendum wakes its own submitter, however long it has waited" {
+  with_server(() => {
+    expect send("a", "SUBMIT po-1 1000 2 86400000\n") == ""
+    expect send("b", "SUBMIT po-2 500 1 86400000\n") == ""
+    wait(23h)
+    expect send("feed", "ADD po-1 2 -75\nADD po-1 1 250\n") == "APPLIED\nAPPLIED\n"
+    expect write_bytes("a", "", 10ms).bytes() == "CLEARED po-1 1175 2/2 full\n"
+    expect receive("b") == ""
+  })
+}
+
+test "a hang-up clears the item, so its last addendum is late" {
+  with_server(() => {
+    expect send("clerk", "SUBMIT po-1 1000 1 60000\n") == ""
+    close("clerk")
+    wait(10ms)
+    expect send("feed", "ADD po-1 1 250\n") == "LATE\n"
+  })
+}
+
+test "a second submitter is turned away, and doesn't end the first one's wait" {
+  with_server(() => {
+    expect send("a", "SUBMIT po-1 1000 1 60000\n") == ""
+    expect send("b", "SUBMIT po-1 7 1 0\n") == "ERR busy\n"
+    close("b")
+    expect send("feed", "ADD po-1 1 250\n") == "APPLIED\n"
+    expect receive("a") == "CLEARED po-1 1250 1/1 full\n"
+  })
+}
+
+test "requests behind a submission wait their turn, and replies ahead of it don't" {
+  with_server(() => {
+    expect send("a", "SUBMIT po-1 1 0 0\nSUBMIT po-2 2 1 1500\nADD po-2 1 5\n")
+      == "CLEARED po-1 1 0/0 full\n"
+    wait(1s)
+    expect receive("a") == "CLEARED po-2 2 0/1 downgraded timeout\nLATE\n"
+  })
+}
+
+test "a shutdown tells a waiting submitter how its item cleared" {
+  with_server(() => {
+    expect send("clerk", "SUBMIT po-1 1000 2 60000\n") == ""
+    expect send("feed", "ADD po-1 1 250\n") == "APPLIED\n"
+    since = checkpoint()
+    send_sigterm()
+    expect since.exit_codes() == [0]
+    expect checkpoint().at - since.at < 2000
+    expect receive("clerk") == "CLEARED po-1 1250 1/2 downgraded interrupted\n"
+  })
+}
+
+test "of feeds that post the same addendum at once, just one has it applied" {
+  with_server(() => {
+    expect send("clerk", "SUBMIT po-1 1000 2 60000\n") == ""
+    replies =
+      simulate(only: [], () => tasks.map_index(3, i => send("feed-{i}", "ADD po-1 1 250\n")))
+    expect replies.sorted() == ["APPLIED\n", "DUPLICATE\n", "DUPLICATE\n"]
+    expect send("feed-0", "ADD po-1 2 1\n") == "APPLIED\n"
+    expect receive("clerk") == "CLEARED po-1 1251 2/2 full\n"
   })
 }

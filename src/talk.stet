@@ -1,11 +1,9 @@
 // Handles one connection: it reads each request, carries it out, and sends the reply.
 import error
 import net
-import tasks
 import server/listener
-import ./book { Status }
-import ./engine
-import ./protocol { Submission }
+import ./clearing
+import ./protocol
 import ./refusal { Refusal }
 
 const max_line_size = 256
@@ -41,20 +39,16 @@ fn respond(edit connection: listener.Connection, line: [u8]) {
   match protocol.parse(line) {
     :submit(submission) => {
       connection.flush()  // Earlier replies mustn't be held back for the whole wait.
-      connection.send(protocol.status_line(submit_and_wait(submission)))
+      cleared = clearing.submit_and_wait(edit connection, submission)
+      connection.send(protocol.status_line(cleared.status))
+      if not cleared.is_connected {
+        connection.flush()
+        connection.mark_idle()
+        fail listener.EndReason.closed
+      }
     }
-    :post(addendum) => {
-      (receipt, _) = engine.post(addendum)
-      connection.send(protocol.receipt_line(receipt))
-    }
+    :post(addendum) => connection.send(protocol.receipt_line(clearing.post(addendum)))
   }
-}
-
-fn submit_and_wait(submission: Submission) -> Status {
-  status = engine.submit(submission.id, submission.base, submission.expected)
-  if status.grade is not none { return status }
-  has_timed_out = tasks.sleep(submission.wait) is :woke
-  engine.end_wait(submission.id, if has_timed_out { :timeout } else { :interrupted })
 }
 
 // The listener calls this whenever a connection ends, unless handle_connection returned normally.
