@@ -5,9 +5,16 @@ import server/state_machine
 import ./item { Cents, Count, Ending, Grade, Item, ItemId, Receipt, Sequence }
 import ./refusal { Refusal }
 
-pub type Book { items: Map<ItemId, Item> = Map() }
+pub type Book {
+  items: Map<ItemId, Item> = Map(),
+  cleared: List<ItemId> = [],  // in the order that they cleared
+  late: List<LateArrival> = [],
+}
 
 pub data Addendum { id: ItemId, sequence: Sequence, cents: Cents }
+
+// A repeat is a copy of an addendum that was applied, so its amount is already in the total.
+pub data LateArrival { addendum: Addendum, is_repeat: Bool, at: Moment }
 
 // What clients are told about an item.
 pub data Status { id: ItemId, grade: Grade?, total: Cents, applied: Size, expected: Count }
@@ -16,17 +23,31 @@ pub fn Book.new() -> Book { Book {} }
 
 pub fn Book.submit(edit self, id: ItemId, base: Cents, expected: Count) {
   if @items.has(id) { fail Refusal.exists }
-  @items[id] = Item(base, expected)
+  item = Item(base, expected)
+  if item.is_cleared() { @cleared.push(id) }
+  @items[id] = item
 }
 
-pub fn Book.post(edit self, addendum: Addendum) -> Receipt {
+pub fn Book.post(edit self, addendum: Addendum, now: Moment) -> Receipt {
   edit item = @items.get(addendum.id) else fail Refusal.unknown_item
-  item.receive(addendum.sequence, addendum.cents)
+  receipt = item.receive(addendum.sequence, addendum.cents)
+  match receipt {
+    :applied => if item.is_cleared() { @cleared.push(addendum.id) }
+    :duplicate => {}
+    :late => {
+      is_repeat = item.addenda.get(addendum.sequence) == addendum.cents
+      @late.push(LateArrival { addendum, is_repeat, at: now })
+    }
+  }
+
+  receipt
 }
 
 pub fn Book.end_wait(edit self, id: ItemId, ending: Ending) {
   edit item = @items.get(id) else fail Refusal.unknown_item
+  if item.is_cleared() { return }
   item.end_wait(ending)
+  @cleared.push(id)
 }
 
 pub fn Book.status(self, id: ItemId) -> Status? {
@@ -40,8 +61,20 @@ pub fn Book.status(self, id: ItemId) -> Status? {
   }
 }
 
+pub fn Book.cleared_page(self, skip: Size, limit: Size) -> List<Status> {
+  page(@cleared, skip, limit).map(id => @status(id) else panic("items are never removed"))
+}
+
+pub fn Book.late_page(self, skip: Size, limit: Size) -> List<LateArrival> {
+  copy page(@late, skip, limit)
+}
+
+fn page<T>(rows: [T], skip: Size, limit: Size) -> [T] {
+  if skip > rows.size { [] } else { rows[skip..].first_items(limit) }
+}
+
 // The book only grows, so a snapshot is written in rows, and needs no second copy of it in memory.
-pub type SavedRow = item(ItemId, Item)
+pub type SavedRow = item(ItemId, Item) | late(LateArrival)
 
 pub SavedRow is Bytes
 
@@ -49,12 +82,22 @@ pub Book is state_machine.InRows {
   Row = SavedRow
 
   fn each_row(self, save: fn(take SavedRow)) {
-    for id, item in @items { save(:item(id, item)) }
+    // Cleared items go in their own order, which is how `restore` knows it.
+    for id in @cleared { save(:item(id, @items[id])) }
+    for id, item in @items {
+      if not item.is_cleared() { save(:item(id, item)) }
+    }
+
+    for arrival in @late { save(:late(arrival)) }
   }
 
   fn restore(edit self, row: SavedRow) {
     match row {
-      :item(id, item) => @items[id] = item
+      :item(id, item) => {
+        if item.is_cleared() { @cleared.push(id) }
+        @items[id] = item
+      }
+      :late(arrival) => @late.push(arrival)
     }
   }
 }

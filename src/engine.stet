@@ -2,13 +2,13 @@
 import bytes { Bytes }
 import error
 import server/state_machine
-import ./book { Addendum, Book, Status }
+import ./book { Addendum, Book, LateArrival, Status }
 import ./item { Cents, Count, Ending, ItemId, Receipt }
 import ./refusal { Refusal }
 
 pub type Command =
   | submit(id: ItemId, base: Cents, expected: Count)
-  | post(Addendum)
+  | post(addendum: Addendum, now: Moment)
   | end_wait(id: ItemId, ending: Ending)
 
 pub Command is Bytes
@@ -16,7 +16,13 @@ pub Command is Bytes
 // How the command's item stands afterward. Only a post has a receipt.
 pub data Answer { status: Status, receipt: Receipt? = none }
 
-pub shared port Engine = state_machine.Machine<Book, Command, ItemId, Answer, Refusal, Status?>
+// Lists are read a page at a time, so that a long one doesn't hold up the commands.
+pub const page_size = 200
+
+pub type Query = status(ItemId) | cleared(skip: Size) | late(skip: Size)
+pub type Found = status(Status?) | statuses(List<Status>) | arrivals(List<LateArrival>)
+
+pub shared port Engine = state_machine.Machine<Book, Command, Query, Answer, Refusal, Found>
 
 // Loads the book from `folder`, and keeps it open while `serve` runs.
 pub fn run(folder: Path, serve: concurrent fn() fails error.Error) {
@@ -26,7 +32,7 @@ pub fn run(folder: Path, serve: concurrent fn() fails error.Error) {
     Book.new,
     state_machine.Config<Command> { may_grow },
     execute,
-    (book, id) => book.status(id),
+    look_up,
     serve,
   )
 }
@@ -40,8 +46,8 @@ fn execute(edit book: Book, command: Command) -> Answer {
       book.submit(id, base, expected)
       Answer { status: status_after(book, id) }
     }
-    :post(addendum) => {
-      receipt = book.post(addendum)
+    :post(addendum, now) => {
+      receipt = book.post(addendum, now)
       Answer { status: status_after(book, addendum.id), receipt }
     }
     :end_wait(id, ending) => {
@@ -55,15 +61,38 @@ fn status_after(book: Book, id: ItemId) -> Status {
   book.status(id) else panic("a command on an unknown item is refused")
 }
 
+fn look_up(book: Book, query: Query) -> Found {
+  match query {
+    :status(id) => :status(book.status(id))
+    :cleared(skip) => :statuses(book.cleared_page(skip, page_size))
+    :late(skip) => :arrivals(book.late_page(skip, page_size))
+  }
+}
+
 pub fn submit(id: ItemId, base: Cents, expected: Count) -> Status {
   state_machine.execute(Engine, :submit(id, base, expected)).status
 }
 
 pub fn post(addendum: Addendum) -> (Receipt, Status) {
-  answer = state_machine.execute(Engine, :post(addendum))
+  answer = state_machine.execute(Engine, :post(addendum, Clock.now()))
   (answer.receipt else panic("a post has a receipt"), answer.status)
 }
 
 pub fn end_wait(id: ItemId, ending: Ending) -> Status {
   state_machine.execute(Engine, :end_wait(id, ending)).status
+}
+
+pub fn status(id: ItemId) -> Status {
+  :status(found) = state_machine.look_up(Engine, :status(id)) else panic("expected a status")
+  found else fail Refusal.unknown_item
+}
+
+pub fn cleared_page(skip: Size) -> List<Status> {
+  :statuses(page) = state_machine.look_up(Engine, :cleared(skip)) else panic("expected statuses")
+  page
+}
+
+pub fn late_page(skip: Size) -> List<LateArrival> {
+  :arrivals(page) = state_machine.look_up(Engine, :late(skip)) else panic("expected arrivals")
+  page
 }

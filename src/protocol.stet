@@ -1,5 +1,5 @@
 // Reads requests and words replies. README.md describes the protocol.
-import ./book { Addendum, Status }
+import ./book { Addendum, LateArrival, Status }
 import ./item { Cents, Count, ItemId, Receipt, Sequence }
 import ./refusal { Refusal }
 
@@ -7,7 +7,12 @@ const max_wait = 24h
 
 pub data Submission { id: ItemId, base: Cents, expected: Count, wait: Duration }
 
-pub type Request = submit(Submission) | post(Addendum)
+pub type Request =
+  | submit(Submission)
+  | post(Addendum)
+  | status(ItemId)
+  | list_cleared(skip: Size)
+  | list_late(skip: Size)
 
 pub fn parse(line: [u8]) -> Request {
   text = line.utf8() else fail Refusal.unknown_command
@@ -23,7 +28,12 @@ pub fn parse(line: [u8]) -> Request {
       sequence: parse_sequence(sequence),
       cents: parse_cents(cents),
     })
-    ["SUBMIT" | "ADD", ..] => fail Refusal.bad_arguments
+    ["STATUS", id] => :status(parse_id(id))
+    ["LIST", "CLEARED"] => :list_cleared(0)
+    ["LIST", "CLEARED", skip] => :list_cleared(parse_skip(skip))
+    ["LIST", "LATE"] => :list_late(0)
+    ["LIST", "LATE", skip] => :list_late(parse_skip(skip))
+    ["SUBMIT" | "ADD" | "STATUS" | "LIST", ..] => fail Refusal.bad_arguments
     else => fail Refusal.unknown_command
   }
 }
@@ -39,6 +49,11 @@ fn parse_count(word: Str) -> Count {
 
 fn parse_sequence(word: Str) -> Sequence { word.parse_digits(10) else fail Refusal.bad_sequence }
 
+fn parse_skip(word: Str) -> Size {
+  number = word.parse_digits(10) else fail Refusal.bad_skip
+  Size.of(number) else fail Refusal.bad_skip
+}
+
 fn parse_wait(word: Str) -> Duration {
   ms = word.parse_digits(10) else fail Refusal.bad_wait
   if ms > max_wait.ms() { fail Refusal.bad_wait }
@@ -52,6 +67,12 @@ pub fn status_line(status: Status) -> Text {
     some(:full) => "CLEARED {facts} full\n"
     some(:downgraded(ending)) => "CLEARED {facts} downgraded {ending.name}\n"
   }
+}
+
+pub fn late_line(arrival: LateArrival) -> Text {
+  Addendum { id, sequence, cents } = arrival.addendum
+  kind = if arrival.is_repeat { "repeat" } else { "unapplied" }
+  "LATE {id} {sequence} {cents} {kind} {arrival.at}\n"
 }
 
 pub fn receipt_line(receipt: Receipt) -> Text { "{receipt.name.upper_ascii()}\n" }

@@ -22,3 +22,10 @@ test "an addendum has a sequence number and a signed amount" {
   expect parse("ADD a {each("-1", "two", "9223372036854775808")} 1") fails :bad_sequence
   expect parse("ADD a 1 -9223372036854775809") fails :bad_amount
 }
+
+test "a list may skip its first lines" {
+  expect parse("LIST CLEARED") == :list_cleared(0)
+  expect parse("LIST LATE 7") == :list_late(7)
+  expect parse("LIST LATE {each("-1", "9223372036854775807")}") fails :bad_skip
+  expect parse(each("LIST", "LIST WAITING", "STATUS")) fails :bad_arguments
+}

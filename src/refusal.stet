@@ -7,6 +7,7 @@ pub type Refusal =
   | bad_count
   | bad_wait
   | bad_sequence
+  | bad_skip
   | busy    // another connection is submitting or waiting for that item
   | exists  // the item has been submitted before
   | unknown_item

@@ -3,6 +3,7 @@ import error
 import net
 import server/listener
 import ./clearing
+import ./engine
 import ./protocol
 import ./refusal { Refusal }
 
@@ -48,6 +49,28 @@ fn respond(edit connection: listener.Connection, line: [u8]) {
       }
     }
     :post(addendum) => connection.send(protocol.receipt_line(clearing.post(addendum)))
+    :status(id) => connection.send(protocol.status_line(engine.status(id)))
+    :list_cleared(skip) => {
+      send_list(edit connection, skip, at => engine.cleared_page(at).map(protocol.status_line))
+    }
+    :list_late(skip) => {
+      send_list(edit connection, skip, at => engine.late_page(at).map(protocol.late_line))
+    }
+  }
+}
+
+// Both lists only grow at the end, so a change between two pages can't drop or repeat a line.
+fn send_list(
+  edit connection: listener.Connection,
+  skip: Size,
+  lines_from: fn(Size) -> List<Text> fails error.Error,
+) {
+  var sent: Size = 0
+  loop {
+    lines = lines_from(skip + sent)
+    connection.send(lines.join(""))
+    sent += lines.size
+    if lines.size < engine.page_size { return connection.send("END {sent}\n") }
   }
 }
 
