@@ -28,7 +28,10 @@ pub fn Book.submit(edit self, id: ItemId, base: Cents, expected: Count) {
   @items[id] = item
 }
 
-pub fn Book.post(edit self, addendum: Addendum, now: Moment) -> Receipt {
+// `ending` is set if the item's wait is over. The book may not have heard that yet, and then the
+// item clears first, so that the addendum is late.
+pub fn Book.post(edit self, addendum: Addendum, ending: Ending?, now: Moment) -> Receipt {
+  if ending is some(reason) { @end_wait(addendum.id, reason) }
   edit item = @items.get(addendum.id) else fail Refusal.unknown_item
   receipt = item.receive(addendum.sequence, addendum.cents)
   match receipt {
@@ -59,6 +62,10 @@ pub fn Book.status(self, id: ItemId) -> Status? {
     applied: item.addenda.size,
     expected: item.expected,
   }
+}
+
+pub fn Book.waiting_ids(self) -> List<ItemId> {
+  @items.filter_map((id, item) => if item.is_cleared() { none } else { id })
 }
 
 pub fn Book.cleared_page(self, skip: Size, limit: Size) -> List<Status> {

@@ -1,23 +1,44 @@
 // Brings submitters and feeds together: a submitter waits here until its item clears.
+import error
+import tasks
 import server/listener
 import server/waiters
 import ./book { Addendum, Status }
 import ./engine
-import ./item { Ending, Receipt }
+import ./item { Ending, ItemId, Receipt }
 import ./protocol { Submission }
 import ./refusal { Refusal }
 import ./waits { Waits }
 
-// `is_connected` is false if the submitter hung up, though it may still be reading.
-pub data Cleared { status: Status, is_connected: Bool = true }
-
-pub fn submit_and_wait(edit connection: listener.Connection, submission: Submission) -> Cleared {
+// Returns how the item cleared, once that's on disk.
+pub fn submit_and_wait(edit connection: listener.Connection, submission: Submission) -> Status {
   id = submission.id
   deadline = Clock.monotonic() + submission.wait
-  _ticket = Waits.begin(id) else fail Refusal.busy
-  submitted = engine.submit(id, submission.base, submission.expected)
-  if submitted.grade is not none { return Cleared { status: submitted } }
+  ticket = Waits.begin(id, deadline) else fail Refusal.busy
+  submitted = engine.submit(id, submission.base, submission.expected) catch e {
+    match e {
+      Refusal(_) => ticket.finish()
+      error.Error(failure) => if failure.had_no_effect() { ticket.finish() }
+    }
 
+    fail e
+  }
+
+  status = if submitted.grade is none {
+    wait_to_clear(edit connection, id, deadline)
+  } else {
+    submitted
+  }
+
+  ticket.finish()
+  status
+}
+
+fn wait_to_clear(
+  edit connection: listener.Connection,
+  id: ItemId,
+  deadline: MonotonicTime,
+) -> Status {
   announced = waiters.wait_in_queue(
     edit connection,
     [id],
@@ -26,12 +47,11 @@ pub fn submit_and_wait(edit connection: listener.Connection, submission: Submiss
     query => Waits.answer_waiter(id, query),
     _ => Waits.clearing(id),
   ) catch reason {
-    return Cleared { status: engine.end_wait(id, ending_for(reason)), is_connected: false }
+    return end_wait(id, ending_for(reason))
   }
 
-  if announced is some(status) { return Cleared { status } }
-  ending: Ending = if Clock.monotonic() >= deadline { :timeout } else { :interrupted }
-  Cleared { status: engine.end_wait(id, ending) }
+  // Unless its deadline has passed, a wait only comes back empty if the server is stopping.
+  announced else end_wait(id, :interrupted)
 }
 
 fn ending_for(reason: listener.EndReason) -> Ending {
@@ -41,8 +61,32 @@ fn ending_for(reason: listener.EndReason) -> Ending {
   }
 }
 
+fn end_wait(id: ItemId, reason: Ending) -> Status {
+  engine.end_wait(id, Waits.end(id, reason)) catch error.Error(failure) {
+    fail failure.as_partly_done()  // The item was submitted, and will still clear.
+  }
+}
+
 pub fn post(addendum: Addendum) -> Receipt {
-  (receipt, status) = engine.post(addendum)
+  (receipt, status) = engine.post(addendum, Waits.ending(addendum.id))
   Waits.announce(status)
   receipt
+}
+
+// Clears the items whose waits were abandoned. Only one task may call this at a time.
+pub fn sweep() {
+  _ = tasks.map(Waits.abandoned_ids(), max_tasks: 256, id => {
+    _ = end_wait(id, :interrupted) catch e {
+      match e {
+        Refusal(_) => {}          // Its submission was never saved, so there's nothing to clear.
+        error.Error(_) => return  // The next sweep tries again.
+      }
+    }
+
+    Waits.finish(id)
+  })
+}
+
+pub fn keep_sweeping() {
+  while tasks.sleep(1s) is :woke { sweep() }
 }

@@ -8,7 +8,7 @@ import ./refusal { Refusal }
 
 pub type Command =
   | submit(id: ItemId, base: Cents, expected: Count)
-  | post(addendum: Addendum, now: Moment)
+  | post(addendum: Addendum, ending: Ending?, now: Moment)
   | end_wait(id: ItemId, ending: Ending)
 
 pub Command is Bytes
@@ -19,8 +19,13 @@ pub data Answer { status: Status, receipt: Receipt? = none }
 // Lists are read a page at a time, so that a long one doesn't hold up the commands.
 pub const page_size = 200
 
-pub type Query = status(ItemId) | cleared(skip: Size) | late(skip: Size)
-pub type Found = status(Status?) | statuses(List<Status>) | arrivals(List<LateArrival>)
+pub type Query = status(ItemId) | waiting | cleared(skip: Size) | late(skip: Size)
+
+pub type Found =
+  | status(Status?)
+  | ids(List<ItemId>)
+  | statuses(List<Status>)
+  | arrivals(List<LateArrival>)
 
 pub shared port Engine = state_machine.Machine<Book, Command, Query, Answer, Refusal, Found>
 
@@ -46,8 +51,8 @@ fn execute(edit book: Book, command: Command) -> Answer {
       book.submit(id, base, expected)
       Answer { status: status_after(book, id) }
     }
-    :post(addendum, now) => {
-      receipt = book.post(addendum, now)
+    :post(addendum, ending, now) => {
+      receipt = book.post(addendum, ending, now)
       Answer { status: status_after(book, addendum.id), receipt }
     }
     :end_wait(id, ending) => {
@@ -64,6 +69,7 @@ fn status_after(book: Book, id: ItemId) -> Status {
 fn look_up(book: Book, query: Query) -> Found {
   match query {
     :status(id) => :status(book.status(id))
+    :waiting => :ids(book.waiting_ids())
     :cleared(skip) => :statuses(book.cleared_page(skip, page_size))
     :late(skip) => :arrivals(book.late_page(skip, page_size))
   }
@@ -73,8 +79,8 @@ pub fn submit(id: ItemId, base: Cents, expected: Count) -> Status {
   state_machine.execute(Engine, :submit(id, base, expected)).status
 }
 
-pub fn post(addendum: Addendum) -> (Receipt, Status) {
-  answer = state_machine.execute(Engine, :post(addendum, Clock.now()))
+pub fn post(addendum: Addendum, ending: Ending?) -> (Receipt, Status) {
+  answer = state_machine.execute(Engine, :post(addendum, ending, Clock.now()))
   (answer.receipt else panic("a post has a receipt"), answer.status)
 }
 
@@ -85,6 +91,11 @@ pub fn end_wait(id: ItemId, ending: Ending) -> Status {
 pub fn status(id: ItemId) -> Status {
   :status(found) = state_machine.look_up(Engine, :status(id)) else panic("expected a status")
   found else fail Refusal.unknown_item
+}
+
+pub fn waiting_ids() -> List<ItemId> {
+  :ids(ids) = state_machine.look_up(Engine, :waiting) else panic("expected ids")
+  ids
 }
 
 pub fn cleared_page(skip: Size) -> List<Status> {

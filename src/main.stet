@@ -9,6 +9,7 @@ import system
 import tasks
 import server/listener
 import server/state_machine
+import ./clearing
 import ./engine { Engine }
 import ./talk
 import ./waits { Desk, Waits }
@@ -19,19 +20,27 @@ data Options is cli.Cli {
 }
 
 fn serve(address: net.Address, folder: Path) {
-  with Engine = state_machine.new(), Waits = Desk.new() {
+  with Engine = state_machine.new() {
     engine.run(folder, () => {
-      has_listened = listener.serve(
-        address.host,
-        address.port,
-        talk.options,
-        port => Console.line("listening on {address.line_with_port(port)}"),
-        connection => talk.handle_connection(edit connection),
-        talk.send_goodbye,
-      )
-      if not has_listened { tasks.quit(1) }
+      with Waits = Desk.new(engine.waiting_ids()) {
+        clearing.sweep()  // so that the first client already finds those items cleared
+        listen(address)
+      }
     })
   }
+}
+
+fn listen(address: net.Address) {
+  has_listened = listener.serve(
+    address.host,
+    address.port,
+    talk.options,
+    port => Console.line("listening on {address.line_with_port(port)}"),
+    connection => talk.handle_connection(edit connection),
+    talk.send_goodbye,
+    background: clearing.keep_sweeping,
+  )
+  if not has_listened { tasks.quit(1) }
 }
 
 // The exit code is 2 for a bad option, 3 if the data is in use, 4 if it's damaged, and 1 for any

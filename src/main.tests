@@ -2,7 +2,8 @@
 // a race can be repeated.
 import tasks
 import server/scenarios {
-  checkpoint, close, kill, send_sigterm, start, wait, write_bytes, write_bytes_until,
+  becomes_true, checkpoint, close, kill, move_clock, power_loss, send_sigterm, set_disk_fault,
+  start, wait, write_bytes, write_bytes_until,
 }
 
 with scenarios
@@ -182,5 +183,65 @@ test "a list of several pages comes whole, from wherever it's asked to start" {
     }
 
     expect send("b", "LIST CLEARED {count + 1}\n") == "END 0\n"
+  })
+}
+
+test "a crash clears a waiting item with the addenda that it had" {
+  with_server(() => {
+    expect send("clerk", "SUBMIT po-1 1000 2 60000\n") == ""
+    expect send("feed", "ADD po-1 1 250\n") == "APPLIED\n"
+    if each(true, false) { kill() } else { power_loss() }
+    start([])
+    expect send("after", "STATUS po-1\nADD po-1 2 40\n")
+      == "CLEARED po-1 1250 1/2 downgraded interrupted\nLATE\n"
+  })
+}
+
+test "a wait that ends while the disk is full still can't be upgraded" {
+  with_server(() => {
+    expect send("clerk", "SUBMIT po-1 1000 1 3000\n") == ""
+    set_disk_fault(:full)
+    ending = each("hangup", "timeout")
+    if ending == "hangup" { close("clerk") }
+    wait(30s)
+    if ending == "timeout" { expect receive("clerk") == "ERR unsure\n" }
+    expect send("feed", "ADD po-1 1 250\n") == "ERR unavailable\n"
+
+    // It clears by itself, or as soon as an addendum gets through, whichever is first.
+    set_disk_fault(:ok)
+    if each(true, false) {
+      expect becomes_true(1m, () => send("feed", "ADD po-1 1 250\n") != "ERR unavailable\n")
+    } else {
+      wait(1m)
+    }
+
+    expect send("feed", "STATUS po-1\n") == "CLEARED po-1 1000 0/1 downgraded {ending}\n"
+  })
+}
+
+test "a deadline counts even while the submission is still being saved" {
+  with_server(() => {
+    set_disk_fault(:slow(3s))
+    expect send("clerk", "SUBMIT po-1 1000 1 500\n") == ""
+    expect write_bytes("feed", "ADD po-1 1 250\n", 20s).bytes() == "LATE\n"
+    expect write_bytes("clerk", "", 20s).bytes() == "CLEARED po-1 1000 0/1 downgraded timeout\n"
+  })
+}
+
+test "a submission that the disk refused can be sent again" {
+  with_server(() => {
+    set_disk_fault(:full)
+    expect write_bytes("clerk", "SUBMIT po-1 1000 0 0\n", 1m).bytes() == "ERR unavailable\n"
+    set_disk_fault(:ok)
+    wait(1m)
+    expect send("clerk", "SUBMIT po-1 1000 0 0\n") == "CLEARED po-1 1000 0/0 full\n"
+  })
+}
+
+test "a change of the date doesn't end a wait" {
+  with_server(() => {
+    expect send("clerk", "SUBMIT po-1 1000 1 60000\n") == ""
+    move_clock(2h)
+    expect send("feed", "ADD po-1 1 250\n") == "APPLIED\n"
   })
 }

@@ -40,13 +40,7 @@ fn respond(edit connection: listener.Connection, line: [u8]) {
   match protocol.parse(line) {
     :submit(submission) => {
       connection.flush()  // Earlier replies mustn't be held back for the whole wait.
-      cleared = clearing.submit_and_wait(edit connection, submission)
-      connection.send(protocol.status_line(cleared.status))
-      if not cleared.is_connected {
-        connection.flush()
-        connection.mark_idle()
-        fail listener.EndReason.closed
-      }
+      connection.send(protocol.status_line(clearing.submit_and_wait(edit connection, submission)))
     }
     :post(addendum) => connection.send(protocol.receipt_line(clearing.post(addendum)))
     :status(id) => connection.send(protocol.status_line(engine.status(id)))
