@@ -10,12 +10,23 @@ import ./protocol { Submission }
 import ./refusal { Refusal }
 import ./waits { Waits }
 
+// A connection's next submissions may already have arrived when it hangs up, and they mustn't wait.
+pub type Submitter { has_hung_up: Bool = false }
+
+pub fn Submitter.new() -> Submitter { Submitter {} }
+
 // Returns how the item cleared, once that's on disk.
-pub fn submit_and_wait(edit connection: listener.Connection, submission: Submission) -> Status {
+pub fn Submitter.submit_and_wait(
+  edit self,
+  edit connection: listener.Connection,
+  submission: Submission,
+) -> Status {
   id = submission.id
   deadline = Clock.monotonic() + submission.wait
   ticket = Waits.begin(id, deadline) else fail Refusal.busy
-  submitted = engine.submit(id, submission.base, submission.expected) catch e {
+  if @has_hung_up { _ = Waits.end(id, :hangup) }
+
+  var status = engine.submit(id, submission.base, submission.expected) catch e {
     match e {
       Refusal(_) => ticket.finish()
       error.Error(failure) => if failure.had_no_effect() { ticket.finish() }
@@ -24,21 +35,18 @@ pub fn submit_and_wait(edit connection: listener.Connection, submission: Submiss
     fail e
   }
 
-  status = if submitted.grade is none {
-    wait_to_clear(edit connection, id, deadline)
-  } else {
-    submitted
-  }
-
+  if status.grade is none { status = @wait_to_clear(edit connection, id, deadline) }
   ticket.finish()
   status
 }
 
-fn wait_to_clear(
+fn Submitter.wait_to_clear(
+  edit self,
   edit connection: listener.Connection,
   id: ItemId,
   deadline: MonotonicTime,
 ) -> Status {
+  if @has_hung_up { return end_wait(id, :hangup) }
   announced = waiters.wait_in_queue(
     edit connection,
     [id],
@@ -47,7 +55,9 @@ fn wait_to_clear(
     query => Waits.answer_waiter(id, query),
     _ => Waits.clearing(id),
   ) catch reason {
-    return end_wait(id, ending_for(reason))
+    ending = ending_for(reason)
+    @has_hung_up = ending is :hangup
+    return end_wait(id, ending)
   }
 
   // Unless its deadline has passed, a wait only comes back empty if the server is stopping.

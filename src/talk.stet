@@ -2,7 +2,7 @@
 import error
 import net
 import server/listener
-import ./clearing
+import ./clearing { Submitter }
 import ./engine
 import ./protocol
 import ./refusal { Refusal }
@@ -17,10 +17,11 @@ pub const options: listener.Options = listener.Options {
 }
 
 pub fn handle_connection(edit connection: listener.Connection) {
+  var submitter = Submitter.new()
   loop {
     connection.mark_idle()  // A shutdown doesn't wait for a connection that is between requests.
     line = connection.read_line(max_line_size)
-    respond(edit connection, line) catch e {
+    respond(edit connection, edit submitter, line) catch e {
       match e {
         // The client may be speaking another protocol, so its later lines mustn't run as commands.
         Refusal(:unknown_command) => return connection.send(protocol.refusal_line(:unknown_command))
@@ -36,11 +37,12 @@ pub fn handle_connection(edit connection: listener.Connection) {
   }
 }
 
-fn respond(edit connection: listener.Connection, line: [u8]) {
+fn respond(edit connection: listener.Connection, edit submitter: Submitter, line: [u8]) {
   match protocol.parse(line) {
     :submit(submission) => {
       connection.flush()  // Earlier replies mustn't be held back for the whole wait.
-      connection.send(protocol.status_line(clearing.submit_and_wait(edit connection, submission)))
+      status = submitter.submit_and_wait(edit connection, submission)
+      connection.send(protocol.status_line(status))
     }
     :post(addendum) => connection.send(protocol.receipt_line(clearing.post(addendum)))
     :status(id) => connection.send(protocol.status_line(engine.status(id)))
