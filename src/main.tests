@@ -245,3 +245,43 @@ test "a change of the date doesn't end a wait" {
     expect send("feed", "ADD po-1 1 250\n") == "APPLIED\n"
   })
 }
+
+test "whatever fails, what the clients were told is still true after a power cut" {
+  with_server(() => {
+    expect send("clerk", "SUBMIT po-1 1000 2 60000\n") == ""
+    (first, second, extra, told) = simulate(
+      () => (
+        send("feed-1", "ADD po-1 1 10\n"),
+        send("feed-2", "ADD po-1 2 200\n"),
+        send("feed-3", "ADD po-1 3 3000\n"),
+        receive("clerk"),
+      )
+    )
+
+    wait(2m)
+    _ = send("other", "SUBMIT po-2 1 0 0\n")  // This write builds on whatever a failed sync left.
+    power_loss()
+    start([])
+
+    status = send("operator", "STATUS po-1\n")
+    outcome = status.trim().cut_text(" downgraded ").0.trim_prefix("CLEARED po-1 ")
+    expect ["1000 0/2", "1010 1/2", "1200 1/2", "1210 2/2 full"].has(outcome)
+    expect send("operator", "LIST CLEARED\n").count(status) == 1
+    if told.starts_with("CLEARED") { expect status == told }
+
+    late = late_arrivals()
+    for (reply, sequence, cents, alone) in [
+      (first, 1, 10, "1010 1/2"),
+      (second, 2, 200, "1200 1/2"),
+    ] {
+      is_in_total = outcome == alone or outcome == "1210 2/2 full"
+      if reply == "APPLIED\n" { expect is_in_total }
+      if reply == "ERR unavailable\n" { expect not is_in_total }
+      if reply == "LATE\n" {
+        expect not is_in_total and late.has("LATE po-1 {sequence} {cents} unapplied")
+      }
+    }
+
+    if extra == "LATE\n" { expect late.has("LATE po-1 3 3000 unapplied") }
+  })
+}

@@ -6,6 +6,7 @@ import test_peers { Client, Step, send, with_peers }
 import ./main
 
 const port = 8090
+const run_time = 8s
 
 data Heard { peer: Text, line: Text }
 
@@ -25,37 +26,36 @@ fn heard_by(peer: Str) -> List<Text> {
   Transcript.all().filter(heard => heard.peer == peer).map(heard => heard.line)
 }
 
-// A peer that connects `at_ms` into the run, sends `text`, and then takes any further steps.
+// The scripts begin this long into a run, since a simulation can make the server slow to listen.
+const head_start = Step { after_ms: 5000, action: :wake }
+
+// A peer that connects `at_ms` into the scripts, sends `text`, and then takes any further steps.
 fn peer(name: Str, at_ms: Int, text: Str, then: [Step] = []) -> Client {
-  Client { name, steps: [Step { after_ms: at_ms, action: :dial(port) }, send(0, text)] + then }
+  Client {
+    name,
+    steps: [head_start, Step { after_ms: at_ms, action: :dial(port) }, send(0, text)] + then,
+  }
 }
 
-fn play(clients: [Client], time: Duration) {
-  outcome = with_peers(
-    time,
-    [],
-    clients,
-    (event, received) => {
-      while test_peers.read_line(edit received) is some(line) {
-        Transcript.add(Heard { peer: event.peer, line: line.utf8_lossy() })
-      }
+fn note_lines(event: test_peers.PeerEvent, edit received: List<u8>) -> List<Step> {
+  while test_peers.read_line(edit received) is some(line) {
+    Transcript.add(Heard { peer: event.peer, line: line.utf8_lossy() })
+  }
 
-      []
-    },
-    () => main.main(),
-  )
+  []
+}
+
+fn play(clients: [Client]) {
+  outcome = with_peers(run_time, [], clients, note_lines, () => main.main())
   expect outcome.unfinished_steps.is_empty()
 }
 
 test "however a submitter hangs up, its item clears with what it had, and the rest is late" {
   hang_up = each(test_peers.Action.close, :reset, :shutdown)
-  play(
-    [
-      peer("clerk", 100, "SUBMIT po-1 1000 2 60000\n", [Step { after_ms: 500, action: hang_up }]),
-      peer("feed", 300, "ADD po-1 1 250\n", [send(500, "ADD po-1 2 40\nSTATUS po-1\n")]),
-    ],
-    2s,
-  )
+  play([
+    peer("clerk", 100, "SUBMIT po-1 1000 2 60000\n", [Step { after_ms: 500, action: hang_up }]),
+    peer("feed", 300, "ADD po-1 1 250\n", [send(500, "ADD po-1 2 40\nSTATUS po-1\n")]),
+  ])
 
   cleared = "CLEARED po-1 1250 1/2 downgraded hangup"
   expect heard_by("feed") == ["APPLIED", "LATE", cleared]
@@ -65,8 +65,82 @@ test "however a submitter hangs up, its item clears with what it had, and the re
 test "a hang-up ends the waits of the submissions that were sent ahead, too" {
   requests = "SUBMIT po-1 1 1 60000\nSUBMIT po-2 2 1 60000\nSUBMIT po-3 3 1 60000\n"
   clerk = peer("clerk", 100, requests, [Step { after_ms: each(0, 100), action: :shutdown }])
-  play([clerk, peer("feed", 300, "ADD po-2 1 5\n")], 2s)
+  play([clerk, peer("feed", 300, "ADD po-2 1 5\n")])
 
   expect heard_by("clerk") == [1, 2, 3].map(n => "CLEARED po-{n} {n} 0/1 downgraded hangup")
   expect heard_by("feed") == ["LATE"]
+}
+
+fn clearings() -> List<Text> {
+  Transcript.all().map(heard => heard.line).filter(line => line.starts_with("CLEARED "))
+}
+
+fn item_in(line: Str) -> Text { line.words().get(1) else panic("a clearing names its item") }
+
+// Everyone is told of the same clearing for an item, and a peer that has heard it never again hears
+// that the item is waiting. Another peer may, since replies on two connections can cross.
+fn no_clearing_has_changed() -> Bool {
+  var first = Map<Text, Text>(), told = Set<(Text, Text)>()
+  for heard in Transcript.all() {
+    line = heard.line
+    if line.starts_with("CLEARED ") {
+      if first.get_or_insert(item_in(line), line) != line { return false }
+      told.add((heard.peer, item_in(line)))
+    }
+
+    if line.starts_with("WAITING ") and told.has((heard.peer, item_in(line))) { return false }
+  }
+
+  true
+}
+
+// A peer that connects afresh for each request, so that it carries on after a crash.
+fn redialing(name: Str, requests: [(Int, Text)]) -> Client {
+  steps =
+    requests.flat_map(((after_ms, text)) => [Step { after_ms, action: :dial(port) }, send(0, text)])
+  Client { name, steps: [head_start] + steps }
+}
+
+// Each of the three items expects two addenda, of 10 and 200 cents. The second comes in time for
+// `kept`, and just as the wait ends for the other two. Then the feed sends everything again.
+fn racing_peers() -> List<Client> {
+  ids = ["kept", "timed", "left"]
+  firsts = ids.map(id => "ADD {id} 1 10\n").join("")
+  seconds = ids.map(id => "ADD {id} 2 200\n").join("")
+  [
+    peer("a", 100, "SUBMIT kept 1000 2 60000\n"),
+    peer("b", 100, "SUBMIT timed 1000 2 400\n"),
+    peer("c", 100, "SUBMIT left 1000 2 60000\n", [Step { after_ms: 400, action: :close }]),
+    redialing("feed", [(200, firsts), (290 + Sim.below(20), seconds), (300, firsts + seconds)]),
+    redialing("operator", List.filled(10, (100, ids.map(id => "STATUS {id}\n").join("")))),
+  ]
+}
+
+test "whatever fails, an item clears once, and nobody ever sees its grade or total change" {
+  always(no_clearing_has_changed, () => {
+    simulate(() => {
+      _ = with_peers(
+        run_time,
+        [],
+        racing_peers(),
+        note_lines,
+        () => sim.with_crashes(() => main.main()),
+      )
+    })
+
+    Disk.restart(Sim.below(9))  // The power fails.
+    play([peer("auditor", 100, "LIST CLEARED\n")])
+  })
+
+  listed = heard_by("auditor").filter(line => line.starts_with("CLEARED "))
+  expect heard_by("auditor").last() == "END {listed.size}"
+  expect clearings().all(line => listed.count(other => other == line) == 1)
+  for line in listed {
+    outcome = line.trim_prefix("CLEARED {item_in(line)} ").cut_text(" downgraded ").0
+    expect ["1000 0/2", "1010 1/2", "1200 1/2", "1210 2/2 full"].has(outcome)
+  }
+
+  if not Sim.has_faults() {
+    expect listed.size == 3 and heard_by("a") == ["CLEARED kept 1210 2/2 full"]
+  }
 }
