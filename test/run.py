@@ -1,0 +1,115 @@
+#!/usr/bin/env python3
+"""Runs the built server on real sockets and a real disk, at the largest sizes that it allows.
+
+The test runner starts this in an empty folder, and sets PROGRAM and PORT.
+"""
+import os
+import socket
+import subprocess
+import time
+
+PROGRAM, PORT = os.environ["PROGRAM"], int(os.environ["PORT"])
+MAX_ADDENDA = 10_000
+MAX_CENTS = 2**63 - 1
+CLERKS = 300
+
+
+def command(port):
+    return [PROGRAM, "--listen", f"127.0.0.1:{port}", "--data", "records"]
+
+
+def start():
+    process = subprocess.Popen(command(PORT), stdout=subprocess.PIPE)
+    assert process.stdout.readline().startswith(b"listening")
+    return process
+
+
+class Client:
+    def __init__(self):
+        self.socket = socket.create_connection(("127.0.0.1", PORT), timeout=120)
+        self.replies = self.socket.makefile("r")
+
+    def send(self, line):
+        self.socket.sendall(f"{line}\n".encode())
+
+    def read(self):
+        line = self.replies.readline()
+        assert line, "the server closed the connection"
+        return line.rstrip("\n")
+
+    def ask(self, line):
+        self.send(line)
+        return self.read()
+
+    def list(self, name):
+        lines = [self.ask(f"LIST {name}")]
+        while not lines[-1].startswith("END"):
+            lines.append(self.read())
+        assert lines.pop() == f"END {len(lines)}"
+        return lines
+
+    def await_status(self, item, expected):
+        deadline = time.monotonic() + 60
+        while (status := self.ask(f"STATUS {item}")) != expected:
+            assert time.monotonic() < deadline, status
+            time.sleep(0.01)
+
+    def close(self):
+        self.replies.close()
+        self.socket.close()
+
+
+def check_largest_item():
+    clerk, feed, item = Client(), Client(), "x" * 64
+    base = MAX_CENTS - MAX_ADDENDA
+    clerk.send(f"SUBMIT {item} {base} {MAX_ADDENDA} 86400000")
+    feed.await_status(item, f"WAITING {item} {base} 0/{MAX_ADDENDA}")
+    for sequence in range(1, MAX_ADDENDA):
+        assert feed.ask(f"ADD {item} {sequence} 1") == "APPLIED"
+    assert feed.ask(f"ADD {item} {MAX_ADDENDA} 2") == "ERR overflow"
+    assert feed.ask(f"ADD {item} {MAX_ADDENDA} 1") == "APPLIED"
+    assert clerk.read() == f"CLEARED {item} {MAX_CENTS} {MAX_ADDENDA}/{MAX_ADDENDA} full"
+
+
+def check_many_clerks():
+    """All of them wait at once. Then half hang up, and half get their addendum in time."""
+    clerks, feed = [Client() for _ in range(CLERKS)], Client()
+    for i, clerk in enumerate(clerks):
+        clerk.send(f"SUBMIT po-{i} {i} 1 600000")
+    for i in range(CLERKS):
+        feed.await_status(f"po-{i}", f"WAITING po-{i} {i} 0/1")
+
+    for i, clerk in enumerate(clerks):
+        if i % 2:
+            clerk.close()
+            feed.await_status(f"po-{i}", f"CLEARED po-{i} {i} 0/1 downgraded hangup")
+            assert feed.ask(f"ADD po-{i} 1 5") == "LATE"
+        else:
+            assert feed.ask(f"ADD po-{i} 1 5") == "APPLIED"
+            assert clerk.read() == f"CLEARED po-{i} {i + 5} 1/1 full"
+
+
+server = start()
+try:
+    check_largest_item()
+    check_many_clerks()
+    assert Client().ask("SUBMIT brief 7 1 50") == "CLEARED brief 7 0/1 downgraded timeout"
+    assert subprocess.run(command(PORT + 1), timeout=60).returncode == 3, "the data isn't locked"
+
+    clerk, operator = Client(), Client()
+    clerk.send("SUBMIT cut-off 9 1 600000")
+    operator.await_status("cut-off", "WAITING cut-off 9 0/1")
+    cleared = operator.list("CLEARED") + ["CLEARED cut-off 9 0/1 downgraded interrupted"]
+    late = operator.list("LATE")
+    assert (len(cleared), len(late)) == (CLERKS + 3, CLERKS // 2)
+
+    # After a kill the server reads its log, and after a SIGTERM its snapshot.
+    for stop, exit_code in [(subprocess.Popen.kill, -9), (subprocess.Popen.terminate, 0)]:
+        stop(server)
+        assert server.wait(60) == exit_code
+        server = start()
+        assert Client().list("CLEARED") == cleared
+        assert Client().list("LATE") == late
+finally:
+    server.kill()
+    server.wait()
