@@ -10,6 +10,26 @@ pub type Book {
   cleared: List<ItemId> = [],  // in the order that they cleared
   late: List<LateArrival> = [],
 }
+  // **Clearing once.** Each cleared item is on the list exactly once, and nothing else is on it.
+  claim every id, item in @items {
+    @cleared.count(each => each == id) == if item.grade is none { 0 } else { 1 }
+  }
+  claim every id in @cleared { @items.has(id) }
+
+  // **Final grades.** No item is lost, and nothing about a cleared item ever changes.
+  claim every method {
+    every id, item in old @items {
+      @items.has(id) and (item.grade is none or identical(@items[id], item))
+    }
+  }
+
+  // Both lists only grow at the end.
+  claim every method {
+    @cleared.size >= old @cleared.size
+      and @cleared[..old @cleared.size] == old @cleared
+      and @late.size >= old @late.size
+      and @late[..old @late.size] == old @late
+  }
 
 pub data Addendum { id: ItemId, sequence: Sequence, cents: Cents }
 
@@ -22,6 +42,9 @@ pub data Status { id: ItemId, grade: Grade?, total: Cents, applied: Size, expect
 pub fn Book.new() -> Book { Book {} }
 
 pub fn Book.submit(edit self, id: ItemId, base: Cents, expected: Count) {
+  claim fails == (old @items).has(id)
+  claim if succeeds { identical(@items[id], Item(base, expected)) }
+
   if @items.has(id) { fail Refusal.exists }
   item = Item(base, expected)
   if item.is_cleared() { @cleared.push(id) }
@@ -31,6 +54,27 @@ pub fn Book.submit(edit self, id: ItemId, base: Cents, expected: Count) {
 // `ending` is set if the item's wait is over. The book may not have heard that yet, and then the
 // item clears first, so that the addendum is late.
 pub fn Book.post(edit self, addendum: Addendum, ending: Ending?, now: Moment) -> Receipt {
+  // **Late addenda.** An addendum is late exactly when its item has cleared or its wait is over.
+  // It's then logged, and adds nothing to the item.
+  spec before = (old @items).get(addendum.id)
+  spec is_late = before is some(was) and (was.grade is not none or ending is not none)
+  claim (succeeds and result == :late) == is_late
+  claim if is_late {
+    @late.size == old @late.size + 1
+      and @late.last()?.addendum == addendum
+      and @items[addendum.id].grade is not none
+      and identical(@items[addendum.id].addenda, (old @items)[addendum.id].addenda)
+  } else {
+    @late == old @late
+  }
+
+  // An addendum is in its own item if the feed is told that it was applied, and reaches no other.
+  claim if succeeds and result is :applied | :duplicate {
+    @items[addendum.id].addenda.get(addendum.sequence) == addendum.cents
+  }
+
+  claim every id, item in old @items { id == addendum.id or identical(@items[id], item) }
+
   if ending is some(reason) { @end_wait(addendum.id, reason) }
   edit item = @items.get(addendum.id) else fail Refusal.unknown_item
   receipt = item.receive(addendum.sequence, addendum.cents)
@@ -47,6 +91,11 @@ pub fn Book.post(edit self, addendum: Addendum, ending: Ending?, now: Moment) ->
 }
 
 pub fn Book.end_wait(edit self, id: ItemId, ending: Ending) {
+  claim succeeds == (old @items).has(id)
+  claim if succeeds {
+    @items[id].grade == ((old @items)[id].grade else :downgraded(ending))
+  }
+
   edit item = @items.get(id) else fail Refusal.unknown_item
   if item.is_cleared() { return }
   item.end_wait(ending)
@@ -101,6 +150,7 @@ pub Book is state_machine.InRows {
   fn restore(edit self, row: SavedRow) {
     match row {
       :item(id, item) => {
+        if @items.has(id) { panic("a snapshot has each item once") }
         if item.is_cleared() { @cleared.push(id) }
         @items[id] = item
       }

@@ -1,4 +1,6 @@
 // One purchase item, and the rules for clearing it. Other modules can't write its fields.
+must only panic explicitly
+
 import bytes { Bytes }
 import ./refusal { Refusal }
 
@@ -27,10 +29,24 @@ pub type Item {
   pub readonly total: Cents,
   pub readonly grade: Grade?,  // none until the item clears
 }
+  // **Totals.** A total is exactly the base amount plus the applied addenda.
+  claim @total == @base + @addenda.values().sum()
+
+  // **Grades.** Only expected addenda are applied, and the grade is full exactly when all were.
+  claim every sequence, _ in @addenda { 1 <= sequence <= @expected }
+  claim @addenda.size <= @expected
+  claim (@grade == :full) == (@addenda.size == @expected)
+
+  claim every method {
+    if old @grade is not none { identical(self, old self) }
+  }
 
 pub Item is Bytes
 
 pub fn Item.new(base: Cents, expected: Count) -> Item {
+  claim result.base == base and result.expected == expected and result.addenda.size == 0
+  claim (result.grade is none) == (expected > 0)
+
   Item { base, expected, total: base, grade: if expected == 0 { :full } else { none } }
 }
 
@@ -38,6 +54,30 @@ pub fn Item.is_cleared(self) -> Bool { @grade is not none }
 
 // Applies an addendum if it's new and in time. The last one clears the item at full grade.
 pub fn Item.receive(edit self, sequence: Sequence, cents: Cents) -> Receipt {
+  spec is_wanted =
+    old @grade is none and 1 <= sequence <= old @expected and not (old @addenda).has(sequence)
+  spec fits = Int.min_value() <= old @total + cents <= Int.max_value()
+
+  // A new addendum that's in time is applied, unless it would overflow the total.
+  claim if is_wanted and fits {
+    succeeds
+      and result == :applied
+      and @addenda.get(sequence) == cents
+      and @total == old @total + cents
+  }
+
+  claim if is_wanted and not fits { fails :overflow }
+
+  // **Repeats.** No other addendum changes anything, and none replaces an earlier one.
+  claim if not (is_wanted and fits) { identical(self, old self) and (fails or result != :applied) }
+  claim every other: Sequence {
+    other == sequence or @addenda.get(other) == (old @addenda).get(other)
+  }
+
+  claim (succeeds and result == :late) == (old @grade is not none)
+  claim @grade == old @grade or @grade == :full
+  claim @base == old @base and @expected == old @expected
+
   if @is_cleared() { return :late }
   if sequence < 1 or sequence > @expected { fail Refusal.bad_sequence }
   if @addenda.get(sequence) is some(earlier) {
@@ -53,5 +93,18 @@ pub fn Item.receive(edit self, sequence: Sequence, cents: Cents) -> Receipt {
 
 // Clears the item with what it has, unless it has cleared already.
 pub fn Item.end_wait(edit self, ending: Ending) {
+  claim @grade == (old @grade else :downgraded(ending))
+  claim identical(self, Item { ..old self, grade: @grade })
+
   if not @is_cleared() { @grade = :downgraded(ending) }
+}
+
+// Nobody is given the full grade while an addendum that they expected is missing.
+pub proof fn full_grade_lacks_nothing(item: Item, sequence: Sequence) {
+  require item.grade == :full and 1 <= sequence <= item.expected
+  claim item.addenda.has(sequence)
+
+  if not item.addenda.has(sequence) {
+    pigeonhole_in_range(item.addenda.keys() + [sequence], number => number, 1, item.expected + 1)
+  }
 }
