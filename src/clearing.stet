@@ -8,7 +8,7 @@ import ./engine
 import ./item { Ending, ItemId, Receipt }
 import ./protocol { Submission }
 import ./refusal { Refusal }
-import ./waits { Waits }
+import ./waits { News, Waits }
 
 // A connection's next submissions may already have arrived when it hangs up, and they mustn't wait.
 pub type Submitter { has_hung_up: Bool = false }
@@ -24,44 +24,71 @@ pub fn Submitter.submit_and_wait(
   id = submission.id
   deadline = Clock.monotonic() + submission.wait
   ticket = Waits.begin(id, deadline) else fail Refusal.busy
-  if @has_hung_up { _ = Waits.end(id, :hangup) }
 
-  var status = engine.submit(id, submission.base, submission.expected) catch e {
-    match e {
-      Refusal(_) => ticket.finish()
-      error.Error(failure) => if failure.had_no_effect() { ticket.finish() }
+  // The wait starts before the item is on disk, so that a slow disk can't hide a hang-up.
+  (news, saving) = tasks.all(() => @wait(edit connection, id, deadline), () => save(submission))
+  match saving {
+    :saved => {}
+    :refused(refusal) => {
+      ticket.finish()
+      fail refusal
     }
-
-    fail e
+    :failed(failure) => {
+      if failure.had_no_effect() { ticket.finish() }
+      fail failure
+    }
   }
 
-  if status.grade is none { status = @wait_to_clear(edit connection, id, deadline) }
+  status = if news is some(:cleared(cleared)) { cleared } else { save_ending(id) }
   ticket.finish()
   status
 }
 
-fn Submitter.wait_to_clear(
+type Saving = saved | refused(Refusal) | failed(error.Error)
+
+// This returns its failures, since failing would cancel the wait on the connection.
+fn save(submission: Submission) -> Saving {
+  status = engine.submit(submission.id, submission.base, submission.expected) catch e {
+    Waits.tell(submission.id, :submit_failed)
+    return match e {
+      Refusal(refusal) => :refused(refusal)
+      error.Error(failure) => :failed(failure)
+    }
+  }
+
+  announce(status)
+  :saved
+}
+
+// Returns the news that woke the submitter. If there was none, it notes why the wait ended.
+fn Submitter.wait(
   edit self,
   edit connection: listener.Connection,
   id: ItemId,
   deadline: MonotonicTime,
-) -> Status {
-  if @has_hung_up { return end_wait(id, :hangup) }
-  announced = waiters.wait_in_queue(
+) -> News? {
+  if @has_hung_up {
+    Waits.end(id, :hangup)
+    return none
+  }
+
+  news = waiters.wait_in_queue(
     edit connection,
     [id],
     max(deadline - Clock.monotonic(), 0s),
     waiters.WaitOptions {},
     query => Waits.answer_waiter(id, query),
-    _ => Waits.clearing(id),
+    _ => Waits.news(id),
   ) catch reason {
     ending = ending_for(reason)
     @has_hung_up = ending is :hangup
-    return end_wait(id, ending)
+    Waits.end(id, ending)
+    return none
   }
 
   // Unless its deadline has passed, a wait only comes back empty if the server is stopping.
-  announced else end_wait(id, :interrupted)
+  if news is none { Waits.end(id, :interrupted) }
+  news
 }
 
 fn ending_for(reason: listener.EndReason) -> Ending {
@@ -71,22 +98,27 @@ fn ending_for(reason: listener.EndReason) -> Ending {
   }
 }
 
-fn end_wait(id: ItemId, reason: Ending) -> Status {
-  engine.end_wait(id, Waits.end(id, reason)) catch error.Error(failure) {
+fn save_ending(id: ItemId) -> Status {
+  ending = Waits.ending(id) else panic("only a wait that has ended is saved")
+  engine.end_wait(id, ending) catch error.Error(failure) {
     fail failure.as_partly_done()  // The item was submitted, and will still clear.
   }
 }
 
 pub fn post(addendum: Addendum) -> Receipt {
   (receipt, status) = engine.post(addendum, Waits.ending(addendum.id))
-  Waits.announce(status)
+  announce(status)
   receipt
+}
+
+fn announce(status: Status) {
+  if status.grade is not none { Waits.tell(status.id, :cleared(status)) }
 }
 
 // Clears the items whose waits were abandoned. Only one task may call this at a time.
 pub fn sweep() {
   _ = tasks.map(Waits.abandoned_ids(), max_tasks: 256, id => {
-    _ = end_wait(id, :interrupted) catch e {
+    _ = save_ending(id) catch e {
       match e {
         Refusal(_) => {}          // Its submission was never saved, so there's nothing to clear.
         error.Error(_) => return  // The next sweep tries again.

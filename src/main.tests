@@ -228,6 +228,18 @@ test "a deadline counts even while the submission is still being saved" {
   })
 }
 
+test "a hang-up counts even while the submission is still being saved" {
+  with_server(() => {
+    set_disk_fault(:slow(3s))
+    expect send("clerk", "SUBMIT po-1 1000 1 60000\n") == ""
+    close("clerk")
+    wait(10ms)
+    expect write_bytes("feed", "ADD po-1 1 250\n", 20s).bytes() == "LATE\n"
+    expect write_bytes("feed", "STATUS po-1\n", 20s).bytes()
+      == "CLEARED po-1 1000 0/1 downgraded hangup\n"
+  })
+}
+
 test "a submission that the disk refused can be sent again" {
   with_server(() => {
     set_disk_fault(:full)

@@ -11,19 +11,18 @@ pub shared port Waits = Desk {
   begin,
   ending,
   end,
-  announce,
-  clearing,
+  tell,
+  news,
   answer_waiter,
   abandon,
   abandoned_ids,
   finish,
 }
 
-type Wait {
-  deadline: MonotonicTime,
-  ending: Ending? = none,
-  clearing: Status? = none,  // set once a feed has seen the item clear
-}
+// What leaves a submitter with nothing to wait for.
+pub type News = cleared(Status) | submit_failed
+
+type Wait { deadline: MonotonicTime, ending: Ending? = none, news: News? = none }
 
 pub type Desk {
   waits: Map<ItemId, Wait> = Map(),
@@ -56,36 +55,35 @@ fn Desk.begin(edit self, id: ItemId, deadline: MonotonicTime) -> Ticket? {
 }
 
 // Says why the item's wait is over, if it is. A deadline counts from the moment that it passes,
-// even if the submitter's task is still held up by the disk.
+// even if the submitter's task hasn't run since.
 fn Desk.ending(self, id: ItemId) -> Ending? {
   wait = try @waits.get(id)
   wait.ending else if Clock.monotonic() >= wait.deadline { :timeout } else { none }
 }
 
-// Ends a wait, and returns why it ended, which is an earlier reason if it had one.
-fn Desk.end(edit self, id: ItemId, reason: Ending) -> Ending {
+// Ends a wait, unless it has already ended for another reason.
+fn Desk.end(edit self, id: ItemId, reason: Ending) {
   first = @ending(id) else reason
-  if edit @waits.get(id) is some(wait) { wait.ending = first }
-  first
+  edit wait = @waits.get(id) else return
+  wait.ending = first
 }
 
-// Wakes the item's submitter, if it has one and the item has cleared.
-fn Desk.announce(edit self, status: Status) {
-  if status.grade is none { return }
-  edit wait = @waits.get(status.id) else return
-  wait.clearing = status
-  @queue.wake(status.id, 1)
+// Wakes the item's submitter, if it has one.
+fn Desk.tell(edit self, id: ItemId, news: News) {
+  edit wait = @waits.get(id) else return
+  wait.news = news
+  @queue.wake(id, 1)
 }
 
-fn Desk.clearing(self, id: ItemId) -> Status? { @waits.get(id)?.clearing }
+fn Desk.news(self, id: ItemId) -> News? { @waits.get(id)?.news }
 
 fn Desk.answer_waiter(edit self, id: ItemId, query: waiters.Query) -> waiters.Reply {
-  available: Size = if @clearing(id) is none { 0 } else { 1 }
+  available: Size = if @news(id) is none { 0 } else { 1 }
   @queue.answer(query, _ => available)
 }
 
 fn Desk.abandon(edit self, id: ItemId) {
-  _ = @end(id, :interrupted)
+  @end(id, :interrupted)
   @abandoned.add(id)
 }
 
