@@ -15,3 +15,17 @@
 4. A sequence number counts once for an item, however often it's sent.
 5. An addendum that comes after its item has cleared is listed as late.
 6. Whatever the server has told a client is still true after a crash or a power cut.
+
+## Other rules that a user would notice
+- A wait is counted from when the server reads the `SUBMIT`, on a clock that a change of the date doesn't move. An addendum that's read at the deadline or after it is late.
+- A hang-up counts from when it reaches the server. Closing just the sending side is a hang-up too, though that submitter is still told how its item cleared.
+- A connection's requests are carried out one at a time, so those behind a `SUBMIT` wait for it. To wait for several items at once, use a connection for each.
+- An item that expects no addenda clears at once, at full grade.
+- An item's name can never be used again, and names that differ in case are different items.
+- Overflow is judged as each addendum arrives. A refused one doesn't count as received, so its number can be sent again.
+- After an item clears, every well-formed addendum for it is logged as late, even one whose number it never expected.
+- If a wait ends while the disk is failing, the submitter gets `ERR unsure`. `STATUS` says `WAITING` until the disk recovers, and the item then clears downgraded. No addendum is applied meanwhile.
+- If an item's last addendum gets `ERR unsure` but was saved, the submitter hears of the full grade when the feed sends it again, or else when its wait ends.
+- A list that's cut short has no `END` line.
+- A connection that's silent for an hour is closed, unless it's waiting for an item.
+- Nothing is ever removed, and all records are also held in memory. When that's short, submissions and addenda get `ERR unavailable`, but waits still end.
