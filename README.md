@@ -5,7 +5,7 @@ A TCP server where a submitter waits for a purchase item's addenda. If they all 
     stet build
     tmp/main --listen 127.0.0.1:7000 --data data
 
-There's no sign-in, so listen only where everyone who can connect is trusted. SIGTERM stops the server.
+There's no sign-in, so listen only where everyone who can connect is trusted. SIGTERM stops the server. Stop it that way before an upgrade, since after a crash only the same build will open the data.
 
 ## The protocol
 A request is one line of words, and any connection may send any request. Amounts are whole cents, which may be negative. With a submitter, a feed and an operator connected, as by `nc 127.0.0.1 7000`:
@@ -17,7 +17,7 @@ A request is one line of words, and any connection may send any request. Amounts
     feed>      ADD po-1 2 -75
     feed<      LATE
     operator>  LIST LATE
-    operator<  LATE po-1 2 -75 unapplied 2027-01-07T09:01:30.250Z
+    operator<  LATE po-1 2 -75 unapplied 2027-01-07T09:01:30.250134Z
     operator<  END 1
 
 | Request | Reply |
