@@ -6,9 +6,9 @@ import ./item { Cents, Count, Ending, Grade, Item, ItemId, Receipt, Sequence }
 import ./refusal { Refusal }
 
 pub type Book {
-  items: Map<ItemId, Item> = Map(),
-  cleared: List<ItemId> = [],  // in the order that they cleared
-  late: List<LateArrival> = [],
+  pub readonly items: Map<ItemId, Item> = Map(),
+  pub readonly cleared: List<ItemId> = [],  // in the order that they cleared
+  pub readonly late: List<LateArrival> = [],
 }
   // **Clearing once.** Each cleared item is on the list exactly once, and nothing else is on it.
   claim every id, item in @items {
@@ -41,9 +41,21 @@ pub data Status { id: ItemId, grade: Grade?, total: Cents, applied: Size, expect
 
 pub fn Book.new() -> Book { Book {} }
 
+// Every item but this one is as it was before, and no other has been added.
+pub spec fn Book.keeps_other_items(self, before: Book, id: ItemId) -> Bool {
+  every other: ItemId {
+    other == id or identical(@items.get(other), before.items.get(other))
+  }
+}
+
 pub fn Book.submit(edit self, id: ItemId, base: Cents, expected: Count) {
-  claim fails == (old @items).has(id)
-  claim if succeeds { identical(@items[id], Item(base, expected)) }
+  claim if (old @items).has(id) {
+    fails :exists and identical(self, old self)
+  } else {
+    succeeds and identical(@items[id], Item(base, expected))
+  }
+
+  claim @keeps_other_items(old self, id) and @late == old @late
 
   if @items.has(id) { fail Refusal.exists }
   item = Item(base, expected)
@@ -91,10 +103,14 @@ pub fn Book.post(edit self, addendum: Addendum, ending: Ending?, now: Moment) ->
 }
 
 pub fn Book.end_wait(edit self, id: ItemId, ending: Ending) {
-  claim succeeds == (old @items).has(id)
-  claim if succeeds {
-    @items[id].grade == ((old @items)[id].grade else :downgraded(ending))
+  // The item clears with the addenda that it has, unless it has cleared already.
+  claim if (old @items).get(id) is some(was) {
+    succeeds and @items[id].is_ended_from(was, ending)
+  } else {
+    fails :unknown_item and identical(self, old self)
   }
+
+  claim @keeps_other_items(old self, id) and @late == old @late
 
   edit item = @items.get(id) else fail Refusal.unknown_item
   if item.is_cleared() { return }

@@ -91,6 +91,15 @@ pub fn Item.receive(edit self, sequence: Sequence, cents: Cents) -> Receipt {
   :applied
 }
 
+// This is the item `before`, as it stands once its wait is over. Only a missing grade is filled in.
+pub spec fn Item.is_ended_from(self, before: Item, ending: Ending) -> Bool {
+  @grade == (before.grade else :downgraded(ending))
+    and @base == before.base
+    and @expected == before.expected
+    and @total == before.total
+    and identical(@addenda, before.addenda)
+}
+
 // Clears the item with what it has, unless it has cleared already.
 pub fn Item.end_wait(edit self, ending: Ending) {
   claim @grade == (old @grade else :downgraded(ending))
