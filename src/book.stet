@@ -63,29 +63,84 @@ pub fn Book.submit(edit self, id: ItemId, base: Cents, expected: Count) {
   @items[id] = item
 }
 
+// An addendum is late if its item has cleared, or if `ending` says that the item's wait is over.
+pub spec fn Book.is_late(self, addendum: Addendum, ending: Ending?) -> Bool {
+  @items.get(addendum.id) is some(item) and (item.grade is not none or ending is not none)
+}
+
+// These are the only reasons to refuse an addendum.
+pub spec fn Book.refusal_of(self, addendum: Addendum, ending: Ending?) -> Refusal? {
+  item = @items.get(addendum.id) else return :unknown_item
+  if @is_late(addendum, ending) { return none }
+  if not (1 <= addendum.sequence <= item.expected) { return :bad_sequence }
+  if item.addenda.get(addendum.sequence) is some(earlier) {
+    return if earlier == addendum.cents { none } else { :conflict }
+  }
+
+  if Int.min_value() <= item.total + addendum.cents <= Int.max_value() { none } else { :overflow }
+}
+
+// The receipt for an addendum that isn't refused.
+pub spec fn Book.receipt_for(self, addendum: Addendum, ending: Ending?) -> Receipt {
+  if @is_late(addendum, ending) { return :late }
+  if @has_in_total(addendum) { :duplicate } else { :applied }
+}
+
+pub spec fn Book.has_in_total(self, addendum: Addendum) -> Bool {
+  @items.get(addendum.id) is some(item) and item.addenda.get(addendum.sequence) == addendum.cents
+}
+
+// The addendum's item has gained it and nothing else, and hasn't been downgraded.
+pub spec fn Book.has_applied(self, before: Book, addendum: Addendum) -> Bool {
+  was = before.items.get(addendum.id) else return false
+  item = @items.get(addendum.id) else return false
+  @has_in_total(addendum)
+    and item.total == was.total + addendum.cents
+    and item.base == was.base
+    and item.expected == was.expected
+    and item.grade is not some(:downgraded(_))
+    and @late == before.late
+    and every other: Sequence {
+      other == addendum.sequence or item.addenda.get(other) == was.addenda.get(other)
+    }
+}
+
+// The addendum is at the end of the late list, and its item has cleared with what it had before.
+pub spec fn Book.has_logged(
+  self,
+  before: Book,
+  addendum: Addendum,
+  ending: Ending?,
+  now: Moment,
+) -> Bool {
+  was = before.items.get(addendum.id) else return false
+  item = @items.get(addendum.id) else return false
+  arrival = LateArrival { addendum, is_repeat: before.has_in_total(addendum), at: now }
+  @late == before.late + [arrival]
+    and if ending is some(reason) { item.is_ended_from(was, reason) } else { identical(item, was) }
+}
+
 // `ending` is set if the item's wait is over. The book may not have heard that yet, and then the
 // item clears first, so that the addendum is late.
 pub fn Book.post(edit self, addendum: Addendum, ending: Ending?, now: Moment) -> Receipt {
-  // **Late addenda.** An addendum is late exactly when its item has cleared or its wait is over.
-  // It's then logged, and adds nothing to the item.
-  spec before = (old @items).get(addendum.id)
-  spec is_late = before is some(was) and (was.grade is not none or ending is not none)
-  claim (succeeds and result == :late) == is_late
-  claim if is_late {
-    @late.size == old @late.size + 1
-      and @late.last()?.addendum == addendum
-      and @items[addendum.id].grade is not none
-      and identical(@items[addendum.id].addenda, (old @items)[addendum.id].addenda)
+  claim if (old self).refusal_of(addendum, ending) is some(refusal) {
+    fails refusal and identical(self, old self)
   } else {
-    @late == old @late
+    succeeds and result == (old self).receipt_for(addendum, ending)
   }
 
-  // An addendum is in its own item if the feed is told that it was applied, and reaches no other.
-  claim if succeeds and result is :applied | :duplicate {
-    @items[addendum.id].addenda.get(addendum.sequence) == addendum.cents
+  claim if succeeds and result is :applied { @has_applied(old self, addendum) }
+  claim if succeeds and result is :duplicate { identical(self, old self) }
+  claim if succeeds and result is :late { @has_logged(old self, addendum, ending, now) }
+  claim @keeps_other_items(old self, addendum.id)
+
+  // **Late addenda.** Nothing is added to an item that has cleared or whose wait is over.
+  claim if (old @items).get(addendum.id) is some(was) and (was.is_cleared() or ending is not none) {
+    @items[addendum.id].is_cleared() and identical(@items[addendum.id].addenda, was.addenda)
   }
 
-  claim every id, item in old @items { id == addendum.id or identical(@items[id], item) }
+  // A feed is never told that an addendum counted when it didn't.
+  claim if succeeds and result is :applied | :duplicate { @has_in_total(addendum) }
 
   if ending is some(reason) { @end_wait(addendum.id, reason) }
   edit item = @items.get(addendum.id) else fail Refusal.unknown_item
