@@ -1,5 +1,7 @@
 // The book is everything that the server saves. Nothing here waits or reads a clock, so running the
 // logged commands again after a restart gives the same book.
+must only panic explicitly
+
 import bytes { Bytes }
 import server/state_machine
 import ./item { Cents, Count, Ending, Grade, Item, ItemId, Receipt, Sequence }
@@ -39,7 +41,11 @@ pub data LateArrival { addendum: Addendum, is_repeat: Bool, at: Moment }
 // What clients are told about an item.
 pub data Status { id: ItemId, grade: Grade?, total: Cents, applied: Size, expected: Count }
 
-pub fn Book.new() -> Book { Book {} }
+pub fn Book.new() -> Book {
+  claim result.items.size == 0 and result.late.size == 0
+
+  Book {}
+}
 
 // Every item but this one is as it was before, and no other has been added.
 pub spec fn Book.keeps_other_items(self, before: Book, id: ItemId) -> Bool {
@@ -173,7 +179,19 @@ pub fn Book.end_wait(edit self, id: ItemId, ending: Ending) {
   @cleared.push(id)
 }
 
+// The status has this item's own grade, total and counts.
+pub spec fn Book.is_status_of(self, id: ItemId, status: Status) -> Bool {
+  item = @items.get(id) else return false
+  status.id == id
+    and status.grade == item.grade
+    and status.total == item.total
+    and status.applied == item.addenda.size
+    and status.expected == item.expected
+}
+
 pub fn Book.status(self, id: ItemId) -> Status? {
+  claim if result is some(status) { @is_status_of(id, status) } else { not @items.has(id) }
+
   item = try @items.get(id)
   Status {
     id,
@@ -185,14 +203,33 @@ pub fn Book.status(self, id: ItemId) -> Status? {
 }
 
 pub fn Book.waiting_ids(self) -> List<ItemId> {
+  claim every id: ItemId {
+    result.has(id) == (@items.get(id) is some(item) and item.grade is none)
+  }
+
   @items.filter_map((id, item) => if item.is_cleared() { none } else { id })
 }
 
+// A page has the rows from `skip` on, in order, and is only short of `limit` at the list's end.
+pub spec fn Book.is_cleared_page(self, skip: Size, limit: Size, rows: [Status]) -> Bool {
+  rows.size == min(limit, max(@cleared.size - skip, 0))
+    and every at, status in rows { @is_status_of(@cleared[skip + at], status) }
+}
+
+pub spec fn Book.is_late_page(self, skip: Size, limit: Size, rows: [LateArrival]) -> Bool {
+  rows.size == min(limit, max(@late.size - skip, 0))
+    and every at, arrival in rows { arrival == @late[skip + at] }
+}
+
 pub fn Book.cleared_page(self, skip: Size, limit: Size) -> List<Status> {
+  claim @is_cleared_page(skip, limit, result)
+
   page(@cleared, skip, limit).map(id => @status(id) else panic("items are never removed"))
 }
 
 pub fn Book.late_page(self, skip: Size, limit: Size) -> List<LateArrival> {
+  claim @is_late_page(skip, limit, result)
+
   copy page(@late, skip, limit)
 }
 
