@@ -3,7 +3,7 @@ import bytes { Bytes }
 import error
 import server/state_machine
 import ./book { Addendum, Book, LateArrival, Status }
-import ./item { Cents, Count, Ending, ItemId, Receipt }
+import ./item { Cents, Count, Ending, Item, ItemId, Receipt }
 import ./refusal { Refusal }
 
 pub type Command =
@@ -45,7 +45,61 @@ pub fn run(folder: Path, serve: concurrent fn() fails error.Error) {
 // An item that was let in can still clear when memory is short.
 fn may_grow(command: Command) -> Bool { command is not :end_wait(_, _) }
 
+spec fn Command.item_id(self) -> ItemId {
+  match self {
+    :submit(id, _, _) | :end_wait(id, _) => id
+    :post(addendum, _, _) => addendum.id
+  }
+}
+
+// These are the only reasons to refuse a command.
+spec fn refusal_of(book: Book, command: Command) -> Refusal? {
+  match command {
+    :submit(id, _, _) => if book.items.has(id) { :exists } else { none }
+    :post(addendum, ending, _) => book.refusal_of(addendum, ending)
+    :end_wait(id, _) => if book.items.has(id) { none } else { :unknown_item }
+  }
+}
+
+// Every change to the saved book is a call of this, both while serving and when the log is
+// replayed.
 fn execute(edit book: Book, command: Command) -> Answer {
+  // The state machine rolls nothing back, so a refusal has to come before any change.
+  claim if refusal_of(old book, command) is some(refusal) {
+    fails refusal and identical(book, old book)
+  } else {
+    succeeds and book.is_status_of(command.item_id(), result.status)
+  }
+
+  claim if succeeds and command is :submit(id, base, expected) {
+    identical(book.items[id], Item(base, expected)) and book.late == old book.late
+  }
+
+  claim if succeeds and command is :end_wait(id, ending) {
+    book.items[id].is_ended_from((old book).items[id], ending) and book.late == old book.late
+  }
+
+  claim if succeeds and command is :post(addendum, ending, now) {
+    receipt = (old book).receipt_for(addendum, ending)
+    result.receipt == receipt and match receipt {
+      :applied => book.has_applied(old book, addendum)
+      :duplicate => identical(book, old book)
+      :late => book.has_logged(old book, addendum, ending, now)
+    }
+  }
+
+  claim book.keeps_other_items(old book, command.item_id())
+
+  // No command alters an item that has cleared, or a line that an operator may have listed.
+  claim every id, item in old book.items {
+    item.grade is none or identical(book.items.get(id), item)
+  }
+
+  claim book.cleared.starts_with(old book.cleared) and book.late.starts_with(old book.late)
+
+  // A panic here would end the server, and end it again whenever the log was replayed.
+  claim never panics
+
   match command {
     :submit(id, base, expected) => {
       book.submit(id, base, expected)
@@ -67,6 +121,16 @@ fn status_after(book: Book, id: ItemId) -> Status {
 }
 
 fn look_up(book: Book, query: Query) -> Found {
+  claim match query {
+    :status(id) => result is :status(found)
+      and if found is some(status) { book.is_status_of(id, status) } else { not book.items.has(id) }
+    :waiting => result is :ids(ids) and ids == book.waiting_ids()
+    :cleared(skip) => result is :statuses(rows) and book.is_cleared_page(skip, page_size, rows)
+    :late(skip) => result is :arrivals(rows) and book.is_late_page(skip, page_size, rows)
+  }
+
+  claim never panics
+
   match query {
     :status(id) => :status(book.status(id))
     :waiting => :ids(book.waiting_ids())
