@@ -139,35 +139,86 @@ fn look_up(book: Book, query: Query) -> Found {
   }
 }
 
+// The functions below pass on just what they're given and told, and add no refusals of their own.
+fn save(command: Command) -> Answer {
+  claim state_machine.execute.calls.size == 1
+  claim if fails { state_machine.execute failed _ }
+  claim every state_machine.execute<Book, Command, Query, Answer>(_, sent) returned answer {
+    succeeds and sent == command and result == answer
+  }
+
+  state_machine.execute(Engine, command)
+}
+
+fn ask(query: Query) -> Found {
+  claim state_machine.look_up.calls.size == 1
+  claim if fails { state_machine.look_up failed _ }
+  claim every state_machine.look_up<Book, Command, Query, Answer, Refusal, Found>(
+    _, asked,
+  ) returned found {
+    succeeds and asked == query and result == found
+  }
+
+  state_machine.look_up(Engine, query)
+}
+
 pub fn submit(id: ItemId, base: Cents, expected: Count) -> Status {
-  state_machine.execute(Engine, :submit(id, base, expected)).status
+  claim before save(command) { command == :submit(id, base, expected) }
+  claim if succeeds { last save returned answer and result == answer.status } else { save failed _ }
+
+  save(:submit(id, base, expected)).status
 }
 
 pub fn post(addendum: Addendum, ending: Ending?) -> (Receipt, Status) {
-  answer = state_machine.execute(Engine, :post(addendum, ending, Clock.now()))
+  claim before save(command) {
+    last Clock.now returned now and command == :post(addendum, ending, now)
+  }
+
+  claim if succeeds {
+    last save returned answer and answer == Answer { receipt: result.0, status: result.1 }
+  } else {
+    save failed _
+  }
+
+  answer = save(:post(addendum, ending, Clock.now()))
   (answer.receipt else panic("a post has a receipt"), answer.status)
 }
 
 pub fn end_wait(id: ItemId, ending: Ending) -> Status {
-  state_machine.execute(Engine, :end_wait(id, ending)).status
+  claim before save(command) { command == :end_wait(id, ending) }
+  claim if succeeds { last save returned answer and result == answer.status } else { save failed _ }
+
+  save(:end_wait(id, ending)).status
 }
 
 pub fn status(id: ItemId) -> Status {
-  :status(found) = state_machine.look_up(Engine, :status(id)) else panic("expected a status")
+  claim if succeeds {
+    ask(:status(id)) returned :status(some(result))
+  } else {
+    ask failed _ or ask(:status(id)) returned :status(none)
+  }
+
+  :status(found) = ask(:status(id)) else panic("expected a status")
   found else fail Refusal.unknown_item
 }
 
 pub fn waiting_ids() -> List<ItemId> {
-  :ids(ids) = state_machine.look_up(Engine, :waiting) else panic("expected ids")
+  claim if succeeds { ask(:waiting) returned :ids(result) } else { ask failed _ }
+
+  :ids(ids) = ask(:waiting) else panic("expected ids")
   ids
 }
 
 pub fn cleared_page(skip: Size) -> List<Status> {
-  :statuses(page) = state_machine.look_up(Engine, :cleared(skip)) else panic("expected statuses")
+  claim if succeeds { ask(:cleared(skip)) returned :statuses(result) } else { ask failed _ }
+
+  :statuses(page) = ask(:cleared(skip)) else panic("expected statuses")
   page
 }
 
 pub fn late_page(skip: Size) -> List<LateArrival> {
-  :arrivals(page) = state_machine.look_up(Engine, :late(skip)) else panic("expected arrivals")
+  claim if succeeds { ask(:late(skip)) returned :arrivals(result) } else { ask failed _ }
+
+  :arrivals(page) = ask(:late(skip)) else panic("expected arrivals")
   page
 }
