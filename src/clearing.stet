@@ -21,6 +21,13 @@ pub fn Submitter.submit_and_wait(
   edit connection: listener.Connection,
   submission: Submission,
 ) -> Status {
+  // The item is saved as it was sent, and only once there's a wait for an addendum to be checked
+  // against.
+  claim before engine.submit(item_id, base, expected) {
+    (item_id, base, expected) == (submission.id, submission.base, submission.expected)
+      and Waits.begin(item_id) returned some(_)
+  }
+
   id = submission.id
   deadline = Clock.monotonic() + submission.wait
   ticket = Waits.begin(id, deadline) else fail Refusal.busy
@@ -99,6 +106,13 @@ fn ending_for(reason: listener.EndReason) -> Ending {
 }
 
 fn save_ending(id: ItemId) -> Status {
+  // An item is only downgraded once its wait is over, and for the reason that it ended.
+  claim before engine.end_wait(ended, reason) {
+    ended == id and last Waits.ending(id) returned some(reason)
+  }
+
+  claim if succeeds { engine.end_wait returned result }
+
   ending = Waits.ending(id) else panic("only a wait that has ended is saved")
   engine.end_wait(id, ending) catch error.Error(failure) {
     fail failure.as_partly_done()  // The item was submitted, and will still clear.
@@ -106,6 +120,19 @@ fn save_ending(id: ItemId) -> Status {
 }
 
 pub fn post(addendum: Addendum) -> Receipt {
+  // The book is always told whether the item's wait is over, and the feed gets the book's receipt.
+  claim before engine.post(posted, ending) {
+    posted == addendum and last Waits.ending(addendum.id) returned ending
+  }
+
+  claim if succeeds {
+    last engine.post returned (answer, _) and result == answer
+  } else {
+    engine.post failed _
+  }
+
+  claim engine.post.calls.size == 1
+
   (receipt, status) = engine.post(addendum, Waits.ending(addendum.id))
   announce(status)
   receipt

@@ -14,6 +14,13 @@ import ./engine { Engine }
 import ./talk
 import ./waits { Desk, Waits }
 
+// No other code can change the book, so nothing goes around the checks that these make on a wait.
+claim never uses state_machine.execute except [engine.submit, engine.post, engine.end_wait]
+claim never uses state_machine.call_all except [state_machine.execute, state_machine.look_up]
+claim never uses engine.submit except [clearing.Submitter.submit_and_wait]
+claim never uses engine.post except [clearing.post]
+claim never uses engine.end_wait except [clearing.save_ending]
+
 data Options is cli.Cli {
   listen: net.Address,  // where submitters, feeds and operators connect
   data: cli.File?,      // the folder that holds the records (data by default)

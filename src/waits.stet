@@ -3,6 +3,8 @@
 //
 // Every item that the book has as waiting has a Wait here. It stays until the item's clearing is on
 // disk, so a wait that has ended is known to have ended even while the disk refuses to say so.
+must only panic explicitly
+
 import server/waiters
 import ./book { Status }
 import ./item { Ending, ItemId }
@@ -29,9 +31,26 @@ pub type Desk {
   abandoned: Set<ItemId> = Set(),  // waits that have ended, and have no connection to save that
   queue: waiters.Waiters = waiters.Waiters.new(),
 }
+  // Until a wait is finished, its deadline never moves, and once it has ended it stays so, for the
+  // same reason. Otherwise an addendum could upgrade an item whose clearing isn't yet on disk.
+  claim every method except [finish] {
+    every id, was in old @waits {
+      @waits.get(id) is some(wait)
+        and wait.deadline == was.deadline
+        and (was.ending is none or wait.ending == was.ending)
+    }
+  }
+
+spec fn Desk.keeps_other_waits(self, before: Desk, id: ItemId) -> Bool {
+  every other: ItemId { other == id or @waits.get(other) == before.waits.get(other) }
+}
 
 // `left_waiting` has the items whose submitters were cut off when the server last stopped.
 pub fn Desk.new(left_waiting: [ItemId]) -> Desk {
+  claim every id in left_waiting {
+    result.waits.get(id)?.ending == :interrupted and result.abandoned.has(id)
+  }
+
   cut_off = Wait { deadline: MonotonicTime.distant_past(), ending: :interrupted }
   Desk { waits: Map.of(left_waiting, id => (id, cut_off)), abandoned: Set.of(left_waiting) }
 }
@@ -49,6 +68,14 @@ pub fn Ticket.finish(take self) {
 // Returns none if the item already has a wait. Call it before the item is saved, so that no
 // addendum can come before there's a wait to check and to wake.
 fn Desk.begin(edit self, id: ItemId, deadline: MonotonicTime) -> Ticket? {
+  claim if (old @waits).has(id) {
+    result is none and @waits.get(id) == (old @waits).get(id)
+  } else {
+    result is some(ticket) and ticket.id == id and @waits.get(id) == Wait { deadline }
+  }
+
+  claim @keeps_other_waits(old self, id)
+
   if @waits.has(id) { return none }
   @waits[id] = Wait { deadline }
   Ticket { id }
@@ -57,12 +84,26 @@ fn Desk.begin(edit self, id: ItemId, deadline: MonotonicTime) -> Ticket? {
 // Says why the item's wait is over, if it is. A deadline counts from the moment that it passes,
 // even if the submitter's task hasn't run since.
 fn Desk.ending(self, id: ItemId) -> Ending? {
+  claim if @waits.get(id) is some(open) and open.ending is none {
+    last Clock.monotonic returned now
+      and result == if now < open.deadline { none } else { :timeout }
+  } else {
+    result == @waits.get(id)?.ending
+  }
+
   wait = try @waits.get(id)
   wait.ending else if Clock.monotonic() >= wait.deadline { :timeout } else { none }
 }
 
 // Ends a wait, unless it has already ended for another reason.
 fn Desk.end(edit self, id: ItemId, reason: Ending) {
+  claim if (old @waits).get(id) is some(was) and was.ending is none {
+    last Clock.monotonic returned now
+      and @waits[id].ending == if now < was.deadline { reason } else { :timeout }
+  }
+
+  claim @keeps_other_waits(old self, id)
+
   first = @ending(id) else reason
   edit wait = @waits.get(id) else return
   wait.ending = first
@@ -70,6 +111,9 @@ fn Desk.end(edit self, id: ItemId, reason: Ending) {
 
 // Wakes the item's submitter, if it has one.
 fn Desk.tell(edit self, id: ItemId, news: News) {
+  claim if (old @waits).get(id) is some(was) { @waits.get(id) == Wait { ..was, news } }
+  claim @keeps_other_waits(old self, id)
+
   edit wait = @waits.get(id) else return
   wait.news = news
   @queue.wake(id, 1)
@@ -78,11 +122,16 @@ fn Desk.tell(edit self, id: ItemId, news: News) {
 fn Desk.news(self, id: ItemId) -> News? { @waits.get(id)?.news }
 
 fn Desk.answer_waiter(edit self, id: ItemId, query: waiters.Query) -> waiters.Reply {
+  claim identical(@waits, old @waits)
+
   available: Size = if @news(id) is none { 0 } else { 1 }
   @queue.answer(query, _ => available)
 }
 
 fn Desk.abandon(edit self, id: ItemId) {
+  claim if (old @waits).has(id) { @waits[id].ending is not none and @abandoned.has(id) }
+  claim @keeps_other_waits(old self, id)
+
   @end(id, :interrupted)
   @abandoned.add(id)
 }
@@ -90,6 +139,11 @@ fn Desk.abandon(edit self, id: ItemId) {
 fn Desk.abandoned_ids(self) -> List<ItemId> { @abandoned.keys() }
 
 fn Desk.finish(edit self, id: ItemId) {
+  claim not @waits.has(id) and @keeps_other_waits(old self, id)
+  claim every other: ItemId {
+    @abandoned.has(other) == (other != id and (old @abandoned).has(other))
+  }
+
   @waits.swap_remove(id)
   @abandoned.swap_remove(id)
 }
