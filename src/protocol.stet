@@ -61,6 +61,13 @@ fn parse_wait(word: Str) -> Duration {
 }
 
 pub fn status_line(status: Status) -> Text {
+  spec numbers = "{status.total} {status.applied}/{status.expected}"
+  claim if status.grade is none { result == "WAITING {status.id} {numbers}\n" }
+  claim if status.grade is some(:full) { result == "CLEARED {status.id} {numbers} full\n" }
+  claim if status.grade is some(:downgraded(why)) {
+    result == "CLEARED {status.id} {numbers} downgraded {why.name}\n"
+  }
+
   facts = "{status.id} {status.total} {status.applied}/{status.expected}"
   match status.grade {
     none => "WAITING {facts}\n"
@@ -70,6 +77,13 @@ pub fn status_line(status: Status) -> Text {
 }
 
 pub fn late_line(arrival: LateArrival) -> Text {
+  spec sent = "{arrival.addendum.id} {arrival.addendum.sequence} {arrival.addendum.cents}"
+  claim if arrival.is_repeat {
+    result == "LATE {sent} repeat {arrival.at}\n"
+  } else {
+    result == "LATE {sent} unapplied {arrival.at}\n"
+  }
+
   Addendum { id, sequence, cents } = arrival.addendum
   kind = if arrival.is_repeat { "repeat" } else { "unapplied" }
   "LATE {id} {sequence} {cents} {kind} {arrival.at}\n"

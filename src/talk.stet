@@ -37,7 +37,36 @@ pub fn handle_connection(edit connection: listener.Connection) {
   }
 }
 
+spec fn was_only_reply(line: Text) -> Bool {
+  listener.Connection.send.calls.size == 1 and listener.Connection.send(_, line.bytes) called
+}
+
 fn respond(edit connection: listener.Connection, edit submitter: Submitter, line: [u8]) {
+  // A request about one item is carried out as it was read, and its reply is that call's answer.
+  claim if succeeds and protocol.parse(line) returns :submit(submission) {
+    any Submitter.submit_and_wait(_, _, submitted) returned status {
+      submitted == submission and was_only_reply(protocol.status_line(status))
+    }
+  }
+
+  claim if succeeds and protocol.parse(line) returns :post(addendum) {
+    any clearing.post(posted) returned receipt {
+      posted == addendum and was_only_reply(protocol.receipt_line(receipt))
+    }
+  }
+
+  claim if succeeds and protocol.parse(line) returns :status(id) {
+    any engine.status(asked) returned status {
+      asked == id and was_only_reply(protocol.status_line(status))
+    }
+  }
+
+  // An addendum that can be read always gets as far as the book.
+  claim if protocol.parse(line) returns :post(addendum) {
+    clearing.post(addendum) called
+      and (succeeds or clearing.post failed _ or listener.Connection.send failed _)
+  }
+
   match protocol.parse(line) {
     :submit(submission) => {
       connection.flush()  // Earlier replies mustn't be held back for the whole wait.
