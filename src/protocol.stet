@@ -1,4 +1,6 @@
 // Reads requests and words replies. README.md describes the protocol.
+must only panic explicitly
+
 import ./book { Addendum, LateArrival, Status }
 import ./item { Cents, Count, ItemId, Receipt, Sequence }
 import ./refusal { Refusal }
@@ -15,6 +17,25 @@ pub type Request =
   | list_late(skip: Size)
 
 pub fn parse(line: [u8]) -> Request {
+  // A submission or an addendum that's within README.md's limits is accepted, with the numbers that
+  // were sent. The limits are written out, so that a change to a constant can't move them.
+  claim if line.utf8()?.words().list() is some(["SUBMIT", name, base_word, count_word, wait_word])
+      and ItemId.of(name) is some(id)
+      and base_word.to_int() is some(base)
+      and count_word.parse_digits(10) is some(expected)
+      and wait_word.parse_digits(10) is some(ms)
+      and expected <= 10_000
+      and ms <= 86_400_000 {
+    succeeds and result == :submit(Submission { id, base, expected, wait: Duration.from_ms(ms) })
+  }
+
+  claim if line.utf8()?.words().list() is some(["ADD", name, sequence_word, cents_word])
+      and ItemId.of(name) is some(id)
+      and sequence_word.parse_digits(10) is some(sequence)
+      and cents_word.to_int() is some(cents) {
+    succeeds and result == :post(Addendum { id, sequence, cents })
+  }
+
   text = line.utf8() else fail Refusal.unknown_command
   match text.words().list() {
     ["SUBMIT", id, base, expected, wait] => :submit(Submission {
