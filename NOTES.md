@@ -28,4 +28,5 @@
 - If an item's last addendum gets `ERR unsure` but was saved, the submitter hears of the full grade when the feed sends it again, or else when its wait ends.
 - A list that's cut short has no `END` line.
 - A connection that's silent for an hour is closed, unless it's waiting for an item.
+- A line has 30 seconds to arrive in full, or its connection is closed. A line that's cut short isn't carried out.
 - Nothing is ever removed, and all records are also held in memory. When that's short, submissions and addenda get `ERR unavailable`, but waits still end.

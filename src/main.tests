@@ -62,6 +62,57 @@ test "a line that isn't a command closes the connection, but a bad argument does
   })
 }
 
+test "a line may have 256 bytes, and no more" {
+  with_server(() => {
+    expect send("a", "STATUS po-1".pad_end(256) + "\n") == "ERR unknown_item\n"
+    expect send("a", "STATUS po-1".pad_end(257) + "\n") == "ERR line_too_long\n"
+  })
+}
+
+fn is_closed(connection: Str) -> Bool { write_bytes(connection, "", 1s).is_closed() }
+
+test "a connection may be silent for an hour, and is then closed" {
+  with_server(() => {
+    expect send("clerk", "SUBMIT po-1 1000 3 86400000\n") == ""
+    expect receive("feed") == ""
+    for sequence in 1..=2 {
+      wait(59m + 50s)
+      expect send("feed", "ADD po-1 {sequence} 5\n") == "APPLIED\n"
+    }
+
+    wait(1h + 10s)
+    expect is_closed("feed")
+  })
+}
+
+test "a submitter's wait doesn't count as silence, even with half a line behind it" {
+  with_server(() => {
+    expect send("clerk", "SUBMIT po-1 1000 1") == ""
+    expect send("clerk", " 7200000\nSTAT") == ""
+    wait(2h)
+    expect receive("clerk") == "CLEARED po-1 1000 0/1 downgraded timeout\n"
+    expect send("clerk", "US po-2\n") == "ERR unknown_item\n"
+  })
+}
+
+test "an addendum whose line is cut short isn't applied" {
+  with_server(() => {
+    expect send("clerk", "SUBMIT po-1 1000 1 600000\n") == ""
+    expect send("feed", "ADD po-1 1 25") == ""
+    if each(true, false) {
+      close("feed")
+    } else {
+      wait(25s)
+      expect not is_closed("feed")
+      wait(5s)
+      expect is_closed("feed")
+    }
+
+    expect send("again", "ADD po-1 1 2500\n") == "APPLIED\n"
+    expect receive("clerk") == "CLEARED po-1 3500 1/1 full\n"
+  })
+}
+
 test "a timeout keeps the addenda so far, and a later one is late" {
   with_server(() => {
     expect send("feed", "ADD po-1 1 250\n") == "ERR unknown_item\n"
