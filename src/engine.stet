@@ -43,7 +43,11 @@ pub fn run(folder: Path, serve: concurrent fn() fails error.Error) {
 }
 
 // An item that was let in can still clear when memory is short.
-fn may_grow(command: Command) -> Bool { command is not :end_wait(_, _) }
+fn may_grow(command: Command) -> Bool {
+  claim result == (command is :submit(_, _, _) | :post(_, _, _))
+
+  command is not :end_wait(_, _)
+}
 
 spec fn Command.item_id(self) -> ItemId {
   match self {
