@@ -256,6 +256,14 @@ pub Book is state_machine.InRows {
   }
 
   fn restore(edit self, row: SavedRow) {
+    claim if row is :item(id, item) {
+      identical(@items.get(id), item) and @keeps_other_items(old self, id) and @late == old @late
+    }
+
+    claim if row is :late(arrival) {
+      @late == old @late + [arrival] and identical(@items, old @items)
+    }
+
     match row {
       :item(id, item) => {
         if @items.has(id) { panic("a snapshot has each item once") }
