@@ -1,0 +1,170 @@
+// Plays generated sessions against the whole server, and compares all that it says with the model.
+import server/scenarios {
+  close, kill, power_loss, send_sigterm, start, wait, write_bytes, write_bytes_until,
+}
+import ./item { Cents, Ending }
+import ./main
+import ./model { Model, ModelItem, Name, Small }
+
+with scenarios
+
+// Few amounts, so that repeats are common, and some that overflow.
+table Amount | cents: Cents {
+  surcharge  | 250
+  correction | -75
+  largest    | Int.max_value()
+  smallest   | Int.min_value()
+}
+
+type Stop = kill | power_loss | sigterm
+
+type Action =
+  | submit(Name, Amount, Small)
+  | add(Name, List<(Small, Amount)>)
+  | hang_up(Name)
+  | outlast_waits
+  | restart(Stop)
+
+type Actions = List<Action> where it.size <= 12
+
+// This is longer than all the other actions of a session take together.
+const wait_time = 5m
+
+fn send(connection: Str, text: Str) -> Text {
+  write_bytes(connection, text, 200ms).bytes().utf8_lossy()
+}
+
+// The empty write opens the connection if it isn't open, since only an open one can be closed.
+fn disconnect(connection: Str) {
+  expect send(connection, "") == ""
+  close(connection)
+}
+
+fn line_for(item: ModelItem) -> Text {
+  facts = "{item.name.name} {item.total()} {item.applied.size}/{item.expected}"
+  if item.ending is some(ending) { return "CLEARED {facts} downgraded {ending.name}\n" }
+  if item.grade() is none { "WAITING {facts}\n" } else { "CLEARED {facts} full\n" }
+}
+
+// Each item's submitter has a connection that's named after the item.
+type Session {
+  model: Model = Model {},
+  waiting: List<Name> = [],  // the submitters that are connected, and have had no reply
+  listed: List<Text> = [],   // what LIST CLEARED last said
+}
+
+fn Session.end_waits(edit self, ending: Ending) {
+  for name in Name.all { _ = @model.take_step(:end_wait(name, ending)) }
+}
+
+fn Session.submit(edit self, name: Name, base: Cents, expected: Small) {
+  request = "SUBMIT {name.name} {base} {expected} {wait_time.ms()}\n"
+  if @model.take_step(:submit(name, base, expected)) == "exists" {
+    expect send("rival", request) == if @waiting.has(name) { "ERR busy\n" } else { "ERR exists\n" }
+  } else if expected == 0 {
+    expect send(name.name, request) == "CLEARED {name.name} {base} 0/0 full\n"
+  } else {
+    expect send(name.name, request) == ""
+    @waiting.push(name)
+  }
+}
+
+// The addenda are sent together, as a busy feed would send them.
+fn Session.add(edit self, name: Name, addenda: [(Small, Amount)]) {
+  var requests = "", replies = ""
+  for (sequence, amount) in addenda {
+    requests.add("ADD {name.name} {sequence} {amount.cents}\n")
+    answer = @model.take_step(:post(name, sequence, amount.cents, none))
+    is_receipt = answer is "applied" | "duplicate" | "late"
+    replies.add(if is_receipt { "{answer.upper_ascii()}\n" } else { "ERR {answer}\n" })
+  }
+
+  heard = write_bytes_until("feed", requests, 10s, reply => reply.bytes().size >= replies.size)
+  expect heard.bytes() == replies
+}
+
+fn Session.restart(edit self, stop: Stop) {
+  @end_waits(:interrupted)
+  match stop {
+    :kill => kill()
+    :power_loss => power_loss()
+    :sigterm => {
+      send_sigterm()
+      @check_submitters()
+    }
+  }
+
+  @waiting.clear()
+  start([])
+  for connection in ["a", "b", "rival", "feed", "operator"] { disconnect(connection) }
+}
+
+fn Session.act(edit self, action: Action) {
+  match action {
+    :submit(name, base, expected) => @submit(name, base.cents, expected)
+    :add(name, addenda) => @add(name, addenda)
+    :hang_up(name) => {
+      disconnect(name.name)
+      wait(10ms)
+      _ = @model.take_step(:end_wait(name, :hangup))
+      @waiting.retain(other => other != name)
+    }
+    :outlast_waits => {
+      wait(wait_time)
+      @end_waits(:timeout)
+    }
+    :restart(stop) => @restart(stop)
+  }
+}
+
+// A submitter hears nothing until its item clears, and then hears how it did.
+fn Session.check_submitters(edit self) {
+  for item in @model.items {
+    if not @waiting.has(item.name) { continue }
+    has_cleared = item.grade() is not none
+    expect send(item.name.name, "") == if has_cleared { line_for(item) } else { "" }
+    if has_cleared { @waiting.retain(name => name != item.name) }
+  }
+}
+
+fn list(name: Str) -> List<Text> {
+  var lines = send("operator", "LIST {name}\n").lines().map(line => "{line}\n")
+  end = lines.pop()
+  expect end == "END {lines.size}\n"
+  lines
+}
+
+fn Session.check_operator(edit self) {
+  for name in Name.all {
+    item = @model.items.first_where(each => each.name == name)
+    expect send("operator", "STATUS {name.name}\n")
+      == (item.map(line_for) else "ERR unknown_item\n")
+  }
+
+  // Items that clear at the same moment may be listed in either order, but then keep their places.
+  cleared = list("CLEARED")
+  expect cleared.starts_with(@listed)
+  expect cleared.sorted()
+    == @model.items.filter(item => item.grade() is not none).map(line_for).sorted()
+  @listed = cleared
+
+  late = @model.late.map(((addendum, is_repeat)) => {
+    kind = if is_repeat { "repeat" } else { "unapplied" }
+    "LATE {addendum.id} {addendum.sequence} {addendum.cents} {kind}"
+  })
+
+  expect list("LATE").map(line => copy line.cut_last(' ').0) == late
+}
+
+// A session begins with a waiting item, so that few of its actions are wasted on an empty book.
+test "the server tells everyone what the model does" (base: Amount, actions: Actions) {
+  scenarios.run(main.main, settings: ["--listen", "127.0.0.1:8090"], () => {
+    var session = Session {}
+    session.submit(:a, base.cents, 2)
+    for action in actions {
+      session.act(action)
+      session.check_submitters()
+      session.check_operator()
+    }
+  })
+}
