@@ -20,8 +20,8 @@ fn send(connection: Str, text: Str) -> Text {
 fn receive(connection: Str) -> Text { send(connection, "") }
 
 // Returns the lines of LIST LATE, without their times.
-fn late_arrivals() -> List<Text> {
-  send("operator", "LIST LATE\n").lines().map(line => line.cut_text(" 2027-").0)
+fn late_arrivals(skip: Size = 0) -> List<Text> {
+  send("operator", "LIST LATE {skip}\n").lines().map(line => line.cut_text(" 2027-").0)
 }
 
 test "an item that expects no addenda clears at once" {
@@ -37,6 +37,23 @@ test "an item clears downgraded when its wait runs out, and no sooner" {
     expect receive("clerk") == ""
     expect receive("clerk") == "CLEARED po-1 1250 0/2 downgraded timeout\n"
     expect send("clerk", "SUBMIT po-2 5 1 0\n") == "CLEARED po-2 5 0/1 downgraded timeout\n"
+  })
+}
+
+test "a wait lasts as long as was asked, to within 50 ms, however long that is" {
+  with_server(() => {
+    time = each(2s, 10m, 24h)
+    expect send("clerk", "SUBMIT po-1 1000 1 {time.ms()}\n") == ""  // This takes a second.
+    wait(time - 1100ms)
+    expect write_bytes("clerk", "", 50ms).bytes() == ""
+    expect write_bytes("clerk", "", 100ms).bytes() == "CLEARED po-1 1000 0/1 downgraded timeout\n"
+  })
+}
+
+test "names that differ in case are different items" {
+  with_server(() => {
+    expect send("clerk", "SUBMIT po-a 1 0 0\nSUBMIT PO-A 2 0 0\nSTATUS Po-a\nADD PO-a 1 1\n")
+      == "CLEARED po-a 1 0/0 full\nCLEARED PO-A 2 0/0 full\n" + "ERR unknown_item\n".repeat(2)
   })
 }
 
@@ -186,6 +203,19 @@ test "of feeds that post the same addendum at once, just one has it applied" {
   })
 }
 
+test "of clerks that submit the same item at once, just one waits for it" {
+  with_server(() => {
+    replies = simulate(
+      only: [],
+      () => tasks.map_index(3, i => send("clerk-{i}", "SUBMIT po-1 {i} 1 60000\n")),
+    )
+    expect replies.sorted() == ["", "ERR busy\n", "ERR busy\n"]
+    winner = replies.find("") else panic("one clerk has had no reply")
+    expect send("feed", "ADD po-1 1 250\n") == "APPLIED\n"
+    expect receive("clerk-{winner}") == "CLEARED po-1 {250 + winner} 1/1 full\n"
+  })
+}
+
 test "operators see items in the order they cleared, and late arrivals, after a restart too" {
   with_server(() => {
     expect send("a", "SUBMIT po-1 1000 2 60000\n") == ""
@@ -234,6 +264,20 @@ test "a list of several pages comes whole, from wherever it's asked to start" {
     }
 
     expect send("b", "LIST CLEARED {count + 1}\n") == "END 0\n"
+  })
+}
+
+test "a late list of several pages comes whole too" {
+  with_server(() => {
+    count = 2 * engine.page_size + 1
+    _ = send("a", "SUBMIT po-1 1 0 0\n")
+    requests = List.filled_by(count, i => "ADD po-1 {i} 5\n").join("")
+    _ = write_bytes_until("a", requests, 1m, reply => reply.bytes() == "LATE\n".repeat(count))
+
+    lines = List.filled_by(count, i => "LATE po-1 {i} 5 unapplied")
+    for skip in [0, 1, count] {
+      expect late_arrivals(skip) == lines[skip..] + ["END {count - skip}"]
+    }
   })
 }
 
@@ -291,6 +335,61 @@ test "a hang-up counts even while the submission is still being saved" {
   })
 }
 
+test "a last addendum that's in time earns the full grade, though the wait ends as it's saved" {
+  with_server(() => {
+    expect send("clerk", "SUBMIT po-1 1000 1 3000\n") == ""
+    set_disk_fault(:slow(3s))
+    expect send("feed", "ADD po-1 1 250\n") == ""
+    hangs_up = each(true, false)
+    if hangs_up { close("clerk") }
+
+    expect write_bytes("feed", "", 20s).bytes() == "APPLIED\n"
+    cleared = "CLEARED po-1 1250 1/1 full\n"
+    if not hangs_up { expect write_bytes("clerk", "", 20s).bytes() == cleared }
+    expect write_bytes("feed", "STATUS po-1\n", 20s).bytes() == cleared
+  })
+}
+
+test "a wait that a crash ended can't be upgraded, though the disk is full at the restart" {
+  with_server(() => {
+    expect send("clerk", "SUBMIT po-1 1000 1 86400000\n") == ""
+    kill()
+    set_disk_fault(:full)
+    start([])
+    wait(1m)
+    expect send("feed", "STATUS po-1\nADD po-1 1 250\nSUBMIT po-1 1000 1 60000\n")
+      == "WAITING po-1 1000 0/1\nERR unavailable\nERR busy\n"
+
+    set_disk_fault(:ok)
+    expect becomes_true(1m, () => send("feed", "ADD po-1 1 250\n") != "ERR unavailable\n")
+    expect send("feed", "STATUS po-1\n") == "CLEARED po-1 1000 0/1 downgraded interrupted\n"
+  })
+}
+
+test "a submitter hears of the full grade, though the feed was unsure of the last addendum" {
+  with_server(() => {
+    expect send("clerk", "SUBMIT po-1 1000 1 600000\n") == ""
+    set_disk_fault(:error)
+    expect write_bytes("feed", "ADD po-1 1 250\n", 1m).bytes() == "ERR unsure\n"
+    set_disk_fault(:ok)
+    wait(1m)
+
+    if each(true, false) { expect send("feed", "ADD po-1 1 250\n") == "LATE\n" } else { wait(9m) }
+    expect receive("clerk") == "CLEARED po-1 1250 1/1 full\n"
+  })
+}
+
+test "a submission that was unsure but saved clears, and can't be upgraded" {
+  with_server(() => {
+    set_disk_fault(:error)
+    expect write_bytes("clerk", "SUBMIT po-1 1000 1 600000\n", 1m).bytes() == "ERR unsure\n"
+    set_disk_fault(:ok)
+    wait(1m)
+    expect send("clerk", "STATUS po-1\nADD po-1 1 250\nSUBMIT po-1 1000 1 0\n")
+      == "CLEARED po-1 1000 0/1 downgraded interrupted\nLATE\nERR exists\n"
+  })
+}
+
 test "a submission that the disk refused can be sent again" {
   with_server(() => {
     set_disk_fault(:full)
@@ -306,6 +405,15 @@ test "a change of the date doesn't end a wait" {
     expect send("clerk", "SUBMIT po-1 1000 1 60000\n") == ""
     move_clock(2h)
     expect send("feed", "ADD po-1 1 250\n") == "APPLIED\n"
+  })
+}
+
+test "setting the date back doesn't lengthen a wait" {
+  with_server(() => {
+    expect send("clerk", "SUBMIT po-1 1000 1 60000\n") == ""
+    move_clock(-2h)
+    wait(1m)
+    expect send("feed", "ADD po-1 1 250\n") == "LATE\n"
   })
 }
 
