@@ -28,6 +28,14 @@ pub fn Submitter.submit_and_wait(
       and Waits.begin(item_id) returned some(_)
   }
 
+  // The submitter is told what the engine said, either to this task or to the one that woke it.
+  claim if succeeds {
+    save_ending(submission.id) returned result
+      or Waits.news(submission.id) returned some(:cleared(result))
+  } else {
+    Waits.begin(submission.id) returned none or engine.submit failed _ or engine.end_wait failed _
+  }
+
   id = submission.id
   deadline = Clock.monotonic() + submission.wait
   ticket = Waits.begin(id, deadline) else fail Refusal.busy
@@ -133,12 +141,18 @@ pub fn post(addendum: Addendum) -> Receipt {
 
   claim engine.post.calls.size == 1
 
+  // The item's submitter is told as soon as the book says that it has cleared.
+  claim after engine.post returned (_, after_post) { announce(after_post) called }
+
   (receipt, status) = engine.post(addendum, Waits.ending(addendum.id))
   announce(status)
   receipt
 }
 
 fn announce(status: Status) {
+  claim before Waits.tell(id, news) { id == status.id and news == :cleared(status) }
+  claim (Waits.tell called) == (status.grade is not none)
+
   if status.grade is not none { Waits.tell(status.id, :cleared(status)) }
 }
 
