@@ -61,7 +61,13 @@ fn respond(edit connection: listener.Connection, edit submitter: Submitter, line
     }
   }
 
-  // An addendum that can be read always gets as far as the book.
+  // Nothing here refuses a submission or an addendum that could be read.
+  claim if fails and protocol.parse(line) returns :submit(_) {
+    Submitter.submit_and_wait failed _
+      or listener.Connection.flush failed _
+      or listener.Connection.send failed _
+  }
+
   claim if protocol.parse(line) returns :post(addendum) {
     clearing.post(addendum) called
       and (succeeds or clearing.post failed _ or listener.Connection.send failed _)
