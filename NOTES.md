@@ -19,6 +19,7 @@
 ## Other rules that a user would notice
 - A wait is counted from when the server reads the `SUBMIT`, on a clock that a change of the date doesn't move. An addendum that's read at the deadline or after it is late.
 - A hang-up counts from when it reaches the server. Closing just the sending side is a hang-up too, though that submitter is still told how its item cleared.
+- A hang-up travels behind the requests that were sent ahead of it. The server reads 64 KB of those at once, and 4 MB once a wait has lasted 50 ms, unless memory is short. Behind more than that, a hang-up may go unseen, and the item can still get the full grade.
 - A connection's requests are carried out one at a time, so those behind a `SUBMIT` wait for it. To wait for several items at once, use a connection for each.
 - An item that expects no addenda clears at once, at full grade.
 - An item's name can never be used again, and names that differ in case are different items.

@@ -87,14 +87,7 @@ fn Submitter.wait(
     return none
   }
 
-  news = waiters.wait_in_queue(
-    edit connection,
-    [id],
-    max(deadline - Clock.monotonic(), 0s),
-    waiters.WaitOptions {},
-    query => Waits.answer_waiter(id, query),
-    _ => Waits.news(id),
-  ) catch reason {
+  news = wait_for_news(edit connection, id, deadline) catch reason {
     ending = ending_for(reason)
     @has_hung_up = ending is :hangup
     Waits.end(id, ending)
@@ -104,6 +97,39 @@ fn Submitter.wait(
   // Unless its deadline has passed, a wait only comes back empty if the server is stopping.
   if news is none { Waits.end(id, :interrupted) }
   news
+}
+
+// A hang-up can only be seen once all that was sent before it has been read, so a wait reads ahead
+// by a batch of some 100,000 submissions. Refilling that much for each of them would be slow, so it
+// starts only after a moment.
+const whole_batch = waiters.WaitOptions { read_ahead_bytes: 4 << 20 }
+const brief_wait = 50ms
+
+fn wait_for_news(
+  edit connection: listener.Connection,
+  id: ItemId,
+  deadline: MonotonicTime,
+) -> News? {
+  soon = min(deadline, Clock.monotonic() + brief_wait)
+  news = wait_in_queue(edit connection, id, soon, waiters.WaitOptions {})
+  if news is not none or soon == deadline { return news }
+  wait_in_queue(edit connection, id, deadline, whole_batch)
+}
+
+fn wait_in_queue(
+  edit connection: listener.Connection,
+  id: ItemId,
+  until: MonotonicTime,
+  options: waiters.WaitOptions,
+) -> News? {
+  waiters.wait_in_queue(
+    edit connection,
+    [id],
+    max(until - Clock.monotonic(), 0s),
+    options,
+    query => Waits.answer_waiter(id, query),
+    _ => Waits.news(id),
+  )
 }
 
 fn ending_for(reason: listener.EndReason) -> Ending {

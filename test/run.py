@@ -7,6 +7,7 @@ from harness import PORT, Client, command, start
 MAX_ADDENDA = 10_000
 MAX_CENTS = 2**63 - 1
 CLERKS = 300
+MAX_BATCH_BYTES = 4 << 20
 
 
 def check_largest_item():
@@ -39,10 +40,22 @@ def check_many_clerks():
             assert clerk.read() == f"CLEARED po-{i} {i + 5} 1/1 full"
 
 
+def check_hang_up_behind_a_batch():
+    """A hang-up only arrives once the server has read all that was sent before it."""
+    clerk, feed, request = Client(), Client(), "STATUS batch\n"
+    clerk.send("SUBMIT batch 3 1 600000")
+    feed.await_status("batch", "WAITING batch 3 0/1")
+    clerk.send((request * (MAX_BATCH_BYTES // len(request))).rstrip())
+    clerk.close()
+    feed.await_status("batch", "CLEARED batch 3 0/1 downgraded hangup")
+    assert feed.ask("ADD batch 1 5") == "LATE"
+
+
 server = start()
 try:
     check_largest_item()
     check_many_clerks()
+    check_hang_up_behind_a_batch()
     assert Client().ask("SUBMIT brief 7 1 50") == "CLEARED brief 7 0/1 downgraded timeout"
     assert subprocess.run(command(PORT + 1), timeout=60).returncode == 3, "the data isn't locked"
 
@@ -51,7 +64,7 @@ try:
     operator.await_status("cut-off", "WAITING cut-off 9 0/1")
     cleared = operator.list("CLEARED") + ["CLEARED cut-off 9 0/1 downgraded interrupted"]
     late = operator.list("LATE")
-    assert (len(cleared), len(late)) == (CLERKS + 3, CLERKS // 2)
+    assert (len(cleared), len(late)) == (CLERKS + 4, CLERKS // 2 + 1)
 
     # After a kill the server reads its log, and after a SIGTERM its snapshot.
     for stop, exit_code in [(subprocess.Popen.kill, -9), (subprocess.Popen.terminate, 0)]:
