@@ -46,12 +46,34 @@ An item's name is 1 to 64 printable ASCII characters. It may expect up to 10,000
 A request that gets any error but `unsure` has changed nothing.
 
 ## What's proved
-These hold for the records in the server's memory (src/item.stet and src/book.stet), whatever is submitted or posted.
-- Once an item has cleared, its grade, total and addenda never change, and it's on the list of cleared items exactly once.
+**The records.** These hold for every command that's run on the records in memory (src/item.stet, src/book.stet and `execute` in src/engine.stet).
+- Once an item has cleared, its grade, total and addenda never change, and it's on the list of cleared items exactly once. Both lists only grow at the end.
 - An item has the full grade exactly when every addendum that it expected was applied.
-- A total is exactly the base amount plus the applied addenda. An expected addendum that's new to a waiting item is applied, unless it would overflow the total, and then it's refused.
-- A repeated sequence number changes nothing in a waiting item.
-- An addendum for an item that has cleared, or whose wait is known to be over, is logged as late and isn't applied.
+- A total is exactly the base amount plus the applied addenda.
+- A submission is accepted unless its name has been used. An expected addendum that's new to a waiting item is applied, unless it would overflow the total, and then it's refused.
+- A refused command changes nothing, and nor does a repeated sequence number for a waiting item.
+- An addendum for an item that has cleared, or whose wait is known to be over, is logged as late and isn't applied. It's marked as a repeat exactly when that number and amount are in the total.
+- Ending a wait keeps the addenda so far. No command touches any item but its own.
+- A status has the item's own total, grade and counts. A page of either list has just the rows that were asked for, in order.
+- No command or query on the records can panic.
+
+**Waits.** These are in src/waits.stet, src/clearing.stet and src/main.stet.
+- A wait is over from the moment of its deadline. Once it's noted as ended, it stays ended for the same reason for as long as it's kept.
+- An item is only saved once its wait has begun. Every addendum reaches the records along with whether that wait is over, and an item is only downgraded when it is.
+
+**Requests and replies.** These are in src/protocol.stet, src/talk.stet and the rest of src/engine.stet.
+- A `SUBMIT` or an `ADD` whose name is valid and whose numbers are within the limits above is passed on with the numbers that were sent. Only the records, the state machine or the connection can then fail it, or for a `SUBMIT`, another wait for that name.
+- A successful `ADD` or `STATUS` is answered with the records' own answer. A `SUBMIT` is answered with the clearing that it saved or was woken with. The line for a status or a late arrival shows its own numbers and grade or kind.
+
+The proofs stop at the `state_machine` library: they cover what it's sent, and the functions that it's given to run, but not the call that hands it those functions. They also cover each step of a wait by itself, and not the order in which different connections take those steps.
 
 ## What's only tested
-Noticing a timeout, a hang-up or a shutdown, waking the submitter, reading requests, wording replies and lists, and bringing the records back after a restart. The tests compare the records with a plain model, and run the whole server with scripted peers, races, crashes, power cuts and a full or slow disk. test/run.py runs the built server on real sockets. An item's total and grade are also checked against its addenda whenever it's read from a snapshot.
+- Noticing a timeout, a hang-up or a shutdown, working out a deadline, waking the submitter, and keeping a wait until its clearing is on disk.
+- Which names are valid, refusing malformed requests, the wording of receipts and errors, joining a list's pages, and the limits on lines and silent connections.
+- Saving the records, and bringing them back after a restart.
+- What happens when memory is short. That just submissions and addenda count as growth is proved.
+
+The tests compare both the records and the whole server with a plain model, and run the server with scripted peers, races, crashes, power cuts and a full, failing or slow disk. test/run.py runs the built server on real sockets at its largest sizes, and test/memory.py fills its memory.
+
+## What's checked at run time
+An item's total and grade are checked against its addenda whenever it's read from a snapshot, and the server won't start from a snapshot that has an item twice.
