@@ -71,6 +71,16 @@ test "a hang-up ends the waits of the submissions that were sent ahead, too" {
   expect heard_by("feed") == ["LATE"]
 }
 
+test "a batch is carried out though its sender has gone, and can't be sent the replies" {
+  names = ["po-1", "po-2", "po-3", "po-4"]
+  requests = names.map(name => "SUBMIT {name} 1000 1 60000\n").join("")
+  leave = Step { after_ms: 100, action: each(test_peers.Action.close, :reset) }
+  play([peer("clerk", 100, requests, [leave]), peer("feed", 500, "ADD po-4 1 5\nLIST CLEARED\n")])
+
+  cleared = names.map(name => "CLEARED {name} 1000 0/1 downgraded hangup")
+  expect heard_by("feed") == ["LATE"] + cleared + ["END 4"]
+}
+
 fn clearings() -> List<Text> {
   Transcript.all().map(heard => heard.line).filter(line => line.starts_with("CLEARED "))
 }

@@ -51,11 +51,22 @@ def check_hang_up_behind_a_batch():
     assert feed.ask("ADD batch 1 5") == "LATE"
 
 
+def check_feed_that_leaves():
+    """It sends more than the server reads at a time, and closes without reading any reply."""
+    clerk, feed, operator, count = Client(), Client(), Client(), 1500
+    clerk.send(f"SUBMIT unread 0 {count} 30000")
+    operator.await_status("unread", f"WAITING unread 0 0/{count}")
+    feed.send("\n".join(f"ADD unread {i + 1} 1" for i in range(count)))
+    feed.close()
+    assert (reply := clerk.read()) == f"CLEARED unread {count} {count}/{count} full", reply
+
+
 server = start()
 try:
     check_largest_item()
     check_many_clerks()
     check_hang_up_behind_a_batch()
+    check_feed_that_leaves()
     assert Client().ask("SUBMIT brief 7 1 50") == "CLEARED brief 7 0/1 downgraded timeout"
     assert subprocess.run(command(PORT + 1), timeout=60).returncode == 3, "the data isn't locked"
 
@@ -64,7 +75,7 @@ try:
     operator.await_status("cut-off", "WAITING cut-off 9 0/1")
     cleared = operator.list("CLEARED") + ["CLEARED cut-off 9 0/1 downgraded interrupted"]
     late = operator.list("LATE")
-    assert (len(cleared), len(late)) == (CLERKS + 4, CLERKS // 2 + 1)
+    assert (len(cleared), len(late)) == (CLERKS + 5, CLERKS // 2 + 1)
 
     # After a kill the server reads its log, and after a SIGTERM its snapshot.
     for stop, exit_code in [(subprocess.Popen.kill, -9), (subprocess.Popen.terminate, 0)]:
