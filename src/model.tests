@@ -27,6 +27,12 @@ pub fn ModelItem.grade(self) -> Grade? {
   if @applied.size == @expected { :full } else { none }
 }
 
+pub fn line_for(item: ModelItem) -> Text {
+  facts = "{item.name.name} {item.total()} {item.applied.size}/{item.expected}"
+  if item.ending is some(ending) { return "CLEARED {facts} downgraded {ending.name}\n" }
+  if item.grade() is none { "WAITING {facts}\n" } else { "CLEARED {facts} full\n" }
+}
+
 pub data Model {
   items: List<ModelItem> = [],
   order: List<Name> = [],

@@ -4,6 +4,7 @@ import sim
 import system { FakeDisk, FakeEnv }
 import test_peers { Client, Step, send, with_peers }
 import ./main
+import ./model { Model, Name, Small, line_for }
 
 const port = 8090
 const run_time = 8s
@@ -79,6 +80,61 @@ test "a batch is carried out though its sender has gone, and can't be sent the r
 
   cleared = names.map(name => "CLEARED {name} 1000 0/1 downgraded hangup")
   expect heard_by("feed") == ["LATE"] + cleared + ["END 4"]
+}
+
+type Request = submit(Name, Small) | add(Name, Small) | status(Name) | list | malformed
+type Batch = List<Request> where it.size <= 12
+
+table Departure | action: test_peers.Action | after_ms: Int {
+  half_close    | :shutdown                 | 0
+  close_at_once | :close                    | 0
+  close_later   | :close                    | 100
+  reset         | :reset                    | 100
+}
+
+// Returns the request's line, and takes its steps for a client that won't stay for any wait.
+fn line_of(request: Request, edit model: Model) -> Text {
+  match request {
+    :submit(name, expected) => {
+      _ = model.take_step(:submit(name, 1000, expected))
+      _ = model.take_step(:end_wait(name, :hangup))
+      "SUBMIT {name.name} 1000 {expected} 60000\n"
+    }
+    :add(name, sequence) => {
+      _ = model.take_step(:post(name, sequence, 5, none))
+      "ADD {name.name} {sequence} 5\n"
+    }
+    :status(name) => "STATUS {name.name}\n"
+    :list => "LIST CLEARED\n"
+    :malformed => "ADD a\n"
+  }
+}
+
+test "however a client leaves, each of its whole requests is carried out once, and no other" (
+  batch: Batch,
+  departure: Departure,
+) {
+  var model = Model {}, requests = ""
+  for request in batch { requests.add(line_of(request, edit model)) }
+  requests.add(
+    each("SUBMIT cut 1 0 0", "HELO\nADD a 1 5\n", "ADD a 1 5".pad_end(257) + "\nADD a 1 5\n")
+  )
+
+  // The first item holds up the rest until the client has left.
+  leave = Step { after_ms: departure.after_ms, action: departure.action }
+  play([
+    peer("client", 100, "SUBMIT first 1 1 60000\n" + requests, [leave]),
+    peer("operator", 500, "LIST CLEARED\n"),
+    peer("auditor", 500, "LIST LATE\n"),
+  ])
+
+  cleared =
+    ["CLEARED first 1 0/1 downgraded hangup"] + model.items.map(item => copy line_for(item).trim())
+  expect heard_by("operator") == cleared + ["END {cleared.size}"]
+
+  late = model.late.map(((addendum, _)) => "LATE {addendum.id} {addendum.sequence} 5")
+  expect heard_by("auditor").map(line => copy line.cut_text(" unapplied ").0)
+    == late + ["END {late.size}"]
 }
 
 fn clearings() -> List<Text> {

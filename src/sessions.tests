@@ -4,7 +4,7 @@ import server/scenarios {
 }
 import ./item { Cents, Ending }
 import ./main
-import ./model { Model, ModelItem, Name, Small }
+import ./model { Model, Name, Small, line_for }
 
 with scenarios
 
@@ -38,12 +38,6 @@ fn send(connection: Str, text: Str) -> Text {
 fn disconnect(connection: Str) {
   expect send(connection, "") == ""
   close(connection)
-}
-
-fn line_for(item: ModelItem) -> Text {
-  facts = "{item.name.name} {item.total()} {item.applied.size}/{item.expected}"
-  if item.ending is some(ending) { return "CLEARED {facts} downgraded {ending.name}\n" }
-  if item.grade() is none { "WAITING {facts}\n" } else { "CLEARED {facts} full\n" }
 }
 
 // Each item's submitter has a connection that's named after the item.
