@@ -4,6 +4,7 @@
 - **Can an addendum come before its item?** The spec only speaks of late ones. We refuse it with `ERR unknown_item`, keep nothing, and leave the feed to send it again.
 - **How are addenda numbered?** We take an item that expects n to expect the numbers 1 to n, in any order. Another number is refused, so that a stray addendum can't stand in for a missing one and earn a full grade.
 - **Does a wait outlast a restart?** We count a restart as a disconnect, so every waiting item clears downgraded, with the addenda that it had.
+- **What becomes of the requests that a client sent before it hung up?** We carry out all that reached the server, so each submission that expects addenda clears downgraded, and can't be sent again. We could instead drop those that hadn't begun.
 - **Is a repeat that comes after clearing "late"?** We log every arrival after clearing, as the spec says, and mark those that were already applied, so that nobody bills them again by hand.
 - **May a total be negative?** Corrections can lower an amount and the spec sets no floor, so we allow it.
 - **Who may submit, post and list?** The spec has no sign-in, so anyone who can reach the port may do all three.
@@ -27,6 +28,8 @@
 - After an item clears, every well-formed addendum for it is logged as late, even one whose number it never expected.
 - If a wait ends while the disk is failing, the submitter gets `ERR unsure`. `STATUS` says `WAITING` until the disk recovers, and the item then clears downgraded. No addendum is applied meanwhile.
 - If an item's last addendum gets `ERR unsure` but was saved, the submitter hears of the full grade when the feed sends it again, or else when its wait ends.
+- A client that closes without reading its replies can lose the end of a large batch, since its own system then stops sending. To be sure of a request, read its reply.
+- A client that reads none of its replies for a minute, while the server has more to send, is cut off. Its remaining requests aren't carried out.
 - A list that's cut short has no `END` line.
 - A connection that's silent for an hour is closed, unless it's waiting for an item.
 - A line has 30 seconds to arrive in full, or its connection is closed. A line that's cut short isn't carried out.

@@ -137,6 +137,18 @@ test "however a client leaves, each of its whole requests is carried out once, a
     == late + ["END {late.size}"]
 }
 
+test "a client that's cut off for not reading hasn't hung up, so its later items stay unsubmitted" {
+  stop_reading = Step { action: :limit_reads(0, 1000) }
+  requests = "ADD\n".repeat(10_000) + "SUBMIT po-1 1000 1 60000\n"
+  peers = [
+    peer("clerk", 100, "SUBMIT po-0 1 0 0\n", [stop_reading, send(0, requests)]),
+    peer("operator", 90_000, "STATUS po-1\n"),
+  ]
+
+  _ = with_peers(99s, [], peers, note_lines, () => main.main())
+  expect heard_by("operator") == ["ERR unknown_item"]
+}
+
 fn clearings() -> List<Text> {
   Transcript.all().map(heard => heard.line).filter(line => line.starts_with("CLEARED "))
 }

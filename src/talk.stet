@@ -1,9 +1,11 @@
 // Handles one connection: it reads each request, carries it out, and sends the reply.
 import error
 import net
+import tasks
 import server/listener
 import ./clearing { Submitter }
 import ./engine
+import ./hang_ups
 import ./protocol
 import ./refusal { Refusal }
 
@@ -18,13 +20,26 @@ pub const options: listener.Options = listener.Options {
 
 pub fn handle_connection(edit connection: listener.Connection) {
   var submitter = Submitter.new()
+  converse(edit connection, edit submitter) catch reason {
+    if reason is :aborted and hang_ups.has_arrived(connection.socket) {
+      carry_out_rest(edit connection, edit submitter)
+    }
+
+    fail reason
+  }
+}
+
+fn converse(edit connection: listener.Connection, edit submitter: Submitter) {
   loop {
     connection.mark_idle()  // A shutdown doesn't wait for a connection that is between requests.
     line = connection.read_line(max_line_size)
     respond(edit connection, edit submitter, line) catch e {
       match e {
         // The client may be speaking another protocol, so its later lines mustn't run as commands.
-        Refusal(:unknown_command) => return connection.send(protocol.refusal_line(:unknown_command))
+        Refusal(:unknown_command) => {
+          connection.send(protocol.refusal_line(:unknown_command)) catch _ {}
+          return
+        }
         Refusal(refusal) => connection.send(protocol.refusal_line(refusal))
         error.Error(failure) => {
           connection.send(
@@ -33,6 +48,21 @@ pub fn handle_connection(edit connection: listener.Connection) {
         }
         listener.EndReason(reason) => fail reason
       }
+    }
+  }
+}
+
+// Once a reply can't be sent, the listener reads no more lines. But what becomes of a request
+// mustn't depend on whether its sender stayed for the replies.
+fn carry_out_rest(edit connection: listener.Connection, edit submitter: Submitter) {
+  var input = copy connection.buffered()
+  hang_ups.read_rest(connection.socket, edit input)
+  end = input.find_last('\n') else return
+  for raw_line in input[..end].split('\n') {
+    line = raw_line.strip_suffix("\r") else raw_line
+    if line.size > max_line_size or not tasks.yield_now() { return }
+    respond(edit connection, edit submitter, line) catch e {
+      if e is Refusal(:unknown_command) { return }
     }
   }
 }
@@ -75,7 +105,11 @@ fn respond(edit connection: listener.Connection, edit submitter: Submitter, line
 
   match protocol.parse(line) {
     :submit(submission) => {
-      connection.flush()  // Earlier replies mustn't be held back for the whole wait.
+      // Earlier replies mustn't be held back for the whole wait.
+      connection.flush() catch reason {
+        if not hang_ups.has_arrived(connection.socket) { fail reason }
+      }
+
       status = submitter.submit_and_wait(edit connection, submission)
       connection.send(protocol.status_line(status))
     }
