@@ -192,6 +192,24 @@ test "a shutdown tells a waiting submitter how its item cleared" {
   })
 }
 
+test "a shutdown refuses the submissions that were queued, so they can be sent again" {
+  with_server(() => {
+    expect send("clerk", "SUBMIT po-1 1000 1 60000\nSUBMIT po-2 500 1 60000\nSUBMIT po-3 7 0 0\n")
+      == ""
+    send_sigterm()
+    expect receive("clerk").lines() == [
+      "CLEARED po-1 1000 0/1 downgraded interrupted",
+      "ERR unavailable",
+      "CLEARED po-3 7 0/0 full",
+    ]
+
+    start([])
+    expect send("again", "SUBMIT po-2 500 1 60000\n") == ""
+    expect send("feed", "ADD po-2 1 5\n") == "APPLIED\n"
+    expect receive("again") == "CLEARED po-2 505 1/1 full\n"
+  })
+}
+
 test "of feeds that post the same addendum at once, just one has it applied" {
   with_server(() => {
     expect send("clerk", "SUBMIT po-1 1000 2 60000\n") == ""
