@@ -5,6 +5,7 @@ import server/scenarios {
   becomes_true, checkpoint, close, kill, move_clock, power_loss, send_sigterm, set_disk_fault,
   start, wait, write_bytes, write_bytes_until,
 }
+import ./model { Small }
 
 with scenarios
 
@@ -207,6 +208,37 @@ test "a shutdown refuses the submissions that were queued, so they can be sent a
     expect send("again", "SUBMIT po-2 500 1 60000\n") == ""
     expect send("feed", "ADD po-2 1 5\n") == "APPLIED\n"
     expect receive("again") == "CLEARED po-2 505 1/1 full\n"
+  })
+}
+
+type Expectations = List<Small> where it.size <= 5
+
+test "a stop only downgrades an item whose wait had begun" (counts: Expectations, is_busy: Bool) {
+  with_server(() => {
+    ids = List.filled_by(counts.size, i => "po-{i}")
+    var requests = ""
+    for i, count in counts { requests.add("SUBMIT {ids[i]} 1000 {count} 60000\n") }
+
+    // The batch may be held up by a slow request, and not by a wait, when the stop comes.
+    if is_busy {
+      set_disk_fault(:slow(2s))
+      requests = "SUBMIT slow 1 0 0\n{requests}"
+    }
+
+    _ = send("clerk", requests)
+    waiting = if is_busy { none } else { counts.find_where(count => count > 0) }
+    set_disk_fault(:ok)
+    if each(true, false) { kill() } else { send_sigterm() }
+    start([])
+
+    downgraded =
+      send("operator", "LIST CLEARED\n").lines().filter(line => line.contains("downgraded"))
+    expect downgraded
+      == if waiting is some(i) {
+        ["CLEARED {ids[i]} 1000 0/{counts[i]} downgraded interrupted"]
+      } else {
+        []
+      }
   })
 }
 
