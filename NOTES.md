@@ -22,6 +22,8 @@
 - A hang-up counts from when it reaches the server. Closing just the sending side is a hang-up too, though that submitter is still told how its item cleared.
 - A hang-up travels behind the requests that were sent ahead of it. The server reads 64 KB of those at once, and 4 MB once a wait has lasted 50 ms, unless memory is short. Behind more than that, a hang-up may go unseen, and the item can still get the full grade.
 - A connection's requests are carried out one at a time, so those behind a `SUBMIT` wait for it. To wait for several items at once, use a connection for each.
+- Once the server is stopping, a submission that would have to wait gets `ERR unavailable`, even if it was sent earlier.
+- When memory is nearly used up, a wait with over 64 KB of requests behind it may be `interrupted`. Its connection then gets `ERR server_full`, and those requests aren't carried out.
 - An item that expects no addenda clears at once, at full grade.
 - An item's name can never be used again, and names that differ in case are different items.
 - Overflow is judged as each addendum arrives. A refused one doesn't count as received, so its number can be sent again.

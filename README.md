@@ -39,7 +39,7 @@ An item's name is 1 to 64 printable ASCII characters. It may expect up to 10,000
 | `conflict` | That sequence number was applied with another amount |
 | `overflow` | The addendum would overflow the total |
 | `bad_arguments`, `bad_item`, `bad_amount`, `bad_count`, `bad_wait`, `bad_sequence`, `bad_skip` | That part is malformed or out of range |
-| `unavailable` | The disk is full or failing, or memory is short. Try again later |
+| `unavailable` | The disk is full or failing, memory is short, or the server is stopping. Try again later |
 | `unsure` | The request may have taken effect. Send an `ADD` again, and follow a `SUBMIT` with `STATUS` |
 | `unknown_command`, `line_too_long`, `server_full` | The server then closes the connection. A line may have 256 bytes |
 
@@ -62,7 +62,7 @@ A request that gets any error but `unsure` has changed nothing.
 - An item is only saved once its wait has begun. Every addendum reaches the records along with whether that wait is over, and an item is only downgraded when it is.
 
 **Requests and replies.** These are in src/protocol.stet, src/talk.stet and the rest of src/engine.stet.
-- A `SUBMIT` or an `ADD` whose name is valid and whose numbers are within the limits above is passed on with the numbers that were sent. Only the records, the state machine or the connection can then fail it, or for a `SUBMIT`, another wait for that name.
+- A `SUBMIT` or an `ADD` whose name is valid and whose numbers are within the limits above is passed on with the numbers that were sent. Only the records, the state machine or the connection can then fail it, or for a `SUBMIT`, a shutdown or another wait for that name.
 - A successful `ADD` or `STATUS` is answered with the records' own answer. A `SUBMIT` is answered with the clearing that it saved or was woken with. The line for a status or a late arrival shows its own numbers and grade or kind.
 
 The proofs stop at the `state_machine` library: they cover what it's sent, and the functions that it's given to run, but not the call that hands it those functions. They also cover each step of a wait by itself, and not the order in which different connections take those steps.

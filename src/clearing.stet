@@ -10,8 +10,11 @@ import ./protocol { Submission }
 import ./refusal { Refusal }
 import ./waits { News, Waits }
 
-// A connection's next submissions may already have arrived when it hangs up, and they mustn't wait.
-pub type Submitter { has_hung_up: Bool = false }
+// What a connection's waits have found out. Its next submissions may already have arrived.
+pub type Submitter {
+  has_hung_up: Bool = false,                    // so they mustn't wait
+  pub readonly is_out_of_memory: Bool = false,  // so they can't, and mustn't be taken on
+}
 
 pub fn Submitter.new() -> Submitter { Submitter {} }
 
@@ -33,8 +36,16 @@ pub fn Submitter.submit_and_wait(
     save_ending(submission.id) returned result
       or Waits.news(submission.id) returned some(:cleared(result))
   } else {
-    Waits.begin(submission.id) returned none or engine.submit failed _ or engine.end_wait failed _
+    listener.is_draining returned true
+      or Waits.begin(submission.id) returned none
+      or engine.submit failed _
+      or engine.end_wait failed _
   }
+
+  // A downgrade is final, so a server that's stopping takes on no item that it would have to wait
+  // for.
+  would_wait = submission.expected > 0 and not @has_hung_up
+  if would_wait and listener.is_draining() { fail error.unavailable("the server is stopping") }
 
   id = submission.id
   deadline = Clock.monotonic() + submission.wait
@@ -90,6 +101,7 @@ fn Submitter.wait(
   news = wait_for_news(edit connection, id, deadline) catch reason {
     ending = ending_for(reason)
     @has_hung_up = ending is :hangup
+    @is_out_of_memory = reason is :full
     Waits.end(id, ending)
     return none
   }

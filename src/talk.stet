@@ -32,6 +32,7 @@ pub fn handle_connection(edit connection: listener.Connection) {
 fn converse(edit connection: listener.Connection, edit submitter: Submitter) {
   loop {
     connection.mark_idle()  // A shutdown doesn't wait for a connection that is between requests.
+    if submitter.is_out_of_memory { fail listener.EndReason.full }
     line = connection.read_line(max_line_size)
     respond(edit connection, edit submitter, line) catch e {
       match e {
