@@ -1,6 +1,9 @@
 #!/usr/bin/env python3
 """Runs the built server on real sockets and a real disk, at the largest sizes that it allows."""
+import os
+import signal
 import subprocess
+import time
 
 from harness import PORT, Client, command, start
 
@@ -61,12 +64,30 @@ def check_feed_that_leaves():
     assert (reply := clerk.read()) == f"CLEARED unread {count} {count}/{count} full", reply
 
 
+def check_hang_up_while_busy(server):
+    """The server comes back to find the feed's socket ready first, though the hang-up came first."""
+    clerk, feed = Client(), Client()
+    clerk.send("SUBMIT stalled 3 1 600000")
+    feed.await_status("stalled", "WAITING stalled 3 0/1")
+    server.send_signal(signal.SIGSTOP)  # as a long snapshot would hold it up
+    os.waitpid(server.pid, os.WUNTRACED)
+    feed.socket.sendall(b"ADD stalled")
+    clerk.close()
+    time.sleep(0.1)
+    feed.send(" 1 5")
+    time.sleep(0.1)
+    server.send_signal(signal.SIGCONT)
+    assert (reply := feed.read()) == "LATE", reply
+    assert feed.ask("STATUS stalled") == "CLEARED stalled 3 0/1 downgraded hangup"
+
+
 server = start()
 try:
     check_largest_item()
     check_many_clerks()
     check_hang_up_behind_a_batch()
     check_feed_that_leaves()
+    check_hang_up_while_busy(server)
     assert Client().ask("SUBMIT brief 7 1 50") == "CLEARED brief 7 0/1 downgraded timeout"
     assert subprocess.run(command(PORT + 1), timeout=60).returncode == 3, "the data isn't locked"
 
@@ -75,7 +96,7 @@ try:
     operator.await_status("cut-off", "WAITING cut-off 9 0/1")
     cleared = operator.list("CLEARED") + ["CLEARED cut-off 9 0/1 downgraded interrupted"]
     late = operator.list("LATE")
-    assert (len(cleared), len(late)) == (CLERKS + 5, CLERKS // 2 + 1)
+    assert (len(cleared), len(late)) == (CLERKS + 6, CLERKS // 2 + 2)
 
     # After a kill the server reads its log, and after a SIGTERM its snapshot.
     for stop, exit_code in [(subprocess.Popen.kill, -9), (subprocess.Popen.terminate, 0)]:
