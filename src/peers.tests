@@ -63,6 +63,27 @@ test "however a submitter hangs up, its item clears with what it had, and the re
   if hang_up is :shutdown { expect heard_by("clerk") == [cleared] }
 }
 
+test "no addendum counts after a hang-up, whichever connection the server turns to first" {
+  hang_up = each(test_peers.Action.close, :reset, :shutdown)
+  expected = each(1, 2)
+  queued = each("", "STATUS po-1\n")
+  addendum = "ADD po-1 1 250\n"
+  sent_early = each(0, 1, addendum.size - 1)
+
+  // These steps take no time, so the server only runs once they're all done.
+  play([
+    peer("clerk", 100, "SUBMIT po-1 1000 {expected} 60000\n"),
+    peer("feed", 100, "", [
+      send(each(20, 500), addendum[..sent_early]),
+      Step { ..send(0, queued), peer: "clerk" },
+      Step { action: hang_up, peer: "clerk" },
+      send(0, "{addendum[sent_early..]}STATUS po-1\n"),
+    ]),
+  ])
+
+  expect heard_by("feed") == ["LATE", "CLEARED po-1 1000 0/{expected} downgraded hangup"]
+}
+
 test "a hang-up ends the waits of the submissions that were sent ahead, too" {
   requests = "SUBMIT po-1 1 1 60000\nSUBMIT po-2 2 1 60000\nSUBMIT po-3 3 1 60000\n"
   clerk = peer("clerk", 100, requests, [Step { after_ms: each(0, 100), action: :shutdown }])
