@@ -5,6 +5,7 @@ import server/listener
 import server/waiters
 import ./book { Addendum, Status }
 import ./engine
+import ./hang_ups
 import ./item { Ending, ItemId, Receipt }
 import ./protocol { Submission }
 import ./refusal { Refusal }
@@ -49,7 +50,7 @@ pub fn Submitter.submit_and_wait(
 
   id = submission.id
   deadline = Clock.monotonic() + submission.wait
-  ticket = Waits.begin(id, deadline) else fail Refusal.busy
+  ticket = Waits.begin(id, deadline, connection.socket) else fail Refusal.busy
 
   // The wait starts before the item is on disk, so that a slow disk can't hide a hang-up.
   (news, saving) = tasks.all(() => @wait(edit connection, id, deadline), () => save(submission))
@@ -168,7 +169,9 @@ fn save_ending(id: ItemId) -> Status {
 pub fn post(addendum: Addendum) -> Receipt {
   // The book is always told whether the item's wait is over, and the feed gets the book's receipt.
   claim before engine.post(posted, ending) {
-    posted == addendum and last Waits.ending(addendum.id) returned ending
+    posted == addendum
+      and notice_hang_up(addendum.id) returned _
+      and last Waits.ending(addendum.id) returned ending
   }
 
   claim if succeeds {
@@ -182,9 +185,19 @@ pub fn post(addendum: Addendum) -> Receipt {
   // The item's submitter is told as soon as the book says that it has cleared.
   claim after engine.post returned (_, after_post) { announce(after_post) called }
 
+  notice_hang_up(addendum.id)
   (receipt, status) = engine.post(addendum, Waits.ending(addendum.id))
   announce(status)
   receipt
+}
+
+// A hang-up counts from the moment that it arrives, even if the submitter's task hasn't run since.
+fn notice_hang_up(id: ItemId) {
+  socket = Waits.socket(id) else return
+  if not hang_ups.has_arrived(socket) { return }
+
+  // Other tasks may have run meanwhile, and the name may now be another submitter's.
+  if Waits.socket(id) == socket { Waits.end(id, :hangup) }
 }
 
 fn announce(status: Status) {

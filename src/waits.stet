@@ -5,12 +5,14 @@
 // disk, so a wait that has ended is known to have ended even while the disk refuses to say so.
 must only panic explicitly
 
+import net
 import server/waiters
 import ./book { Status }
 import ./item { Ending, ItemId }
 
 pub shared port Waits = Desk {
   begin,
+  socket,
   ending,
   end,
   tell,
@@ -24,7 +26,16 @@ pub shared port Waits = Desk {
 // What leaves a submitter with nothing to wait for.
 pub type News = cleared(Status) | submit_failed
 
-type Wait { deadline: MonotonicTime, ending: Ending? = none, news: News? = none }
+type Wait {
+  deadline: MonotonicTime,
+  socket: net.ConnId? = none,  // the submitter's, unless the wait is left from before a restart
+  ending: Ending? = none,
+  news: News? = none,
+}
+
+fn Wait.ending_at(self, now: MonotonicTime) -> Ending? {
+  @ending else if now >= @deadline { :timeout } else { none }
+}
 
 pub type Desk {
   waits: Map<ItemId, Wait> = Map(),
@@ -67,19 +78,21 @@ pub fn Ticket.finish(take self) {
 
 // Returns none if the item already has a wait. Call it before the item is saved, so that no
 // addendum can come before there's a wait to check and to wake.
-fn Desk.begin(edit self, id: ItemId, deadline: MonotonicTime) -> Ticket? {
+fn Desk.begin(edit self, id: ItemId, deadline: MonotonicTime, socket: net.ConnId) -> Ticket? {
   claim if (old @waits).has(id) {
     result is none and @waits.get(id) == (old @waits).get(id)
   } else {
-    result is some(ticket) and ticket.id == id and @waits.get(id) == Wait { deadline }
+    result is some(ticket) and ticket.id == id and @waits.get(id) == Wait { deadline, socket }
   }
 
   claim @keeps_other_waits(old self, id)
 
   if @waits.has(id) { return none }
-  @waits[id] = Wait { deadline }
+  @waits[id] = Wait { deadline, socket }
   Ticket { id }
 }
+
+fn Desk.socket(self, id: ItemId) -> net.ConnId? { @waits.get(id)?.socket }
 
 // Says why the item's wait is over, if it is. A deadline counts from the moment that it passes,
 // even if the submitter's task hasn't run since.
@@ -92,7 +105,7 @@ fn Desk.ending(self, id: ItemId) -> Ending? {
   }
 
   wait = try @waits.get(id)
-  wait.ending else if Clock.monotonic() >= wait.deadline { :timeout } else { none }
+  wait.ending_at(Clock.monotonic())
 }
 
 // Ends a wait, unless it has already ended for another reason.
@@ -104,9 +117,8 @@ fn Desk.end(edit self, id: ItemId, reason: Ending) {
 
   claim @keeps_other_waits(old self, id)
 
-  first = @ending(id) else reason
   edit wait = @waits.get(id) else return
-  wait.ending = first
+  wait.ending = wait.ending_at(Clock.monotonic()) else reason
 }
 
 // Wakes the item's submitter, if it has one.
