@@ -7,6 +7,9 @@
 - **What becomes of the requests that a client sent before it hung up?** We carry out all that reached the server, so each submission that expects addenda clears downgraded, and can't be sent again. We could instead drop those that hadn't begun.
 - **Is a repeat that comes after clearing "late"?** We log every arrival after clearing, as the spec says, and mark those that were already applied, so that nobody bills them again by hand.
 - **May a total be negative?** Corrections can lower an amount and the spec sets no floor, so we allow it.
+- **Should a large batch be read ahead at once?** A hang-up can't reach the server until the requests ahead of it have been read. We put off reading more than 64 KB for 50 ms, so if a clerk sends 20,000 submissions and hangs up, and the feed answers each sooner than that, most get the full grade. Reading 4 MB at once stops that, but makes large batches up to six times slower on a fast disk, and uses more memory.
+- **Does an addendum count from when it arrives, or from its turn?** We go by its turn. A feed's addenda are saved one at a time, at some 1,000 to 10,000 a second by the disk, so one that arrived in time behind thousands of others can be late. A busy feed should use several connections.
+- **Should some connections be kept for feeds?** We keep none. If waiting clerks take them all (768 where the process may open 1,024 files), a feed that connects gets `ERR server_full`, and their waits run out.
 - **Who may submit, post and list?** The spec has no sign-in, so anyone who can reach the port may do all three.
 
 ## Rules that must always hold
@@ -19,7 +22,7 @@
 
 ## Other rules that a user would notice
 - A wait is counted from when the server reads the `SUBMIT`, on a clock that a change of the date doesn't move. An addendum that's read at the deadline or after it is late.
-- A hang-up counts from when it reaches the server. Closing just the sending side is a hang-up too, though that submitter is still told how its item cleared.
+- A hang-up counts from when it reaches the server. Closing just the sending side is a hang-up too, though that submitter is still told how its item cleared. A submitter whose machine or network just vanishes counts as waiting for another 100 to 200 seconds.
 - A hang-up travels behind the requests that were sent ahead of it. The server reads 64 KB of those at once, and 4 MB once a wait has lasted 50 ms, unless memory is short. Behind more than that, a hang-up may go unseen, and the item can still get the full grade.
 - A connection's requests are carried out one at a time, so those behind a `SUBMIT` wait for it. To wait for several items at once, use a connection for each.
 - Once the server is stopping, a submission that would have to wait gets `ERR unavailable`, even if it was sent earlier.
@@ -32,7 +35,7 @@
 - If an item's last addendum gets `ERR unsure` but was saved, the submitter hears of the full grade when the feed sends it again, or else when its wait ends.
 - A client that closes without reading its replies can lose the end of a large batch, since its own system then stops sending. To be sure of a request, read its reply.
 - A client that reads none of its replies for a minute, while the server has more to send, is cut off. Its remaining requests aren't carried out.
-- A list that's cut short has no `END` line.
+- A list that's cut short has no `END` line. A list includes the rows that are added while it's being sent, so it may not end while hundreds of connections are adding them without a pause.
 - A connection that's silent for an hour is closed, unless it's waiting for an item.
 - A line has 30 seconds to arrive in full, or its connection is closed. A line that's cut short isn't carried out.
 - Nothing is ever removed, and all records are also held in memory. When that's short, submissions and addenda get `ERR unavailable`, but waits still end.

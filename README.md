@@ -59,7 +59,7 @@ A request that gets any error but `unsure` has changed nothing.
 
 **Waits.** These are in src/waits.stet, src/clearing.stet and src/main.stet.
 - A wait is over from the moment of its deadline. Once it's noted as ended, it stays ended for the same reason for as long as it's kept.
-- An item is only saved once its wait has begun. Every addendum reaches the records along with whether that wait is over, and an item is only downgraded when it is.
+- An item is only saved once its wait has begun. Every addendum reaches the records along with whether that wait is known to be over, and an item is only downgraded when it is. That a wait ends early only for a good reason is just tested.
 
 **Requests and replies.** These are in src/protocol.stet, src/talk.stet and the rest of src/engine.stet.
 - A `SUBMIT` or an `ADD` whose name is valid and whose numbers are within the limits above is passed on with the numbers that were sent. Only the records, the state machine or the connection can then fail it, or for a `SUBMIT`, a shutdown or another wait for that name.
@@ -69,11 +69,12 @@ The proofs stop at the `state_machine` library: they cover what it's sent, and t
 
 ## What's only tested
 - Noticing a timeout, a hang-up or a shutdown, working out a deadline, waking the submitter, and keeping a wait until its clearing is on disk.
+- Carrying out what a client sent before it left, and taking on no item that can't be waited for.
 - Which names are valid, refusing malformed requests, the wording of receipts and errors, joining a list's pages, and the limits on lines and silent connections.
 - Saving the records, and bringing them back after a restart.
 - What happens when memory is short. That just submissions and addenda count as growth is proved.
 
-The tests compare both the records and the whole server with a plain model, and run the server with scripted peers, races, crashes, power cuts and a full, failing or slow disk. test/run.py runs the built server on real sockets at its largest sizes, and test/memory.py fills its memory.
+The tests compare both the records and the whole server with a plain model, and run the server with scripted peers, races, crashes, power cuts and a full, failing or slow disk. test/run.py runs the built server on real sockets at its largest sizes, and test/memory.py and test/batches.py fill its memory.
 
 ## What's checked at run time
 An item's total and grade are checked against its addenda whenever it's read from a snapshot, and the server won't start from a snapshot that has an item twice.
