@@ -1,16 +1,7 @@
 # Notes
 
 ## Open questions about the spec
-- **Can an addendum come before its item?** The spec only speaks of late ones. We refuse it with `ERR unknown_item`, keep nothing, and leave the feed to send it again.
-- **How are addenda numbered?** We take an item that expects n to expect the numbers 1 to n, in any order. Another number is refused, so that a stray addendum can't stand in for a missing one and earn a full grade.
-- **Does a wait outlast a restart?** We count a restart as a disconnect, so every waiting item clears downgraded, with the addenda that it had.
-- **What becomes of the requests that a client sent before it hung up?** We carry out all that reached the server, so each submission that expects addenda clears downgraded, and can't be sent again. We could instead drop those that hadn't begun.
-- **Is a repeat that comes after clearing "late"?** We log every arrival after clearing, as the spec says, and mark those that were already applied, so that nobody bills them again by hand.
-- **May a total be negative?** Corrections can lower an amount and the spec sets no floor, so we allow it.
-- **Should a large batch be read ahead at once?** A hang-up can't reach the server until the requests ahead of it have been read. We put off reading more than 64 KB for 50 ms, so if a clerk sends 20,000 submissions and hangs up, and the feed answers each sooner than that, most get the full grade. Reading 4 MB at once stops that, but makes large batches up to six times slower on a fast disk, and uses more memory.
-- **Does an addendum count from when it arrives, or from its turn?** We go by its turn. A feed's addenda are saved one at a time, at some 1,000 to 10,000 a second by the disk, so one that arrived in time behind thousands of others can be late. A busy feed should use several connections.
 - **Should some connections be kept for feeds?** We keep none. If waiting clerks take them all (768 where the process may open 1,024 files), a feed that connects gets `ERR server_full`, and their waits run out.
-- **Who may submit, post and list?** The spec has no sign-in, so anyone who can reach the port may do all three.
 
 ## Rules that must always hold
 1. An item clears exactly once, and its grade and total never change afterward.
@@ -21,16 +12,23 @@
 6. Whatever the server has told a client is still true after a crash or a power cut.
 
 ## Other rules that a user would notice
-- A wait is counted from when the server reads the `SUBMIT`, on a clock that a change of the date doesn't move. An addendum that's read at the deadline or after it is late.
+- A wait is counted from when the server reads the `SUBMIT`, on a clock that a change of the date doesn't move. An addendum whose turn comes at the deadline or after it is late.
+- An addendum counts from its turn, and not from when it arrives. A feed's addenda are saved one at a time, at some 1,000 to 10,000 a second by the disk, so one that arrived in time behind thousands of others can be late. A busy feed should use several connections.
 - A hang-up counts from when it reaches the server. Closing just the sending side is a hang-up too, though that submitter is still told how its item cleared. A submitter whose machine or network just vanishes counts as waiting for another 100 to 200 seconds.
 - A hang-up travels behind the requests that were sent ahead of it. The server reads 64 KB of those at once, and 4 MB once a wait has lasted 50 ms, unless memory is short. Behind more than that, a hang-up may go unseen, and the item can still get the full grade.
+- In those first 50 ms, a hang-up behind more than 64 KB goes unseen too. So if a clerk sends 20,000 submissions and hangs up, and the feed answers each sooner than that, most get the full grade.
+- The requests that reached the server before their sender hung up are all carried out. Each such submission that expects addenda clears downgraded, and can't be sent again.
+- A restart counts as a disconnect, so every waiting item clears downgraded, with the addenda that it had.
 - A connection's requests are carried out one at a time, so those behind a `SUBMIT` wait for it. To wait for several items at once, use a connection for each.
 - Once the server is stopping, a submission that would have to wait gets `ERR unavailable`, even if it was sent earlier.
 - When memory is nearly used up, a wait with over 64 KB of requests behind it may be `interrupted`. Its connection then gets `ERR server_full`, and those requests aren't carried out.
 - An item that expects no addenda clears at once, at full grade.
 - An item's name can never be used again, and names that differ in case are different items.
+- An addendum that comes before its item is refused, for now. Nothing is kept, so the feed has to send it again.
+- A waiting item takes the sequence numbers 1 to `expected`, in any order, and refuses any other, so a stray addendum can't stand in for a missing one.
+- A total may be negative.
 - Overflow is judged as each addendum arrives. A refused one doesn't count as received, so its number can be sent again.
-- After an item clears, every well-formed addendum for it is logged as late, even one whose number it never expected.
+- After an item clears, every well-formed addendum for it is logged as late, even a repeat of one that was applied, or one whose number it never expected.
 - If a wait ends while the disk is failing, the submitter gets `ERR unsure`. `STATUS` says `WAITING` until the disk recovers, and the item then clears downgraded. No addendum is applied meanwhile.
 - If an item's last addendum gets `ERR unsure` but was saved, the submitter hears of the full grade when the feed sends it again, or else when its wait ends.
 - A client that closes without reading its replies can lose the end of a large batch, since its own system then stops sending. To be sure of a request, read its reply.
@@ -39,3 +37,4 @@
 - A connection that's silent for an hour is closed, unless it's waiting for an item.
 - A line has 30 seconds to arrive in full, or its connection is closed. A line that's cut short isn't carried out.
 - Nothing is ever removed, and all records are also held in memory. When that's short, submissions and addenda get `ERR unavailable`, but waits still end.
+- There's no sign-in, so anyone who can reach the port may submit, post and list.
