@@ -429,6 +429,36 @@ test "a submitter hears of the full grade, though the feed was unsure of the las
   })
 }
 
+// The addendum is saved all the same, once the disk has recovered.
+fn post_unsure(request: Str) {
+  set_disk_fault(:error)
+  expect write_bytes("feed", request, 1m).bytes() == "ERR unsure\n"
+  set_disk_fault(:ok)
+}
+
+test "a submitter hears promptly of an unsure last addendum, though nobody sends anything" {
+  with_server(() => {
+    expect send("clerk", "SUBMIT po-1 1000 1 86400000\n") == ""
+    post_unsure("ADD po-1 1 250\n")
+    expect write_bytes("clerk", "", 5s).bytes() == "CLEARED po-1 1250 1/1 full\n"
+    expect late_arrivals() == ["END 0"]
+  })
+}
+
+test "a wait goes on after an unsure addendum that wasn't the last" {
+  with_server(() => {
+    expect send("clerk", "SUBMIT po-1 1000 2 86400000\n") == ""
+    post_unsure("ADD po-1 1 250\n")
+    wait(1m)
+    expect receive("clerk") == ""
+    expect send("operator", "STATUS po-1\n") == "WAITING po-1 1250 1/2\n"
+    expect send("feed", "ADD po-1 2 -75\n") == "APPLIED\n"
+    expect receive("clerk") == "CLEARED po-1 1175 2/2 full\n"
+    wait(1m)
+    expect receive("clerk") == ""
+  })
+}
+
 test "a submission that was unsure but saved clears, and can't be upgraded" {
   with_server(() => {
     set_disk_fault(:error)
