@@ -10,6 +10,7 @@
 4. A sequence number counts once for an item, however often it's sent.
 5. An addendum that comes after its item has cleared is listed as late.
 6. Whatever the server has told a client is still true after a crash or a power cut.
+7. A clerk who is still connected is told promptly, and once, that the item has cleared. A `SUBMIT` has one reply, so a clerk who got `ERR unsure` has to ask with `STATUS`.
 
 ## Other rules that a user would notice
 - A wait is counted from when the server reads the `SUBMIT`, on a clock that a change of the date doesn't move. An addendum whose turn comes at the deadline or after it is late.
@@ -30,7 +31,7 @@
 - Overflow is judged as each addendum arrives. A refused one doesn't count as received, so its number can be sent again.
 - After an item clears, every well-formed addendum for it is logged as late, even a repeat of one that was applied, or one whose number it never expected.
 - If a wait ends while the disk is failing, the submitter gets `ERR unsure`. `STATUS` says `WAITING` until the disk recovers, and the item then clears downgraded. No addendum is applied meanwhile.
-- If an item's last addendum gets `ERR unsure` but was saved, the submitter hears of the full grade when the feed sends it again, or else when its wait ends.
+- If an item's last addendum gets `ERR unsure` but was saved, the submitter hears of the full grade within five seconds of when `STATUS` would first say so. The feed needn't send it again, and nothing is logged as late unless it does. If it wasn't saved, or wasn't the last, the wait goes on.
 - A client that closes without reading its replies can lose the end of a large batch, since its own system then stops sending. To be sure of a request, read its reply.
 - A client that reads none of its replies for a minute, while the server has more to send, is cut off. Its remaining requests aren't carried out.
 - A list that's cut short has no `END` line. A list includes the rows that are added while it's being sent, so it may not end while hundreds of connections are adding them without a pause.

@@ -210,6 +210,22 @@ pub fn Book.waiting_ids(self) -> List<ItemId> {
   @items.filter_map((id, item) => if item.is_cleared() { none } else { id })
 }
 
+// The rows are the clearings of just those of `ids` that have cleared.
+pub spec fn Book.are_clearings_of(self, ids: [ItemId], rows: [Status]) -> Bool {
+  (every row in rows {
+    ids.has(row.id) and row.grade is not none and @is_status_of(row.id, row)
+  })
+    and every id in ids {
+      @items.get(id)?.grade is none or rows.any(row => row.id == id)
+    }
+}
+
+pub fn Book.clearings(self, ids: [ItemId]) -> List<Status> {
+  claim @are_clearings_of(ids, result)
+
+  ids.filter_map(id => if @items.get(id)?.grade is none { none } else { @status(id) })
+}
+
 // A page has the rows from `skip` on, in order, and is only short of `limit` at the list's end.
 pub spec fn Book.is_cleared_page(self, skip: Size, limit: Size, rows: [Status]) -> Bool {
   rows.size == min(limit, max(@cleared.size - skip, 0))

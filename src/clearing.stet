@@ -221,6 +221,20 @@ pub fn sweep() {
   })
 }
 
-pub fn keep_sweeping() {
-  while tasks.sleep(1s) is :woke { sweep() }
+// An item can clear with nobody there to announce it, since an addendum may be saved after its feed
+// was told that the outcome is unsure, or was stopped. So the book is asked about every open wait.
+fn announce_missed() {
+  ids = Waits.open_ids()
+  if ids.is_empty() { return }
+  statuses = engine.clearings(ids) catch _ { return }  // The next call asks again.
+  for status in statuses { announce(status) }
+}
+
+// These have a task each, so that a sweep on a slow disk can't keep a submitter waiting.
+pub fn keep_catching_up() {
+  _ = tasks.all(() => every_second(sweep), () => every_second(announce_missed))
+}
+
+fn every_second(work: fn()) {
+  while tasks.sleep(1s) is :woke { work() }
 }

@@ -19,7 +19,12 @@ pub data Answer { status: Status, receipt: Receipt? = none }
 // Lists are read a page at a time, so that a long one doesn't hold up the commands.
 pub const page_size = 200
 
-pub type Query = status(ItemId) | waiting | cleared(skip: Size) | late(skip: Size)
+pub type Query =
+  | status(ItemId)
+  | waiting
+  | clearings(List<ItemId>)
+  | cleared(skip: Size)
+  | late(skip: Size)
 
 pub type Found =
   | status(Status?)
@@ -129,6 +134,7 @@ fn look_up(book: Book, query: Query) -> Found {
     :status(id) => result is :status(found)
       and if found is some(status) { book.is_status_of(id, status) } else { not book.items.has(id) }
     :waiting => result is :ids(ids) and ids == book.waiting_ids()
+    :clearings(ids) => result is :statuses(rows) and book.are_clearings_of(ids, rows)
     :cleared(skip) => result is :statuses(rows) and book.is_cleared_page(skip, page_size, rows)
     :late(skip) => result is :arrivals(rows) and book.is_late_page(skip, page_size, rows)
   }
@@ -138,6 +144,7 @@ fn look_up(book: Book, query: Query) -> Found {
   match query {
     :status(id) => :status(book.status(id))
     :waiting => :ids(book.waiting_ids())
+    :clearings(ids) => :statuses(book.clearings(ids))
     :cleared(skip) => :statuses(book.cleared_page(skip, page_size))
     :late(skip) => :arrivals(book.late_page(skip, page_size))
   }
@@ -211,6 +218,13 @@ pub fn waiting_ids() -> List<ItemId> {
 
   :ids(ids) = ask(:waiting) else panic("expected ids")
   ids
+}
+
+pub fn clearings(ids: List<ItemId>) -> List<Status> {
+  claim if succeeds { ask(:clearings(ids)) returned :statuses(result) } else { ask failed _ }
+
+  :statuses(rows) = ask(:clearings(ids)) else panic("expected statuses")
+  rows
 }
 
 pub fn cleared_page(skip: Size) -> List<Status> {

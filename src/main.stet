@@ -45,7 +45,7 @@ fn listen(address: net.Address) {
     port => Console.line("listening on {address.line_with_port(port)}"),
     connection => talk.handle_connection(edit connection),
     talk.send_goodbye,
-    background: clearing.keep_sweeping,
+    background: clearing.keep_catching_up,
   )
   if not has_listened { tasks.quit(1) }
 }

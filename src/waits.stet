@@ -17,6 +17,7 @@ pub shared port Waits = Desk {
   end,
   tell,
   news,
+  open_ids,
   answer_waiter,
   abandon,
   abandoned_ids,
@@ -36,6 +37,9 @@ type Wait {
 fn Wait.ending_at(self, now: MonotonicTime) -> Ending? {
   @ending else if now >= @deadline { :timeout } else { none }
 }
+
+// Says whether the submitter has yet to be given a reason to stop waiting.
+fn Wait.is_open(self) -> Bool { @ending is none and @news is none }
 
 pub type Desk {
   waits: Map<ItemId, Wait> = Map(),
@@ -132,6 +136,14 @@ fn Desk.tell(edit self, id: ItemId, news: News) {
 }
 
 fn Desk.news(self, id: ItemId) -> News? { @waits.get(id)?.news }
+
+fn Desk.open_ids(self) -> List<ItemId> {
+  claim every id: ItemId {
+    result.has(id) == (@waits.get(id) is some(wait) and wait.ending is none and wait.news is none)
+  }
+
+  @waits.filter_map((id, wait) => if wait.is_open() { id } else { none })
+}
 
 fn Desk.answer_waiter(edit self, id: ItemId, query: waiters.Query) -> waiters.Reply {
   claim identical(@waits, old @waits)
