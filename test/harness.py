@@ -3,6 +3,7 @@
 The test runner starts each script in an empty folder, and sets PROGRAM and PORT.
 """
 import os
+import resource
 import socket
 import subprocess
 import time
@@ -14,8 +15,14 @@ def command(port):
     return [PROGRAM, "--listen", f"127.0.0.1:{port}", "--data", "records"]
 
 
-def start(**variables):
-    process = subprocess.Popen(command(PORT), stdout=subprocess.PIPE, env=os.environ | variables)
+def start(max_files=None, **variables):
+    def limit_files():
+        if max_files:
+            resource.setrlimit(resource.RLIMIT_NOFILE, (max_files, max_files))
+
+    process = subprocess.Popen(
+        command(PORT), stdout=subprocess.PIPE, env=os.environ | variables, preexec_fn=limit_files
+    )
     assert process.stdout.readline().startswith(b"listening")
     return process
 
