@@ -26,22 +26,22 @@ data Options is cli.Cli {
   data: cli.File?,      // the folder that holds the records (data by default)
 }
 
-fn serve(address: net.Address, folder: Path) {
+fn serve(address: net.Address, folder: Path, limits: listener.Options) {
   with Engine = state_machine.new() {
     engine.run(folder, () => {
       with Waits = Desk.new(engine.waiting_ids()) {
         clearing.sweep()  // so that the first client already finds those items cleared
-        listen(address)
+        listen(address, limits)
       }
     })
   }
 }
 
-fn listen(address: net.Address) {
+fn listen(address: net.Address, limits: listener.Options) {
   has_listened = listener.serve(
     address.host,
     address.port,
-    talk.options,
+    limits,
     port => Console.line("listening on {address.line_with_port(port)}"),
     connection => talk.handle_connection(edit connection),
     talk.send_goodbye,
@@ -50,10 +50,13 @@ fn listen(address: net.Address) {
   if not has_listened { tasks.quit(1) }
 }
 
-// The exit code is 2 for a bad option, 3 if the data is in use, 4 if it's damaged, and 1 for any
-// other failure.
-fn main() {
+// Tests call this with room for only a few connections.
+pub fn run(limits: listener.Options) {
   system.private_file_modes()  // so that this machine's other users can't read what it saves
   options = cli.read<Options>("addendum-server")
-  serve(options.listen, options.data?.path() else "data")
+  serve(options.listen, options.data?.path() else "data", limits)
 }
+
+// The exit code is 2 for a bad option, 3 if the data is in use, 4 if it's damaged, and 1 for any
+// other failure.
+fn main() { run(talk.options) }

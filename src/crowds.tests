@@ -1,0 +1,206 @@
+// Crowds a server that has room for only a few connections.
+import tasks
+import server/listener
+import server/scenarios { close, set_disk_fault, wait, write_bytes }
+import ./main
+import ./talk
+
+with scenarios
+
+// The numbers of connections that a server can take, and of clerks that may then wait.
+table Room | connections: Int | places: Size {
+  one      | 1                | 0
+  two      | 2                | 1
+  three    | 3                | 2
+  four     | 4                | 3
+  five     | 5                | 3
+  eight    | 8                | 6
+}
+
+fn with_server(room: Room, scenario: fn()) {
+  limits = listener.Options { ..talk.options, max_connections: room.connections }
+  scenarios.run(
+    () => {
+      main.run(limits) catch _ { return 1 }
+      0
+    },
+    settings: ["--listen", "127.0.0.1:8090"],
+    scenario,
+  )
+}
+
+fn send(connection: Str, text: Str) -> Text {
+  write_bytes(connection, text, 200ms).bytes().utf8_lossy()
+}
+
+fn leave(connection: Str) {
+  close(connection)
+  wait(10ms)
+}
+
+// Asks on a new connection, as a feed or an operator who has just arrived.
+fn visit(request: Str) -> Text {
+  reply = write_bytes("visitor", request, 1m).bytes().utf8_lossy()
+  leave("visitor")
+  reply
+}
+
+fn expect_turned_away(connection: Str, requests: Str) {
+  reply = write_bytes(connection, requests, 1s)
+  expect reply.bytes() == "ERR server_full\n" and reply.is_closed()
+}
+
+type Exit = last_addendum | hang_up | timeout | hang_up_on_full_disk | timeout_on_full_disk
+
+type Action =
+  | try_to_wait
+  | stop_waiting(Exit)
+  | submit_without_waiting
+  | submit_used_name
+  | submit_to_full_disk
+  | submit_to_failing_disk
+
+type Actions = List<Action> where it.size <= 8
+
+// Each clerk has a connection that's named after its item. Only those that wait stay connected.
+type Crowd {
+  places: Size,
+  waiting: List<Text> = [],
+  count: Size = 0,  // of the names so far
+}
+
+fn Crowd.new_name(edit self) -> Text {
+  @count += 1
+  "po-{@count}"
+}
+
+fn Crowd.is_full(self) -> Bool { @waiting.size == @places }
+
+// Returns whether the clerk was taken on.
+fn Crowd.try_to_wait(edit self, time: Duration = 24h) -> Bool {
+  id = @new_name()
+  requests = "SUBMIT {id} 1000 1 {time.ms()}\n"
+  if @is_full() {
+    expect_turned_away(id, requests + "SUBMIT behind 5 0 0\n")
+    expect visit("STATUS {id}\nSTATUS behind\n") == "ERR unknown_item\n".repeat(2)
+    return false
+  }
+
+  expect send(id, requests) == ""
+  @waiting.push(id)
+  true
+}
+
+fn Crowd.stop_waiting(edit self, exit: Exit) {
+  // Only a new clerk has a short wait.
+  if exit is :timeout | :timeout_on_full_disk and not @try_to_wait(1s) { return }
+  id = @waiting.pop() else return
+  match exit {
+    :last_addendum => {
+      expect visit("ADD {id} 1 250\n") == "APPLIED\n"
+      expect send(id, "") == "CLEARED {id} 1250 1/1 full\n"
+    }
+    :hang_up => {}
+    :timeout =>
+      expect write_bytes(id, "", 2s).bytes() == "CLEARED {id} 1000 0/1 downgraded timeout\n"
+    :hang_up_on_full_disk => set_disk_fault(:full)
+    :timeout_on_full_disk => {
+      set_disk_fault(:full)
+      expect write_bytes(id, "", 1m).bytes() == "ERR unsure\n"
+    }
+  }
+
+  leave(id)
+  if exit is :hang_up_on_full_disk | :timeout_on_full_disk {
+    // The place is free though the item has yet to clear, so it's the disk that refuses this one.
+    expect visit("SUBMIT {@new_name()} 1000 1 60000\n") == "ERR unavailable\n"
+    recover_disk()
+  }
+}
+
+fn recover_disk() {
+  set_disk_fault(:ok)
+  wait(1m)
+}
+
+fn Crowd.expect_refused(self, id: Str, reply: Str) {
+  expect visit("SUBMIT {id} 1000 1 60000\n") == if @is_full() { "ERR server_full\n" } else { reply }
+}
+
+fn Crowd.act(edit self, action: Action) {
+  match action {
+    :try_to_wait => _ = @try_to_wait()
+    :stop_waiting(exit) => @stop_waiting(exit)
+    :submit_without_waiting => {
+      (first, second) = (@new_name(), @new_name())
+      expect visit("SUBMIT {first} 700 0 600000\nSUBMIT {second} 800 2 0\n")
+        == "CLEARED {first} 700 0/0 full\nCLEARED {second} 800 0/2 downgraded timeout\n"
+    }
+    :submit_used_name => {
+      @expect_refused("used", "ERR exists\n")
+      if @waiting.first() is some(id) { @expect_refused(id, "ERR busy\n") }
+    }
+    :submit_to_full_disk => {
+      set_disk_fault(:full, optional: true)
+      @expect_refused(@new_name(), "ERR unavailable\n")
+      recover_disk()
+    }
+    :submit_to_failing_disk => {
+      set_disk_fault(:error, optional: true)
+      @expect_refused(@new_name(), "ERR unsure\n")
+      recover_disk()
+    }
+  }
+}
+
+test "whatever clerks do, just three quarters can wait, and a feed gets in for each of them" (
+  room: Room,
+  starts_full: Bool,
+  actions: Actions,
+) {
+  with_server(room, () => {
+    expect visit("SUBMIT used 1 0 0\n") == "CLEARED used 1 0/0 full\n"
+    var crowd = Crowd { places: room.places }
+    while starts_full and crowd.try_to_wait() {}
+    for action in actions { crowd.act(action) }
+
+    for _ in 0..=room.connections { _ = crowd.try_to_wait() }
+    while not crowd.waiting.is_empty() { crowd.stop_waiting(:last_addendum) }
+  })
+}
+
+test "of clerks that try for the last places at once, just enough get one" {
+  with_server(:eight, () => {
+    replies = simulate(
+      only: [],
+      () => tasks.map_index(8, i => send("clerk-{i}", "SUBMIT po-{i} 1000 1 60000\n")),
+    )
+    expect replies.sorted() == List<Text>.filled(6, "") + List<Text>.filled(2, "ERR server_full\n")
+    for i, reply in replies {
+      expect visit("ADD po-{i} 1 250\n")
+        == if reply == "" { "APPLIED\n" } else { "ERR unknown_item\n" }
+    }
+  })
+}
+
+test "a place is free as soon as its wait ends, while a slow disk is still saving that" {
+  with_server(:three, () => {
+    expect send("a", "SUBMIT po-1 1000 1 60000\n") == ""
+    expect send("b", "SUBMIT po-2 1000 1 1000\n") == ""
+    set_disk_fault(:slow(3s))
+    wait(1s)
+    expect send("c", "SUBMIT po-3 1000 1 60000\n") == ""
+    set_disk_fault(:ok)
+    expect write_bytes("b", "", 10s).bytes() == "CLEARED po-2 1000 0/1 downgraded timeout\n"
+    expect write_bytes("b", "STATUS po-3\n", 10s).bytes() == "WAITING po-3 1000 0/1\n"
+  })
+}
+
+test "a clerk who is turned away first gets the replies to its earlier requests" {
+  with_server(:two, () => {
+    expect send("a", "SUBMIT po-1 1000 1 60000\n") == ""
+    expect send("b", "SUBMIT po-2 5 0 0\nSTATUS po-1\nSUBMIT po-3 1 1 60000\nADD po-1 1 250\n")
+      == "CLEARED po-2 5 0/0 full\nWAITING po-1 1000 0/1\nERR server_full\n"
+    expect visit("STATUS po-1\n") == "WAITING po-1 1000 0/1\n"
+  })
+}
