@@ -1,7 +1,7 @@
 # Notes
 
 ## Open questions about the spec
-- **Should some connections be kept for feeds?** We keep none. If waiting clerks take them all (768 where the process may open 1,024 files), a feed that connects gets `ERR server_full`, and their waits run out.
+None.
 
 ## Rules that must always hold
 1. An item clears exactly once, and its grade and total never change afterward.
@@ -11,6 +11,8 @@
 5. An addendum that comes after its item has cleared is listed as late.
 6. Whatever the server has told a client is still true after a crash or a power cut.
 7. A clerk who is still connected is told promptly, and once, that the item has cleared. A `SUBMIT` has one reply, so a clerk who got `ERR unsure` has to ask with `STATUS`.
+8. However many clerks try to wait, their waits alone never keep a feed or an operator from connecting.
+9. A submission that's turned away has changed nothing, and no clerk who is already waiting pays for it.
 
 ## Other rules that a user would notice
 - A wait is counted from when the server reads the `SUBMIT`, on a clock that a change of the date doesn't move. An addendum whose turn comes at the deadline or after it is late.
@@ -21,6 +23,8 @@
 - The requests that reached the server before their sender hung up are all carried out. Each such submission that expects addenda clears downgraded, and can't be sent again.
 - A restart counts as a disconnect, so every waiting item clears downgraded, with the addenda that it had.
 - A connection's requests are carried out one at a time, so those behind a `SUBMIT` wait for it. To wait for several items at once, use a connection for each.
+- A waiting clerk's place is free as soon as the wait ends, for any reason, even if the clearing isn't yet on disk. A submission that's refused keeps none.
+- When no place is free, a `SUBMIT` that would have to wait gets `ERR server_full` even if its name is in use. A clerk whose hang-up has already reached the server needs no place, so its items clear downgraded.
 - Once the server is stopping, a submission that would have to wait gets `ERR unavailable`, even if it was sent earlier.
 - When memory is nearly used up, a wait with over 64 KB of requests behind it may be `interrupted`. Its connection then gets `ERR server_full`, and those requests aren't carried out.
 - An item that expects no addenda clears at once, at full grade.

@@ -45,6 +45,23 @@ An item's name is 1 to 64 printable ASCII characters. It may expect up to 10,000
 
 A request that gets any error but `unsure` has changed nothing.
 
+## How many clerks can wait
+Waiting clerks may hold three quarters, rounded down, of the connections that the server can take, which leaves room for feeds and operators. When they hold that many, a `SUBMIT` that would have to wait gets `ERR server_full`, and its connection is closed. Nothing is recorded and the requests behind it aren't carried out, so send them all again later. A `SUBMIT` that expects no addenda, or whose wait is 0, is still carried out.
+
+Connections that aren't waiting can still fill the rest, and a feed that connects then gets `ERR server_full` too. So have clerks disconnect once they've been answered.
+
+The number of connections is set at the start, by the limit on open files or on memory, whichever allows fewer.
+
+| Limit | Connections | Waiting clerks |
+|-|-:|-:|
+| 1,024 open files | 704 | 528 |
+| 4,096 open files | 3,008 | 2,256 |
+| 16,000 open files | 11,936 | 8,952 |
+| 16 MB of memory | 409 | 306 |
+| 64 MB of memory | 1,638 | 1,228 |
+
+To allow more, raise the hard limit on open files (`ulimit -Hn`, or `LimitNOFILE` under systemd) and restart the server. Allow two files and 55 KB for each waiting clerk. The memory limit is `STET_MEMORY`, as in `STET_MEMORY=2G`, or else the container's or the machine's.
+
 ## What's proved
 **The records.** These hold for every command that's run on the records in memory (src/item.stet, src/book.stet and `execute` in src/engine.stet).
 - Once an item has cleared, its grade, total and addenda never change, and it's on the list of cleared items exactly once. Both lists only grow at the end.

@@ -29,7 +29,16 @@ pub fn Submitter.submit_and_wait(
   // against.
   claim before engine.submit(item_id, base, expected) {
     (item_id, base, expected) == (submission.id, submission.base, submission.expected)
-      and Waits.begin(item_id) returned some(_)
+      and Waits.begin(item_id) returned :admitted(_)
+  }
+
+  // Just a submission that has to wait asks for a place, so no other can be turned away.
+  claim before Waits.begin(_, _, _, asks_for_place) {
+    asks_for_place
+      == (submission.expected > 0
+        and submission.wait > 0s
+        and not old @has_hung_up
+        and not (hang_ups.has_arrived returned true))
   }
 
   // The submitter is told what the engine said, either to this task or to the one that woke it.
@@ -38,7 +47,8 @@ pub fn Submitter.submit_and_wait(
       or Waits.news(submission.id) returned some(:cleared(result))
   } else {
     listener.is_draining returned true
-      or Waits.begin(submission.id) returned none
+      or Waits.begin(submission.id) returned :busy
+      or Waits.begin(submission.id) returned :full
       or engine.submit failed _
       or engine.end_wait failed _
   }
@@ -50,7 +60,12 @@ pub fn Submitter.submit_and_wait(
 
   id = submission.id
   deadline = Clock.monotonic() + submission.wait
-  ticket = Waits.begin(id, deadline, connection.socket) else fail Refusal.busy
+  needs_place = would_wait and submission.wait > 0s and @is_staying(connection)
+  ticket = match Waits.begin(id, deadline, connection.socket, needs_place) {
+    :admitted(granted) => granted
+    :full => fail listener.EndReason.full
+    :busy => fail Refusal.busy
+  }
 
   // The wait starts before the item is on disk, so that a slow disk can't hide a hang-up.
   (news, saving) = tasks.all(() => @wait(edit connection, id, deadline), () => save(submission))
@@ -69,6 +84,12 @@ pub fn Submitter.submit_and_wait(
   status = if news is some(:cleared(cleared)) { cleared } else { save_ending(id) }
   ticket.finish()
   status
+}
+
+// A wait soon finds a hang-up by itself, so this only looks if the submitter would be turned away.
+fn Submitter.is_staying(edit self, connection: listener.Connection) -> Bool {
+  if Waits.is_full() and hang_ups.has_arrived(connection.socket) { @has_hung_up = true }
+  not @has_hung_up
 }
 
 type Saving = saved | refused(Refusal) | failed(error.Error)

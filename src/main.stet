@@ -29,7 +29,7 @@ data Options is cli.Cli {
 fn serve(address: net.Address, folder: Path, limits: listener.Options) {
   with Engine = state_machine.new() {
     engine.run(folder, () => {
-      with Waits = Desk.new(engine.waiting_ids()) {
+      with Waits = Desk.new(engine.waiting_ids(), limits.effective_max_connections()) {
         clearing.sweep()  // so that the first client already finds those items cleared
         listen(address, limits)
       }

@@ -3,8 +3,10 @@ import fake_net
 import sim
 import system { FakeDisk, FakeEnv }
 import test_peers { Client, Step, send, with_peers }
+import server/listener
 import ./main
 import ./model { Model, Name, Small, line_for }
+import ./talk
 
 const port = 8090
 const run_time = 8s
@@ -46,8 +48,9 @@ fn note_lines(event: test_peers.PeerEvent, edit received: List<u8>) -> List<Step
   []
 }
 
-fn play(clients: [Client]) {
-  outcome = with_peers(run_time, [], clients, note_lines, () => main.main())
+fn play(clients: [Client], max_connections: Int? = none) {
+  limits = listener.Options { ..talk.options, max_connections }
+  outcome = with_peers(run_time, [], clients, note_lines, () => main.run(limits))
   expect outcome.unfinished_steps.is_empty()
 }
 
@@ -101,6 +104,24 @@ test "a batch is carried out though its sender has gone, and can't be sent the r
 
   cleared = names.map(name => "CLEARED {name} 1000 0/1 downgraded hangup")
   expect heard_by("feed") == ["LATE"] + cleared + ["END 4"]
+}
+
+test "a clerk who has hung up needs no place, so its batch is carried out when none is free" {
+  names = ["po-1", "po-2", "po-3"]
+  requests = names.map(name => "SUBMIT {name} 1000 1 60000\n").join("")
+  leave = Step { action: each(test_peers.Action.close, :shutdown) }
+  play(
+    clients: [
+      peer("waiter", 100, "SUBMIT po-0 1000 1 60000\n"),
+      peer("clerk", 200, each("", "STATUS po-0\n") + requests, [leave]),
+      peer("operator", 2000, "LIST CLEARED\n"),
+    ],
+    max_connections: 2,
+  )
+
+  cleared = names.map(name => "CLEARED {name} 1000 0/1 downgraded hangup")
+  expect heard_by("operator") == cleared + ["END 3"]
+  expect heard_by("waiter").is_empty()
 }
 
 type Request = submit(Name, Small) | add(Name, Small) | status(Name) | list | malformed

@@ -11,6 +11,7 @@ import ./book { Status }
 import ./item { Ending, ItemId }
 
 pub shared port Waits = Desk {
+  is_full,
   begin,
   socket,
   ending,
@@ -45,7 +46,24 @@ pub type Desk {
   waits: Map<ItemId, Wait> = Map(),
   abandoned: Set<ItemId> = Set(),  // waits that have ended, and have no connection to save that
   queue: waiters.Waiters = waiters.Waiters.new(),
+  places: Set<ItemId> = Set(),  // waits that are holding a connection until their addenda come
+  max_places: Size,
 }
+  // **Room for feeds.** The places are limited, and a wait that's over holds none.
+  claim @places.size <= @max_places
+  claim every method { @max_places == old @max_places }
+  claim every id in @places {
+    @waits.get(id) is some(wait) and wait.ending is none and wait.news is none
+  }
+
+  // No wait loses its place while it's still open.
+  claim every method {
+    every id in old @places {
+      @places.has(id)
+        == (@waits.get(id) is some(wait) and wait.ending is none and wait.news is none)
+    }
+  }
+
   // Until a wait is finished, its deadline never moves, and once it has ended it stays so, for the
   // same reason. Otherwise an addendum could upgrade an item whose clearing isn't yet on disk.
   claim every method except [finish] {
@@ -61,13 +79,21 @@ spec fn Desk.keeps_other_waits(self, before: Desk, id: ItemId) -> Bool {
 }
 
 // `left_waiting` has the items whose submitters were cut off when the server last stopped.
-pub fn Desk.new(left_waiting: [ItemId]) -> Desk {
+pub fn Desk.new(left_waiting: [ItemId], max_connections: Size) -> Desk {
+  // The places are three quarters of the connections, rounded down, so they're never all of them.
+  claim 4 * result.max_places <= 3 * max_connections < 4 * (result.max_places + 1)
+  claim max_connections == 0 or result.max_places < max_connections
+  claim result.places.size == 0
   claim every id in left_waiting {
     result.waits.get(id)?.ending == :interrupted and result.abandoned.has(id)
   }
 
   cut_off = Wait { deadline: MonotonicTime.distant_past(), ending: :interrupted }
-  Desk { waits: Map.of(left_waiting, id => (id, cut_off)), abandoned: Set.of(left_waiting) }
+  Desk {
+    waits: Map.of(left_waiting, id => (id, cut_off)),
+    abandoned: Set.of(left_waiting),
+    max_places: max_connections * 3 / 4,
+  }
 }
 
 // A connection holds this for as long as it waits for an item. If it fails or is stopped before it
@@ -80,20 +106,40 @@ pub fn Ticket.finish(take self) {
   @cancel_cleanup()
 }
 
-// Returns none if the item already has a wait. Call it before the item is saved, so that no
-// addendum can come before there's a wait to check and to wake.
-fn Desk.begin(edit self, id: ItemId, deadline: MonotonicTime, socket: net.ConnId) -> Ticket? {
-  claim if (old @waits).has(id) {
-    result is none and @waits.get(id) == (old @waits).get(id)
+fn Desk.is_full(self) -> Bool { @places.size >= @max_places }
+
+pub type Admission =
+  | admitted(Ticket)
+  | full  // The wait needs a place, and none is free.
+  | busy  // The item already has a wait.
+
+// Call this before the item is saved, so that no addendum can come before there's a wait to check
+// and to wake.
+fn Desk.begin(
+  edit self,
+  id: ItemId,
+  deadline: MonotonicTime,
+  socket: net.ConnId,
+  needs_place: Bool,
+) -> Admission {
+  claim if needs_place and old @places.size == @max_places {
+    result is :full and identical(self, old self)
+  } else if (old @waits).has(id) {
+    result is :busy and identical(self, old self)
   } else {
-    result is some(ticket) and ticket.id == id and @waits.get(id) == Wait { deadline, socket }
+    result is :admitted(ticket)
+      and ticket.id == id
+      and @waits.get(id) == Wait { deadline, socket }
+      and @places.has(id) == needs_place
   }
 
   claim @keeps_other_waits(old self, id)
 
-  if @waits.has(id) { return none }
+  if needs_place and @is_full() { return :full }
+  if @waits.has(id) { return :busy }
   @waits[id] = Wait { deadline, socket }
-  Ticket { id }
+  if needs_place { @places.add(id) }
+  :admitted(Ticket { id })
 }
 
 fn Desk.socket(self, id: ItemId) -> net.ConnId? { @waits.get(id)?.socket }
@@ -123,6 +169,7 @@ fn Desk.end(edit self, id: ItemId, reason: Ending) {
 
   edit wait = @waits.get(id) else return
   wait.ending = wait.ending_at(Clock.monotonic()) else reason
+  @places.swap_remove(id)
 }
 
 // Wakes the item's submitter, if it has one.
@@ -132,6 +179,7 @@ fn Desk.tell(edit self, id: ItemId, news: News) {
 
   edit wait = @waits.get(id) else return
   wait.news = news
+  @places.swap_remove(id)
   @queue.wake(id, 1)
 }
 
@@ -170,4 +218,5 @@ fn Desk.finish(edit self, id: ItemId) {
 
   @waits.swap_remove(id)
   @abandoned.swap_remove(id)
+  @places.swap_remove(id)
 }
