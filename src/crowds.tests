@@ -204,3 +204,13 @@ test "a clerk who is turned away first gets the replies to its earlier requests"
     expect visit("STATUS po-1\n") == "WAITING po-1 1000 0/1\n"
   })
 }
+
+test "a feed that has yet to send anything isn't closed to make room for a clerk" {
+  with_server(:two, () => {
+    expect send("clerk", "SUBMIT po-1 1000 1 600000\n") == ""
+    expect send("feed", "") == ""
+    wait(1m)
+    expect_turned_away("latecomer", "SUBMIT po-2 1000 1 600000\n")
+    expect send("feed", "ADD po-1 1 250\n") == "APPLIED\n"
+  })
+}

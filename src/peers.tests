@@ -124,6 +124,19 @@ test "a clerk who has hung up needs no place, so its batch is carried out when n
   expect heard_by("waiter").is_empty()
 }
 
+fn from(address: Str, client: Client) -> Client {
+  Client { ..client, steps: [Step { action: :set_source(address) }] + client.steps }
+}
+
+test "clerks who share a public address with their feed don't lock it out" {
+  office = fake_net.nth_address(1)
+  clerks = List.filled_by(6, i => peer("clerk-{i}", 100 + i, "SUBMIT po-{i} 1000 1 60000\n"))
+  feed = peer("feed", 1000, "ADD po-0 1 250\n")
+  play((clerks + [feed]).map(client => from(office, client)), max_connections: 8)
+
+  expect heard_by("feed") == ["APPLIED"]
+}
+
 type Request = submit(Name, Small) | add(Name, Small) | status(Name) | list | malformed
 type Batch = List<Request> where it.size <= 12
 
