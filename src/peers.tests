@@ -48,9 +48,9 @@ fn note_lines(event: test_peers.PeerEvent, edit received: List<u8>) -> List<Step
   []
 }
 
-fn play(clients: [Client], max_connections: Int? = none) {
+fn play(clients: [Client], max_connections: Int? = none, time: Duration = run_time) {
   limits = listener.Options { ..talk.options, max_connections }
-  outcome = with_peers(run_time, [], clients, note_lines, () => main.run(limits))
+  outcome = with_peers(time, [], clients, note_lines, () => main.run(limits))
   expect outcome.unfinished_steps.is_empty()
 }
 
@@ -135,6 +135,47 @@ test "clerks who share a public address with their feed don't lock it out" {
   play((clerks + [feed]).map(client => from(office, client)), max_connections: 8)
 
   expect heard_by("feed") == ["APPLIED"]
+}
+
+// When a feed connects and what it sends then, among clerks who come at 1 s and at 10 s.
+table Arrival | at_ms: Int | greeting: Str {
+  quiet       | 100        | ""
+  talkative   | 100        | "STATUS po-0\n"
+  between     | 2000       | ""
+  after_all   | 11_000     | ""
+}
+
+// Each has the number of its address. The odd ones are public.
+type Feeds = List<(Small, Arrival)> where it.size <= 3
+type Offices = List<Small> where 1 <= it.size <= 3
+
+test "the room that's kept from clerks serves every feed, wherever it is and whenever it speaks" (
+  offices: Offices,
+  feeds: Feeds,
+) {
+  // The simulated machine has few files, so there's room for 7 clerks and 3 feeds.
+  expect talk.options.effective_max_connections() == 10
+
+  var peers = List.filled_by(15, i => {
+    at_ms = 20 * i + if i < 10 { 1000 } else { 10_000 }
+    clerk = peer("clerk-{i}", at_ms, "SUBMIT po-{i} 1000 1 60000\n")
+    from(fake_net.nth_address(offices[i % offices.size]), clerk)
+  })
+
+  for i, (address, arrival) in feeds {
+    addendum = send(12_000 - arrival.at_ms, "ADD po-{i} 1 250\n")
+    feed = peer("feed-{i}", arrival.at_ms, arrival.greeting, [addendum])
+    peers.push(from(fake_net.nth_address(address), feed))
+  }
+
+  play(peers, time: 20s)
+  for i in 0..feeds.size { expect heard_by("feed-{i}").last() == "APPLIED" }
+  for i in 0..feeds.size {
+    expect heard_by("clerk-{i}") == ["CLEARED po-{i} 1250 1/1 full"]
+  }
+
+  for i in feeds.size..7 { expect heard_by("clerk-{i}").is_empty() }
+  for i in 7..15 { expect heard_by("clerk-{i}") == ["ERR server_full"] }
 }
 
 type Request = submit(Name, Small) | add(Name, Small) | status(Name) | list | malformed
