@@ -1,7 +1,7 @@
 # Notes
 
 ## Open questions about the spec
-None.
+- **May one public address take every connection?** It may now. The listener used to stop such an address once three quarters were taken, but then waiting clerks locked out a feed that shared their address, against rule 8. The price is that one address's idle connections can fill the rest, as a local one's always could.
 
 ## Rules that must always hold
 1. An item clears exactly once, and its grade and total never change afterward.
@@ -39,7 +39,7 @@ None.
 - A client that closes without reading its replies can lose the end of a large batch, since its own system then stops sending. To be sure of a request, read its reply.
 - A client that reads none of its replies for a minute, while the server has more to send, is cut off. Its remaining requests aren't carried out.
 - A list that's cut short has no `END` line. A list includes the rows that are added while it's being sent, so it may not end while hundreds of connections are adding them without a pause.
-- A connection that's silent for an hour is closed, unless it's waiting for an item.
+- A connection that's silent for an hour is closed, unless it's waiting for an item. None is closed to make room for another, even if it has never sent anything.
 - A line has 30 seconds to arrive in full, or its connection is closed. A line that's cut short isn't carried out.
 - Nothing is ever removed, and all records are also held in memory. When that's short, submissions and addenda get `ERR unavailable`, but waits still end.
 - There's no sign-in, so anyone who can reach the port may submit, post and list.

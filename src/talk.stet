@@ -16,6 +16,10 @@ pub const options: listener.Options = listener.Options {
   request_read_timeout: 30s,
   shutdown_timeout: 4s,
   files_per_connection: 0,
+  evict_when_full: :never,  // A feed may also be quiet before its first addendum.
+  // This turns off the limit on each public address, under which waiting clerks would use up the
+  // share of a feed in the same office.
+  behind_proxy: true,
 }
 
 pub fn handle_connection(edit connection: listener.Connection) {
