@@ -1,7 +1,10 @@
 #!/usr/bin/env python3
 """Crowds the built server with waiting clerks, under a real limit on its files or its memory."""
+import contextlib
+import os
 import resource
 import shutil
+import signal
 
 from harness import Client, start
 
@@ -63,13 +66,36 @@ def check_crowd(connections, places):
         assert clerks[n].read() == f"CLEARED po-{n} 1250 1/1 full"
 
 
-_, most_files = resource.getrlimit(resource.RLIMIT_NOFILE)
-resource.setrlimit(resource.RLIMIT_NOFILE, (most_files, most_files))
-for limit, connections, places in LIMITS:
+def check_rush(server):
+    """More clerks than there are connections arrive at once, with a feed right behind them."""
+    first = waiting("first", 1000, Client())
+    server.send_signal(signal.SIGSTOP)
+    os.waitpid(server.pid, os.WUNTRACED)
+    clerks = [Client() for _ in range(800)]
+    for n, clerk in enumerate(clerks):
+        clerk.send(f"SUBMIT po-{n} 1000 1 600000")
+    feed = Client()
+    feed.send("ADD first 1 250")
+    server.send_signal(signal.SIGCONT)
+    assert (reply := feed.read()) == "APPLIED", reply
+    assert first.read() == "CLEARED first 1250 1/1 full"
+
+
+@contextlib.contextmanager
+def fresh_server(limit):
     server = start(**limit)
     try:
-        check_crowd(connections, places)
+        yield server
     finally:
         server.kill()
         server.wait()
-    shutil.rmtree("records")
+        shutil.rmtree("records")
+
+
+_, most_files = resource.getrlimit(resource.RLIMIT_NOFILE)
+resource.setrlimit(resource.RLIMIT_NOFILE, (most_files, most_files))
+for limit, connections, places in LIMITS:
+    with fresh_server(limit):
+        check_crowd(connections, places)
+    with fresh_server(limit) as server:
+        check_rush(server)
