@@ -16,7 +16,8 @@ pub const options: listener.Options = listener.Options {
   request_read_timeout: 30s,
   shutdown_timeout: 4s,
   files_per_connection: 0,
-  evict_when_full: :never,  // A feed may also be quiet before its first addendum.
+  evict_when_full: :never,    // A feed may also be quiet before its first addendum.
+  queues_new_callers: false,  // A line of clerks would hold the room that's kept for feeds.
   // This turns off the limit on each public address, under which waiting clerks would use up the
   // share of a feed in the same office.
   behind_proxy: true,
