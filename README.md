@@ -60,7 +60,7 @@ The number of connections is set at the start, by the limit on open files or on 
 | 16 MB of memory | 409 | 306 |
 | 64 MB of memory | 1,638 | 1,228 |
 
-To allow more, raise the hard limit on open files (`ulimit -Hn`, or `LimitNOFILE` under systemd) and restart the server. Allow two files and 55 KB for each waiting clerk. The memory limit is `STET_MEMORY`, as in `STET_MEMORY=2G`, or else the container's or the machine's.
+To allow more, raise the hard limit on open files (`ulimit -Hn`, or `LimitNOFILE` under systemd) and restart the server. Allow about two files and 55 KB for each waiting clerk. The memory limit is `STET_MEMORY`, as in `STET_MEMORY=2G`, or else the container's or the machine's.
 
 ## What's proved
 **The records.** These hold for every command that's run on the records in memory (src/item.stet, src/book.stet and `execute` in src/engine.stet).
@@ -77,21 +77,25 @@ To allow more, raise the hard limit on open files (`ulimit -Hn`, or `LimitNOFILE
 **Waits.** These are in src/waits.stet, src/clearing.stet and src/main.stet.
 - A wait is over from the moment of its deadline. Once it's noted as ended, it stays ended for the same reason for as long as it's kept.
 - An item is only saved once its wait has begun. Every addendum reaches the records along with whether that wait is known to be over, and an item is only downgraded when it is. That a wait ends early only for a good reason is just tested.
+- Given a number of connections, the places for waiting clerks are three quarters of it, rounded down, and no more are ever held. That the number is the server's own, and leaves room for a feed, is only tested. A wait keeps its place until it's noted as ended or answered, and no longer.
+- A submission asks for a place exactly when it expects addenda, its wait isn't 0 and no hang-up has been seen. It's refused one only when none is free, which touches no wait, and its item is then never saved.
 
 **Requests and replies.** These are in src/protocol.stet, src/talk.stet and the rest of src/engine.stet.
-- A `SUBMIT` or an `ADD` whose name is valid and whose numbers are within the limits above is passed on with the numbers that were sent. Only the records, the state machine or the connection can then fail it, or for a `SUBMIT`, a shutdown or another wait for that name.
+- A `SUBMIT` or an `ADD` whose name is valid and whose numbers are within the limits above is passed on with the numbers that were sent. Only the records, the state machine or the connection can then fail it, or for a `SUBMIT`, a shutdown, the lack of a place or another wait for that name.
 - A successful `ADD` or `STATUS` is answered with the records' own answer. A `SUBMIT` is answered with the clearing that it saved or was woken with. The line for a status or a late arrival shows its own numbers and grade or kind.
 
 The proofs stop at the `state_machine` library: they cover what it's sent, and the functions that it's given to run, but not the call that hands it those functions. They also cover each step of a wait by itself, and not the order in which different connections take those steps.
 
 ## What's only tested
 - Noticing a timeout, a hang-up or a shutdown, working out a deadline, waking the submitter, and keeping a wait until its clearing is on disk.
+- Telling a clerk, within five seconds, of a clearing whose last addendum got `ERR unsure`.
+- Letting feeds and operators in past a crowd of clerks, from any address, closing a clerk who is turned away, and closing no quiet feed.
 - Carrying out what a client sent before it left, and taking on no item that can't be waited for.
 - Which names are valid, refusing malformed requests, the wording of receipts and errors, joining a list's pages, and the limits on lines and silent connections.
 - Saving the records, and bringing them back after a restart.
 - What happens when memory is short. That just submissions and addenda count as growth is proved.
 
-The tests compare both the records and the whole server with a plain model, and run the server with scripted peers, races, crashes, power cuts and a full, failing or slow disk. test/run.py runs the built server on real sockets at its largest sizes, and test/memory.py and test/batches.py fill its memory.
+The tests compare both the records and the whole server with a plain model, and run the server with scripted peers, races, crashes, power cuts and a full, failing or slow disk. test/run.py runs the built server on real sockets at its largest sizes, test/crowd.py fills it with clerks, and test/memory.py and test/batches.py fill its memory.
 
 ## What's checked at run time
 An item's total and grade are checked against its addenda whenever it's read from a snapshot, and the server won't start from a snapshot that has an item twice.
