@@ -114,13 +114,16 @@ fn Crowd.stop_waiting(edit self, exit: Exit) {
   if exit is :hang_up_on_full_disk | :timeout_on_full_disk {
     // The place is free though the item has yet to clear, so it's the disk that refuses this one.
     expect visit("SUBMIT {@new_name()} 1000 1 60000\n") == "ERR unavailable\n"
-    recover_disk()
+    @recover_disk()
   }
 }
 
-fn recover_disk() {
+// The log is only reopened at the next write, and until then a failing disk refuses outright.
+fn Crowd.recover_disk(edit self) {
   set_disk_fault(:ok)
   wait(1m)
+  id = @new_name()
+  expect visit("SUBMIT {id} 1 0 0\n") == "CLEARED {id} 1 0/0 full\n"
 }
 
 fn Crowd.expect_refused(self, id: Str, reply: Str) {
@@ -143,12 +146,12 @@ fn Crowd.act(edit self, action: Action) {
     :submit_to_full_disk => {
       set_disk_fault(:full, optional: true)
       @expect_refused(@new_name(), "ERR unavailable\n")
-      recover_disk()
+      @recover_disk()
     }
     :submit_to_failing_disk => {
       set_disk_fault(:error, optional: true)
       @expect_refused(@new_name(), "ERR unsure\n")
-      recover_disk()
+      @recover_disk()
     }
   }
 }
@@ -166,6 +169,15 @@ test "whatever clerks do, just three quarters can wait, and a feed gets in for e
 
     for _ in 0..=room.connections { _ = crowd.try_to_wait() }
     while not crowd.waiting.is_empty() { crowd.stop_waiting(:last_addendum) }
+  })
+}
+
+test "a submission that a full disk refuses keeps no place, nor does one that's unsure" {
+  with_server(:two, () => {
+    var crowd = Crowd { places: 1 }
+    crowd.act(:submit_to_full_disk)
+    crowd.act(:submit_to_failing_disk)
+    expect crowd.try_to_wait()
   })
 }
 
