@@ -1,18 +1,20 @@
 # Notes
 
 ## Open questions about the spec
-- **May one public address take every connection?** It may now. The listener used to stop such an address once three quarters were taken, but then waiting clerks locked out a feed that shared their address, against rule 8. The price is that one address's idle connections can fill the rest, as a local one's always could.
+None.
 
 ## Rules that must always hold
 1. An item clears exactly once, and its grade and total never change afterward.
-2. An item gets the full grade only if every addendum that it expected came while its submitter was still waiting. If they all did, it gets it.
-3. A total is the base amount plus the applied addenda, to the cent. An addendum that would overflow it is refused.
+2. An item gets the full grade only if every addendum that it expected was either held when it was submitted, or came while its submitter was still waiting. If they all were, it gets it. One that was set aside or refused doesn't count.
+3. A total is the base amount plus the applied addenda, to the cent. An addendum that would overflow it is refused, or set aside if it was held.
 4. A sequence number counts once for an item, however often it's sent.
 5. An addendum that comes after its item has cleared is listed as late.
 6. Whatever the server has told a client is still true after a crash or a power cut.
 7. A clerk who is still connected is told promptly, and once, that the item has cleared. A `SUBMIT` has one reply, so a clerk who got `ERR unsure` has to ask with `STATUS`.
 8. However many clerks try to wait, their waits alone never keep a feed or an operator from connecting.
 9. A submission that's turned away has changed nothing, and no clerk who is already waiting pays for it.
+10. An addendum that got `HELD` is never lost or counted twice. At every moment, and after any crash, it's in exactly one place: still held, in its item's total, or set aside on the late list.
+11. However an `ADD` races a `SUBMIT` or a `DISCARD`, nothing stays held under a name that has been submitted.
 
 ## Other rules that a user would notice
 - A wait is counted from when the server reads the `SUBMIT`, on a clock that a change of the date doesn't move. An addendum whose turn comes at the deadline or after it is late.
@@ -30,7 +32,9 @@
 - When memory is nearly used up, a wait with over 64 KB of requests behind it may be `interrupted`. Its connection then gets `ERR server_full`, and those requests aren't carried out.
 - An item that expects no addenda clears at once, at full grade.
 - An item's name can never be used again, and names that differ in case are different items.
-- An addendum that comes before its item is refused, for now. Nothing is kept, so the feed has to send it again.
+- An addendum that comes before its item is held until the item is submitted or the name is discarded. Its number must be 1 to 10,000, and at most 50,000 are held in all. When that many are, a repeat still gets `HELD`, and a bad number or a conflict still gets its own error.
+- An accepted submission takes all that's held under its name, in the order that it first arrived, and sets aside any that it doesn't expect or that would overflow its total. If it then has every addendum, it hasn't had to wait: it needs no place, and is carried out even while the server is stopping.
+- Held addenda are in the order that the server took them in, even if the date was set back meanwhile.
 - A waiting item takes the sequence numbers 1 to `expected`, in any order, and refuses any other, so a stray addendum can't stand in for a missing one.
 - A total may be negative.
 - Overflow is judged as each addendum arrives. A refused one doesn't count as received, so its number can be sent again.
@@ -40,7 +44,8 @@
 - A client that closes without reading its replies can lose the end of a large batch, since its own system then stops sending. To be sure of a request, read its reply.
 - A client that reads none of its replies for a minute, while the server has more to send, is cut off. Its remaining requests aren't carried out.
 - A list that's cut short has no `END` line. A list includes the rows that are added while it's being sent, so it may not end while hundreds of connections are adding them without a pause.
+- There's no limit for each address, so one address's idle connections can fill all that waiting clerks leave.
 - A connection that's silent for an hour is closed, unless it's waiting for an item. None is closed to make room for another, even if it has never sent anything.
 - A line has 30 seconds to arrive in full, or its connection is closed. A line that's cut short isn't carried out.
-- Nothing is ever removed, and all records are also held in memory. When that's short, submissions and addenda get `ERR unavailable`, but waits still end.
-- There's no sign-in, so anyone who can reach the port may submit, post and list.
+- No item or late arrival is ever removed, and all records are also kept in memory. When that's short, submissions and addenda get `ERR unavailable`, but waits still end and `DISCARD` still works.
+- There's no sign-in, so anyone who can reach the port may submit, post, list and discard.
