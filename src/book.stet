@@ -35,8 +35,24 @@ pub type Book {
 
 pub data Addendum { id: ItemId, sequence: Sequence, cents: Cents }
 
-// A repeat is a copy of an addendum that was applied, so its amount is already in the total.
-pub data LateArrival { addendum: Addendum, is_repeat: Bool, at: Moment }
+pub type LateKind =
+  | unapplied  // It came after its item had cleared.
+  | repeat     // So did this, but it's a copy of one that was applied, so it's in the total.
+
+pub data LateArrival { addendum: Addendum, kind: LateKind, at: Moment }
+
+pub LateArrival is Bytes {
+  version = 2
+
+  fn upgrade(take old: LateArrivalV1) -> LateArrival {
+    kind: LateKind = if old.is_repeat { :repeat } else { :unapplied }
+    LateArrival { addendum: old.addendum, kind, at: old.at }
+  }
+}
+
+data LateArrivalV1 { addendum: Addendum, is_repeat: Bool, at: Moment }
+
+pub LateArrivalV1 is Bytes
 
 // What clients are told about an item.
 pub data Status { id: ItemId, grade: Grade?, total: Cents, applied: Size, expected: Count }
@@ -121,8 +137,8 @@ pub spec fn Book.has_logged(
 ) -> Bool {
   was = before.items.get(addendum.id) else return false
   item = @items.get(addendum.id) else return false
-  arrival = LateArrival { addendum, is_repeat: before.has_in_total(addendum), at: now }
-  @late == before.late + [arrival]
+  kind: LateKind = if before.has_in_total(addendum) { :repeat } else { :unapplied }
+  @late == before.late + [LateArrival { addendum, kind, at: now }]
     and if ending is some(reason) { item.is_ended_from(was, reason) } else { identical(item, was) }
 }
 
@@ -156,7 +172,11 @@ pub fn Book.post(edit self, addendum: Addendum, ending: Ending?, now: Moment) ->
     :duplicate => {}
     :late => {
       is_repeat = item.addenda.get(addendum.sequence) == addendum.cents
-      @late.push(LateArrival { addendum, is_repeat, at: now })
+      @late.push(LateArrival {
+        addendum,
+        kind: if is_repeat { :repeat } else { :unapplied },
+        at: now,
+      })
     }
   }
 
@@ -256,7 +276,7 @@ fn page<T>(rows: [T], skip: Size, limit: Size) -> [T] {
 // The book only grows, so a snapshot is written in rows, and needs no second copy of it in memory.
 pub type SavedRow = item(ItemId, Item) | late(LateArrival)
 
-pub SavedRow is Bytes
+pub SavedRow is Bytes { is_saved = true }
 
 pub Book is state_machine.InRows {
   Row = SavedRow

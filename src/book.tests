@@ -37,6 +37,6 @@ test "the book agrees with a plain model, and survives a snapshot" (steps: List<
 
     expect book.cleared_page(0, 10).map(status => status.id) == model.order.map(id_of)
     late = book.late_page(0, steps.size)
-    expect late.map(arrival => (arrival.addendum, arrival.is_repeat)) == model.late
+    expect late.map(arrival => (arrival.addendum, copy arrival.kind.name)) == model.late
   }
 }

@@ -36,7 +36,7 @@ pub fn line_for(item: ModelItem) -> Text {
 pub data Model {
   items: List<ModelItem> = [],
   order: List<Name> = [],
-  late: List<(Addendum, Bool)> = [],
+  late: List<(Addendum, Text)> = [],  // each with its kind
 }
 
 // Returns the name of the receipt or the refusal, or else "ok".
@@ -66,7 +66,8 @@ fn Model.answer(edit self, step: Step) -> Text {
       if item.grade() is none { item.ending = ending }
       is_repeat = item.applied.has((sequence, cents))
       if item.grade() is not none {
-        @late.push((Addendum { id: id_of(name), sequence, cents }, is_repeat))
+        kind = if is_repeat { "repeat" } else { "unapplied" }
+        @late.push((Addendum { id: id_of(name), sequence, cents }, kind))
         return "late"
       }
 

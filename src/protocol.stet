@@ -99,15 +99,13 @@ pub fn status_line(status: Status) -> Text {
 
 pub fn late_line(arrival: LateArrival) -> Text {
   spec sent = "{arrival.addendum.id} {arrival.addendum.sequence} {arrival.addendum.cents}"
-  claim if arrival.is_repeat {
-    result == "LATE {sent} repeat {arrival.at}\n"
-  } else {
-    result == "LATE {sent} unapplied {arrival.at}\n"
+  claim match arrival.kind {
+    :unapplied => result == "LATE {sent} unapplied {arrival.at}\n"
+    :repeat => result == "LATE {sent} repeat {arrival.at}\n"
   }
 
   Addendum { id, sequence, cents } = arrival.addendum
-  kind = if arrival.is_repeat { "repeat" } else { "unapplied" }
-  "LATE {id} {sequence} {cents} {kind} {arrival.at}\n"
+  "LATE {id} {sequence} {cents} {arrival.kind.name} {arrival.at}\n"
 }
 
 pub fn receipt_line(receipt: Receipt) -> Text { "{receipt.name.upper_ascii()}\n" }

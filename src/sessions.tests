@@ -142,8 +142,7 @@ fn Session.check_operator(edit self) {
     == @model.items.filter(item => item.grade() is not none).map(line_for).sorted()
   @listed = cleared
 
-  late = @model.late.map(((addendum, is_repeat)) => {
-    kind = if is_repeat { "repeat" } else { "unapplied" }
+  late = @model.late.map(((addendum, kind)) => {
     "LATE {addendum.id} {addendum.sequence} {addendum.cents} {kind}"
   })
 
