@@ -169,7 +169,7 @@ pub fn Book.post(edit self, addendum: Addendum, ending: Ending?, now: Moment) ->
   receipt = item.receive(addendum.sequence, addendum.cents)
   match receipt {
     :applied => if item.is_cleared() { @cleared.push(addendum.id) }
-    :duplicate => {}
+    :duplicate | :held | :held_again => {}
     :late => {
       is_repeat = item.addenda.get(addendum.sequence) == addendum.cents
       @late.push(LateArrival {

@@ -92,7 +92,7 @@ fn execute(edit book: Book, command: Command) -> Answer {
     receipt = (old book).receipt_for(addendum, ending)
     result.receipt == receipt and match receipt {
       :applied => book.has_applied(old book, addendum)
-      :duplicate => identical(book, old book)
+      :duplicate | :held | :held_again => identical(book, old book)
       :late => book.has_logged(old book, addendum, ending, now)
     }
   }

@@ -20,7 +20,7 @@ pub type Ending = timeout | hangup | interrupted
 pub type Grade = full | downgraded(Ending)
 
 // What became of an addendum that wasn't refused.
-pub type Receipt = applied | duplicate | late
+pub type Receipt = applied | duplicate | late | held | held_again
 
 pub type Item {
   pub readonly base: Cents,

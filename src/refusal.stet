@@ -11,5 +11,6 @@ pub type Refusal =
   | busy    // another connection is submitting or waiting for that item
   | exists  // the item has been submitted before
   | unknown_item
-  | conflict  // that sequence number was applied with another amount
+  | conflict  // that sequence number was applied or held with another amount
   | overflow  // the total wouldn't fit in 64 bits
+  | held_full
