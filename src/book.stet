@@ -4,6 +4,8 @@ must only panic explicitly
 
 import bytes { Bytes }
 import server/state_machine
+import ./holds { Held, Holds, Serial }
+import ./intake { Intake }
 import ./item { Cents, Count, Ending, Grade, Item, ItemId, Receipt, Sequence }
 import ./refusal { Refusal }
 
@@ -11,6 +13,7 @@ pub type Book {
   pub readonly items: Map<ItemId, Item> = Map(),
   pub readonly cleared: List<ItemId> = [],  // in the order that they cleared
   pub readonly late: List<LateArrival> = [],
+  pub readonly held: Holds = Holds.new(),
 }
   // **Clearing once.** Each cleared item is on the list exactly once, and nothing else is on it.
   claim every id, item in @items {
@@ -36,8 +39,10 @@ pub type Book {
 pub data Addendum { id: ItemId, sequence: Sequence, cents: Cents }
 
 pub type LateKind =
-  | unapplied  // It came after its item had cleared.
-  | repeat     // So did this, but it's a copy of one that was applied, so it's in the total.
+  | unapplied   // It came after its item had cleared.
+  | repeat      // So did this, but it's a copy of one that was applied, so it's in the total.
+  | unexpected  // It was held, and its item expects fewer addenda than its number.
+  | overflow    // It was held, and would have overflowed its item's total.
 
 pub data LateArrival { addendum: Addendum, kind: LateKind, at: Moment }
 
@@ -70,17 +75,18 @@ pub spec fn Book.keeps_other_items(self, before: Book, id: ItemId) -> Bool {
   }
 }
 
-pub fn Book.submit(edit self, id: ItemId, base: Cents, expected: Count) {
+pub fn Book.submit(edit self, id: ItemId, base: Cents, expected: Count, now: Moment) {
   claim if (old @items).has(id) {
     fails :exists and identical(self, old self)
   } else {
-    succeeds and identical(@items[id], Item(base, expected))
+    succeeds and @items[id].base == base and @items[id].expected == expected
   }
 
-  claim @keeps_other_items(old self, id) and @late == old @late
+  claim @keeps_other_items(old self, id)
 
   if @items.has(id) { fail Refusal.exists }
-  item = Item(base, expected)
+  Intake { item, set_aside } = Intake(base, expected, @held.release(id), now)
+  @late.extend(set_aside)
   if item.is_cleared() { @cleared.push(id) }
   @items[id] = item
 }
@@ -92,7 +98,7 @@ pub spec fn Book.is_late(self, addendum: Addendum, ending: Ending?) -> Bool {
 
 // These are the only reasons to refuse an addendum.
 pub spec fn Book.refusal_of(self, addendum: Addendum, ending: Ending?) -> Refusal? {
-  item = @items.get(addendum.id) else return :unknown_item
+  item = @items.get(addendum.id) else return @held.refusal_of(addendum)
   if @is_late(addendum, ending) { return none }
   if not (1 <= addendum.sequence <= item.expected) { return :bad_sequence }
   if item.addenda.get(addendum.sequence) is some(earlier) {
@@ -104,6 +110,10 @@ pub spec fn Book.refusal_of(self, addendum: Addendum, ending: Ending?) -> Refusa
 
 // The receipt for an addendum that isn't refused.
 pub spec fn Book.receipt_for(self, addendum: Addendum, ending: Ending?) -> Receipt {
+  if not @items.has(addendum.id) {
+    return if @held.has(addendum) { :held_again } else { :held }
+  }
+
   if @is_late(addendum, ending) { return :late }
   if @has_in_total(addendum) { :duplicate } else { :applied }
 }
@@ -152,7 +162,7 @@ pub fn Book.post(edit self, addendum: Addendum, ending: Ending?, now: Moment) ->
   }
 
   claim if succeeds and result is :applied { @has_applied(old self, addendum) }
-  claim if succeeds and result is :duplicate { identical(self, old self) }
+  claim if succeeds and result is :duplicate | :held_again { identical(self, old self) }
   claim if succeeds and result is :late { @has_logged(old self, addendum, ending, now) }
   claim @keeps_other_items(old self, addendum.id)
 
@@ -164,8 +174,8 @@ pub fn Book.post(edit self, addendum: Addendum, ending: Ending?, now: Moment) ->
   // A feed is never told that an addendum counted when it didn't.
   claim if succeeds and result is :applied | :duplicate { @has_in_total(addendum) }
 
-  if ending is some(reason) { @end_wait(addendum.id, reason) }
-  edit item = @items.get(addendum.id) else fail Refusal.unknown_item
+  if ending is some(reason) and @items.has(addendum.id) { @end_wait(addendum.id, reason) }
+  edit item = @items.get(addendum.id) else return @held.hold(addendum, now)
   receipt = item.receive(addendum.sequence, addendum.cents)
   match receipt {
     :applied => if item.is_cleared() { @cleared.push(addendum.id) }
@@ -273,8 +283,13 @@ fn page<T>(rows: [T], skip: Size, limit: Size) -> [T] {
   if skip > rows.size { [] } else { rows[skip..].first_items(limit) }
 }
 
-// The book only grows, so a snapshot is written in rows, and needs no second copy of it in memory.
-pub type SavedRow = item(ItemId, Item) | late(LateArrival)
+// The book keeps growing, so a snapshot is written in rows, and needs no second copy of it in
+// memory.
+pub type SavedRow =
+  | item(ItemId, Item)
+  | late(LateArrival)
+  | held(Held)
+  | next_serial(Serial)  // The book may be loaded again in the middle of a LIST HELD.
 
 pub SavedRow is Bytes { is_saved = true }
 
@@ -289,6 +304,8 @@ pub Book is state_machine.InRows {
     }
 
     for arrival in @late { save(:late(arrival)) }
+    @held.each(held => save(:held(held)))
+    save(:next_serial(@held.next_serial))
   }
 
   fn restore(edit self, row: SavedRow) {
@@ -303,10 +320,16 @@ pub Book is state_machine.InRows {
     match row {
       :item(id, item) => {
         if @items.has(id) { panic("a snapshot has each item once") }
+        if not @held.under(id).is_empty() { panic("nothing is held under a submitted name") }
         if item.is_cleared() { @cleared.push(id) }
         @items[id] = item
       }
       :late(arrival) => @late.push(arrival)
+      :held(held) => {
+        if @items.has(held.addendum.id) { panic("nothing is held under a submitted name") }
+        @held.restore(held)
+      }
+      :next_serial(serial) => @held.skip_to(serial)
     }
   }
 }

@@ -3,10 +3,11 @@ import ./model { Model, Step, id_of }
 
 fn take_step(edit book: Book, step: Step, now: Moment) -> Text {
   match step {
-    :submit(name, base, expected) => book.submit(id_of(name), base, expected)
+    :submit(name, base, expected) => book.submit(id_of(name), base, expected, now)
     :end_wait(name, ending) => book.end_wait(id_of(name), ending)
     :post(name, sequence, cents, ending) => {
-      return book.post(Addendum { id: id_of(name), sequence, cents }, ending, now).name
+      receipt = book.post(Addendum { id: id_of(name), sequence, cents }, ending, now)
+      return if receipt is :held_again { "held" } else { receipt.name }
     }
     :snapshot => {
       var restored = Book.new()
@@ -36,6 +37,7 @@ test "the book agrees with a plain model, and survives a snapshot" (steps: List<
     }
 
     expect book.cleared_page(0, 10).map(status => status.id) == model.order.map(id_of)
+    expect book.held.page(0, 0, steps.size).map(held => held.addendum) == model.held
     late = book.late_page(0, steps.size)
     expect late.map(arrival => (arrival.addendum, copy arrival.kind.name)) == model.late
   }

@@ -204,11 +204,11 @@ pub fn post(addendum: Addendum) -> Receipt {
   claim engine.post.calls.size == 1
 
   // The item's submitter is told as soon as the book says that it has cleared.
-  claim after engine.post returned (_, after_post) { announce(after_post) called }
+  claim after engine.post returned (_, some(after_post)) { announce(after_post) called }
 
   notice_hang_up(addendum.id)
   (receipt, status) = engine.post(addendum, Waits.ending(addendum.id))
-  announce(status)
+  if status is some(known) { announce(known) }
   receipt
 }
 

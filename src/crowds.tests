@@ -189,8 +189,7 @@ test "of clerks that try for the last places at once, just enough get one" {
     )
     expect replies.sorted() == List<Text>.filled(6, "") + List<Text>.filled(2, "ERR server_full\n")
     for i, reply in replies {
-      expect visit("ADD po-{i} 1 250\n")
-        == if reply == "" { "APPLIED\n" } else { "ERR unknown_item\n" }
+      expect visit("ADD po-{i} 1 250\n") == if reply == "" { "APPLIED\n" } else { "HELD\n" }
     }
   })
 }

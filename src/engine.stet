@@ -7,14 +7,16 @@ import ./item { Cents, Count, Ending, Item, ItemId, Receipt }
 import ./refusal { Refusal }
 
 pub type Command =
-  | submit(id: ItemId, base: Cents, expected: Count)
+  | submit(id: ItemId, base: Cents, expected: Count, now: Moment)
   | post(addendum: Addendum, ending: Ending?, now: Moment)
   | end_wait(id: ItemId, ending: Ending)
 
 pub Command is Bytes
 
-// How the command's item stands afterward. Only a post has a receipt.
-pub data Answer { status: Status, receipt: Receipt? = none }
+pub data Answer {
+  status: Status?,           // of the command's item afterward, unless nobody has submitted it
+  receipt: Receipt? = none,  // for a post
+}
 
 // Lists are read a page at a time, so that a long one doesn't hold up the commands.
 pub const page_size = 200
@@ -49,14 +51,14 @@ pub fn run(folder: Path, serve: concurrent fn() fails error.Error) {
 
 // An item that was let in can still clear when memory is short.
 fn may_grow(command: Command) -> Bool {
-  claim result == (command is :submit(_, _, _) | :post(_, _, _))
+  claim result == (command is :submit(_, _, _, _) | :post(_, _, _))
 
   command is not :end_wait(_, _)
 }
 
 spec fn Command.item_id(self) -> ItemId {
   match self {
-    :submit(id, _, _) | :end_wait(id, _) => id
+    :submit(id, _, _, _) | :end_wait(id, _) => id
     :post(addendum, _, _) => addendum.id
   }
 }
@@ -64,7 +66,7 @@ spec fn Command.item_id(self) -> ItemId {
 // These are the only reasons to refuse a command.
 spec fn refusal_of(book: Book, command: Command) -> Refusal? {
   match command {
-    :submit(id, _, _) => if book.items.has(id) { :exists } else { none }
+    :submit(id, _, _, _) => if book.items.has(id) { :exists } else { none }
     :post(addendum, ending, _) => book.refusal_of(addendum, ending)
     :end_wait(id, _) => if book.items.has(id) { none } else { :unknown_item }
   }
@@ -77,11 +79,11 @@ fn execute(edit book: Book, command: Command) -> Answer {
   claim if refusal_of(old book, command) is some(refusal) {
     fails refusal and identical(book, old book)
   } else {
-    succeeds and book.is_status_of(command.item_id(), result.status)
+    succeeds and result.status == book.status(command.item_id())
   }
 
-  claim if succeeds and command is :submit(id, base, expected) {
-    identical(book.items[id], Item(base, expected)) and book.late == old book.late
+  claim if succeeds and command is :submit(id, base, expected, _) {
+    book.items[id].base == base and book.items[id].expected == expected
   }
 
   claim if succeeds and command is :end_wait(id, ending) {
@@ -92,7 +94,8 @@ fn execute(edit book: Book, command: Command) -> Answer {
     receipt = (old book).receipt_for(addendum, ending)
     result.receipt == receipt and match receipt {
       :applied => book.has_applied(old book, addendum)
-      :duplicate | :held | :held_again => identical(book, old book)
+      :duplicate | :held_again => identical(book, old book)
+      :held => book.held.has(addendum)
       :late => book.has_logged(old book, addendum, ending, now)
     }
   }
@@ -110,23 +113,19 @@ fn execute(edit book: Book, command: Command) -> Answer {
   claim never panics
 
   match command {
-    :submit(id, base, expected) => {
-      book.submit(id, base, expected)
-      Answer { status: status_after(book, id) }
+    :submit(id, base, expected, now) => {
+      book.submit(id, base, expected, now)
+      Answer { status: book.status(id) }
     }
     :post(addendum, ending, now) => {
       receipt = book.post(addendum, ending, now)
-      Answer { status: status_after(book, addendum.id), receipt }
+      Answer { status: book.status(addendum.id), receipt }
     }
     :end_wait(id, ending) => {
       book.end_wait(id, ending)
-      Answer { status: status_after(book, id) }
+      Answer { status: book.status(id) }
     }
   }
-}
-
-fn status_after(book: Book, id: ItemId) -> Status {
-  book.status(id) else panic("a command on an unknown item is refused")
 }
 
 fn look_up(book: Book, query: Query) -> Found {
@@ -174,13 +173,16 @@ fn ask(query: Query) -> Found {
 }
 
 pub fn submit(id: ItemId, base: Cents, expected: Count) -> Status {
-  claim before save(command) { command == :submit(id, base, expected) }
+  claim before save(command) {
+    last Clock.now returned now and command == :submit(id, base, expected, now)
+  }
+
   claim if succeeds { last save returned answer and result == answer.status } else { save failed _ }
 
-  save(:submit(id, base, expected)).status
+  save(:submit(id, base, expected, Clock.now())).status else panic("the item was just submitted")
 }
 
-pub fn post(addendum: Addendum, ending: Ending?) -> (Receipt, Status) {
+pub fn post(addendum: Addendum, ending: Ending?) -> (Receipt, Status?) {
   claim before save(command) {
     last Clock.now returned now and command == :post(addendum, ending, now)
   }
@@ -199,7 +201,7 @@ pub fn end_wait(id: ItemId, ending: Ending) -> Status {
   claim before save(command) { command == :end_wait(id, ending) }
   claim if succeeds { last save returned answer and result == answer.status } else { save failed _ }
 
-  save(:end_wait(id, ending)).status
+  save(:end_wait(id, ending)).status else panic("an unknown item's wait can't be ended")
 }
 
 pub fn status(id: ItemId) -> Status {

@@ -25,6 +25,22 @@ pub fn Holds.under(self, id: ItemId) -> [Held] {
   if @by_name.get(id) is some(list) { list } else { [] }
 }
 
+pub spec fn Holds.has(self, addendum: Addendum) -> Bool {
+  @under(addendum.id).any(held => held.addendum == addendum)
+}
+
+// These are the only reasons not to hold an addendum. The limits are written out, so that a change
+// to a constant can't move them. No server lives long enough to run out of serials.
+pub spec fn Holds.refusal_of(self, addendum: Addendum) -> Refusal? {
+  if not (1 <= addendum.sequence <= 10_000) { return :bad_sequence }
+  if @has(addendum) { return none }
+  if @under(addendum.id).any(held => held.addendum.sequence == addendum.sequence) {
+    return :conflict
+  }
+
+  if @by_serial.size >= 50_000 or @next_serial == Int.max_value() { :held_full } else { none }
+}
+
 pub fn Holds.hold(edit self, addendum: Addendum, now: Moment) -> Receipt {
   if not (1 <= addendum.sequence <= max_addenda) { fail Refusal.bad_sequence }
   if @under(addendum.id).first_where(held => held.addendum.sequence == addendum.sequence)
@@ -61,6 +77,15 @@ pub fn Holds.page(self, from: Int, skip: Size, limit: Size) -> List<Held> {
 
 pub fn Holds.each(self, visit: fn(Held)) {
   for entry in @by_serial.iter() { visit(entry.value) }
+}
+
+pub fn Holds.restore(edit self, held: Held) {
+  @skip_to(held.serial)
+  receipt = @hold(held.addendum, held.at) catch _ {
+    panic("a snapshot has only what could be held")
+  }
+
+  if receipt is not :held { panic("a snapshot has each held addendum once") }
 }
 
 // Passes over the serials of addenda that were released before a snapshot.

@@ -54,7 +54,7 @@ test "a wait lasts as long as was asked, to within 50 ms, however long that is" 
 test "names that differ in case are different items" {
   with_server(() => {
     expect send("clerk", "SUBMIT po-a 1 0 0\nSUBMIT PO-A 2 0 0\nSTATUS Po-a\nADD PO-a 1 1\n")
-      == "CLEARED po-a 1 0/0 full\nCLEARED PO-A 2 0/0 full\n" + "ERR unknown_item\n".repeat(2)
+      == "CLEARED po-a 1 0/0 full\nCLEARED PO-A 2 0/0 full\nERR unknown_item\nHELD\n"
   })
 }
 
@@ -133,7 +133,6 @@ test "an addendum whose line is cut short isn't applied" {
 
 test "a timeout keeps the addenda so far, and a later one is late" {
   with_server(() => {
-    expect send("feed", "ADD po-1 1 250\n") == "ERR unknown_item\n"
     expect send("clerk", "SUBMIT po-1 1000 2 5000\n") == ""
     expect send("feed", "ADD po-1 1 250\nADD po-1 1 250\n") == "APPLIED\nDUPLICATE\n"
     wait(5s)

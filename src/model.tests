@@ -36,6 +36,7 @@ pub fn line_for(item: ModelItem) -> Text {
 pub data Model {
   items: List<ModelItem> = [],
   order: List<Name> = [],
+  held: List<Addendum> = [],
   late: List<(Addendum, Text)> = [],  // each with its kind
 }
 
@@ -53,7 +54,18 @@ fn Model.answer(edit self, step: Step) -> Text {
   match step {
     :submit(name, base, expected) => {
       if @items.any(item => item.name == name) { return "exists" }
-      @items.push(ModelItem { name, base, expected })
+      var item = ModelItem { name, base, expected }
+      for addendum in @take_held(name) {
+        if addendum.sequence > expected {
+          @late.push((addendum, "unexpected"))
+        } else if Int.of(item.total() + addendum.cents) is none {
+          @late.push((addendum, "overflow"))
+        } else {
+          item.applied.push((addendum.sequence, addendum.cents))
+        }
+      }
+
+      @items.push(item)
       "ok"
     }
     :end_wait(name, ending) => {
@@ -62,12 +74,12 @@ fn Model.answer(edit self, step: Step) -> Text {
       "ok"
     }
     :post(name, sequence, cents, ending) => {
-      edit item = @items.first_where(each => each.name == name) else return "unknown_item"
+      addendum = Addendum { id: id_of(name), sequence, cents }
+      edit item = @items.first_where(each => each.name == name) else return @hold(addendum)
       if item.grade() is none { item.ending = ending }
       is_repeat = item.applied.has((sequence, cents))
       if item.grade() is not none {
-        kind = if is_repeat { "repeat" } else { "unapplied" }
-        @late.push((Addendum { id: id_of(name), sequence, cents }, kind))
+        @late.push((addendum, if is_repeat { "repeat" } else { "unapplied" }))
         return "late"
       }
 
@@ -80,6 +92,24 @@ fn Model.answer(edit self, step: Step) -> Text {
     }
     :snapshot => "ok"
   }
+}
+
+// A test's steps are too few, and their numbers too small, to reach the limits on holding.
+fn Model.hold(edit self, addendum: Addendum) -> Text {
+  if addendum.sequence == 0 { return "bad_sequence" }
+  if @held.has(addendum) { return "held" }
+  if @held.any(other => other.id == addendum.id and other.sequence == addendum.sequence) {
+    return "conflict"
+  }
+
+  @held.push(addendum)
+  "held"
+}
+
+fn Model.take_held(edit self, name: Name) -> List<Addendum> {
+  taken = @held.filter(addendum => addendum.id == id_of(name))
+  @held.retain(addendum => addendum.id != id_of(name))
+  taken
 }
 
 pub fn id_of(name: Name) -> ItemId { name.name }

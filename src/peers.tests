@@ -228,9 +228,8 @@ test "however a client leaves, each of its whole requests is carried out once, a
     ["CLEARED first 1 0/1 downgraded hangup"] + model.items.map(item => copy line_for(item).trim())
   expect heard_by("operator") == cleared + ["END {cleared.size}"]
 
-  late = model.late.map(((addendum, _)) => "LATE {addendum.id} {addendum.sequence} 5")
-  expect heard_by("auditor").map(line => copy line.cut_text(" unapplied ").0)
-    == late + ["END {late.size}"]
+  late = model.late.map(((addendum, kind)) => "LATE {addendum.id} {addendum.sequence} 5 {kind}")
+  expect heard_by("auditor").map(without_time) == late + ["END {late.size}"]
 }
 
 test "a client that's cut off for not reading hasn't hung up, so its later items stay unsubmitted" {
@@ -243,6 +242,10 @@ test "a client that's cut off for not reading hasn't hung up, so its later items
 
   _ = with_peers(99s, [], peers, note_lines, () => main.main())
   expect heard_by("operator") == ["ERR unknown_item"]
+}
+
+fn without_time(line: Text) -> Text {
+  if line.starts_with("END ") { line } else { line.cut_last(' ').0 }
 }
 
 fn clearings() -> List<Text> {

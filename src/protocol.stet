@@ -102,12 +102,19 @@ pub fn late_line(arrival: LateArrival) -> Text {
   claim match arrival.kind {
     :unapplied => result == "LATE {sent} unapplied {arrival.at}\n"
     :repeat => result == "LATE {sent} repeat {arrival.at}\n"
+    :unexpected => result == "LATE {sent} unexpected {arrival.at}\n"
+    :overflow => result == "LATE {sent} overflow {arrival.at}\n"
   }
 
   Addendum { id, sequence, cents } = arrival.addendum
   "LATE {id} {sequence} {cents} {arrival.kind.name} {arrival.at}\n"
 }
 
-pub fn receipt_line(receipt: Receipt) -> Text { "{receipt.name.upper_ascii()}\n" }
+pub table receipt_line(receipt: Receipt) -> Text {
+  :applied             => "APPLIED\n"
+  :duplicate           => "DUPLICATE\n"
+  :late                => "LATE\n"
+  :held or :held_again => "HELD\n"
+}
 
 pub fn refusal_line(refusal: Refusal) -> Text { "ERR {refusal.name}\n" }

@@ -55,8 +55,8 @@ fn Session.submit(edit self, name: Name, base: Cents, expected: Small) {
   request = "SUBMIT {name.name} {base} {expected} {wait_time.ms()}\n"
   if @model.take_step(:submit(name, base, expected)) == "exists" {
     expect send("rival", request) == if @waiting.has(name) { "ERR busy\n" } else { "ERR exists\n" }
-  } else if expected == 0 {
-    expect send(name.name, request) == "CLEARED {name.name} {base} 0/0 full\n"
+  } else if @model.items.last() is some(item) and item.grade() is not none {
+    expect send(name.name, request) == line_for(item)
   } else {
     expect send(name.name, request) == ""
     @waiting.push(name)
@@ -69,7 +69,7 @@ fn Session.add(edit self, name: Name, addenda: [(Small, Amount)]) {
   for (sequence, amount) in addenda {
     requests.add("ADD {name.name} {sequence} {amount.cents}\n")
     answer = @model.take_step(:post(name, sequence, amount.cents, none))
-    is_receipt = answer is "applied" | "duplicate" | "late"
+    is_receipt = answer is "applied" | "duplicate" | "late" | "held"
     replies.add(if is_receipt { "{answer.upper_ascii()}\n" } else { "ERR {answer}\n" })
   }
 
