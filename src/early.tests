@@ -1,5 +1,8 @@
 // Sends the whole server addenda ahead of their items.
-import server/scenarios { close, kill, power_loss, send_sigterm, start, wait, write_bytes }
+import server/scenarios {
+  close, kill, move_clock, power_loss, send_sigterm, start, wait, write_bytes, write_bytes_until,
+}
+import ./engine
 import ./main
 
 with scenarios
@@ -40,9 +43,10 @@ test "an item whose addenda were all held clears at full grade, with no wait" {
     expect_held(["po-1 2 -75", "po-1 1 250", "po-1 2 -75"])
     expect send("feed", "ADD po-1 2 -70\nADD po-1 0 5\nADD po-1 10001 5\nSTATUS po-1\n")
       == "ERR conflict\nERR bad_sequence\nERR bad_sequence\nERR unknown_item\n"
+    expect list("HELD") == ["HELD po-1 2 -75", "HELD po-1 1 250", "END 2"]
     expect send("clerk", "SUBMIT po-1 1000 2 {each(0, 600_000)}\n")
       == "CLEARED po-1 1175 2/2 full\n"
-    expect list("LATE") == ["END 0"]
+    expect list("HELD") == ["END 0"] and list("LATE") == ["END 0"]
   })
 }
 
@@ -75,5 +79,80 @@ test "a held addendum outlasts a restart and a day, and is set aside at the subm
     wait(24h)
     expect send("clerk", "SUBMIT po-1 1000 2 0\n") == "CLEARED po-1 1020 1/2 downgraded timeout\n"
     expect send("clerk", "LIST LATE\n").starts_with("LATE po-1 3 300 unexpected 2027-03-02T09:0")
+  })
+}
+
+test "a crash keeps what was taken in, and what's still held has its order and its times" {
+  with_server(() => {
+    expect_held(["po-5 1 11", "po-6 1 22", "po-7 1 33"])
+    before = send("operator", "LIST HELD\n").lines().map(line => "{line}\n")
+    expect send("clerk", "SUBMIT po-6 200 2 600000\n") == ""
+    expect send("operator", "STATUS po-6\n") == "WAITING po-6 222 1/2\n"
+
+    restart(each("kill", "power loss", "sigterm"))
+    expect send("operator", "STATUS po-6\n") == "CLEARED po-6 222 1/2 downgraded interrupted\n"
+    expect list("HELD") == ["HELD po-5 1 11", "HELD po-7 1 33", "END 2"]
+    expect send("operator", "LIST HELD\n") == "{before[0]}{before[2]}END 2\n"
+    expect list("HELD 1") == ["HELD po-7 1 33", "END 1"]
+    expect send("next", "SUBMIT po-7 300 0 600000\n") == "CLEARED po-7 300 0/0 full\n"
+    expect list("LATE") == ["LATE po-7 1 33 unexpected", "END 1"]
+  })
+}
+
+test "a held addendum is listed with the time that it first came, and in that order" {
+  with_server(() => {
+    wait(2h)
+    expect_held(["po-1 1 5"])
+    move_clock(-1h)
+    expect_held(["po-2 1 5", "po-1 1 5"])
+    lines = send("feed", "LIST HELD\n").lines()
+    expect lines[0].starts_with("HELD po-1 1 5 2027-03-01T11:00:")
+    expect lines[1].starts_with("HELD po-2 1 5 2027-03-01T10:00:")
+  })
+}
+
+// The names are long, so that a few pages fill what the network holds for a reader who has paused.
+fn long_name(i: Size) -> Text { i.zero_pad(64) }
+
+// Holds an addendum for each of `count` names, and returns their lines as `list` does.
+fn hold_many(count: Size) -> List<Text> {
+  requests = List.filled_by(count, i => "ADD {long_name(i)} 1 5\n").join("")
+  _ = write_bytes_until("feed", requests, 1m, reply => reply.bytes() == "HELD\n".repeat(count))
+  List.filled_by(count, i => "HELD {long_name(i)} 1 5")
+}
+
+test "a held list of several pages comes whole, from wherever it's asked to start" {
+  with_server(() => {
+    count = 2 * engine.page_size + 1
+    lines = hold_many(count)
+    for skip in [0, 1, engine.page_size + 1, count] {
+      expect list("HELD {skip}") == lines[skip..] + ["END {count - skip}"]
+    }
+
+    expect list("HELD {count + 1}") == ["END 0"]
+  })
+}
+
+test "what stays held is listed once, though others are taken while the list is being sent" {
+  with_server(() => {
+    count = 10 * engine.page_size
+    lines = hold_many(count)
+    start_of_list = write_bytes("operator", "LIST HELD\n", 0s).bytes().utf8_lossy()
+
+    // Each page's last row is taken, with its first.
+    taken = List
+      .filled_by(10, page => [page * engine.page_size, (page + 1) * engine.page_size - 1])
+      .flat_map(pair => pair)
+    requests = taken.map(i => "SUBMIT {long_name(i)} 1 1 0\n").join("")
+    expect send("clerk", requests).count("1/1 full\n") == taken.size
+
+    whole = start_of_list + send("operator", "")
+    listed = whole.lines().map(line => copy line.cut_text(" 2027-").0)
+    expect listed.last() == "END {listed.size - 1}" and listed[..listed.size - 1].is_sorted()
+    expect listed.has(lines[0]) and not listed.has(lines[count - 1])  // so it did pause midway
+    for i, line in lines {
+      times = listed.count(other => other == line)
+      expect times == 1 or (times == 0 and taken.has(i))
+    }
   })
 }

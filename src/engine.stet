@@ -3,6 +3,7 @@ import bytes { Bytes }
 import error
 import server/state_machine
 import ./book { Addendum, Book, LateArrival, Status }
+import ./holds { Held }
 import ./item { Cents, Count, Ending, Item, ItemId, Receipt }
 import ./refusal { Refusal }
 
@@ -27,12 +28,14 @@ pub type Query =
   | clearings(List<ItemId>)
   | cleared(skip: Size)
   | late(skip: Size)
+  | held(from: Int, skip: Size)
 
 pub type Found =
   | status(Status?)
   | ids(List<ItemId>)
   | statuses(List<Status>)
   | arrivals(List<LateArrival>)
+  | held(List<Held>)
 
 pub shared port Engine = state_machine.Machine<Book, Command, Query, Answer, Refusal, Found>
 
@@ -136,6 +139,7 @@ fn look_up(book: Book, query: Query) -> Found {
     :clearings(ids) => result is :statuses(rows) and book.are_clearings_of(ids, rows)
     :cleared(skip) => result is :statuses(rows) and book.is_cleared_page(skip, page_size, rows)
     :late(skip) => result is :arrivals(rows) and book.is_late_page(skip, page_size, rows)
+    :held(from, skip) => result is :held(rows) and rows == book.held.page(from, skip, page_size)
   }
 
   claim never panics
@@ -146,6 +150,7 @@ fn look_up(book: Book, query: Query) -> Found {
     :clearings(ids) => :statuses(book.clearings(ids))
     :cleared(skip) => :statuses(book.cleared_page(skip, page_size))
     :late(skip) => :arrivals(book.late_page(skip, page_size))
+    :held(from, skip) => :held(book.held.page(from, skip, page_size))
   }
 }
 
@@ -241,4 +246,21 @@ pub fn late_page(skip: Size) -> List<LateArrival> {
 
   :arrivals(page) = ask(:late(skip)) else panic("expected arrivals")
   page
+}
+
+pub fn held_page(from: Int, skip: Size) -> List<Held> {
+  claim if succeeds { ask(:held(from, skip)) returned :held(result) } else { ask failed _ }
+
+  :held(page) = ask(:held(from, skip)) else panic("expected held addenda")
+  page
+}
+
+// Addenda may be released between two pages, so each page starts from a serial and not a position.
+pub fn each_held_page<E>(skip: Size, visit: fn([Held]) fails E) {
+  var page = held_page(0, skip)
+  loop {
+    visit(page)
+    if page.size < page_size { return }
+    page = held_page(page[page.size - 1].serial + 1, 0)
+  }
 }

@@ -2,6 +2,7 @@
 must only panic explicitly
 
 import ./book { Addendum, LateArrival, Status }
+import ./holds { Held }
 import ./item { Cents, Count, ItemId, Receipt, Sequence }
 import ./refusal { Refusal }
 
@@ -15,6 +16,7 @@ pub type Request =
   | status(ItemId)
   | list_cleared(skip: Size)
   | list_late(skip: Size)
+  | list_held(skip: Size)
 
 pub fn parse(line: [u8]) -> Request {
   // A submission or an addendum that's within README.md's limits is accepted, with the numbers that
@@ -54,6 +56,8 @@ pub fn parse(line: [u8]) -> Request {
     ["LIST", "CLEARED", skip] => :list_cleared(parse_skip(skip))
     ["LIST", "LATE"] => :list_late(0)
     ["LIST", "LATE", skip] => :list_late(parse_skip(skip))
+    ["LIST", "HELD"] => :list_held(0)
+    ["LIST", "HELD", skip] => :list_held(parse_skip(skip))
     ["SUBMIT" | "ADD" | "STATUS" | "LIST", ..] => fail Refusal.bad_arguments
     else => fail Refusal.unknown_command
   }
@@ -108,6 +112,14 @@ pub fn late_line(arrival: LateArrival) -> Text {
 
   Addendum { id, sequence, cents } = arrival.addendum
   "LATE {id} {sequence} {cents} {arrival.kind.name} {arrival.at}\n"
+}
+
+pub fn held_line(held: Held) -> Text {
+  claim result
+    == "HELD {held.addendum.id} {held.addendum.sequence} {held.addendum.cents} {held.at}\n"
+
+  Addendum { id, sequence, cents } = held.addendum
+  "HELD {id} {sequence} {cents} {held.at}\n"
 }
 
 pub table receipt_line(receipt: Receipt) -> Text {

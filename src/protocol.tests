@@ -26,6 +26,8 @@ test "an addendum has a sequence number and a signed amount" {
 test "a list may skip its first lines" {
   expect parse("LIST CLEARED") == :list_cleared(0)
   expect parse("LIST LATE 7") == :list_late(7)
+  expect parse("LIST HELD") == :list_held(0) and parse("LIST HELD 7") == :list_held(7)
+  expect parse("LIST HELD -1") fails :bad_skip
   expect parse("LIST LATE {each("-1", "9223372036854775807")}") fails :bad_skip
   expect parse(each("LIST", "LIST WAITING", "STATUS")) fails :bad_arguments
 }

@@ -147,6 +147,9 @@ fn Session.check_operator(edit self) {
   })
 
   expect list("LATE").map(line => copy line.cut_last(' ').0) == late
+
+  held = @model.held.map(addendum => "HELD {addendum.id} {addendum.sequence} {addendum.cents}")
+  expect list("HELD").map(line => copy line.cut_last(' ').0) == held
 }
 
 // A session begins with a waiting item, so that few of its actions are wasted on an empty book.

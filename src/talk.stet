@@ -127,10 +127,11 @@ fn respond(edit connection: listener.Connection, edit submitter: Submitter, line
     :list_late(skip) => {
       send_list(edit connection, skip, at => engine.late_page(at).map(protocol.late_line))
     }
+    :list_held(skip) => send_held(edit connection, skip)
   }
 }
 
-// Both lists only grow at the end, so a change between two pages can't drop or repeat a line.
+// These two lists only grow at the end, so a change between two pages can't drop or repeat a line.
 fn send_list(
   edit connection: listener.Connection,
   skip: Size,
@@ -143,6 +144,16 @@ fn send_list(
     sent += lines.size
     if lines.size < engine.page_size { return connection.send("END {sent}\n") }
   }
+}
+
+fn send_held(edit connection: listener.Connection, skip: Size) {
+  var sent: Size = 0
+  engine.each_held_page(skip, page => {
+    connection.send(page.map(protocol.held_line).join(""))
+    sent += page.size
+  })
+
+  connection.send("END {sent}\n")
 }
 
 // The listener calls this whenever a connection ends, unless handle_connection returned normally.
