@@ -43,6 +43,7 @@ pub type LateKind =
   | repeat      // So did this, but it's a copy of one that was applied, so it's in the total.
   | unexpected  // It was held, and its item expects fewer addenda than its number.
   | overflow    // It was held, and would have overflowed its item's total.
+  | discarded   // It was held, and an operator discarded its name.
 
 pub data LateArrival { addendum: Addendum, kind: LateKind, at: Moment }
 
@@ -207,6 +208,15 @@ pub fn Book.end_wait(edit self, id: ItemId, ending: Ending) {
   if item.is_cleared() { return }
   item.end_wait(ending)
   @cleared.push(id)
+}
+
+// Sets aside all that's held under a name.
+pub fn Book.discard(edit self, id: ItemId, now: Moment) {
+  if @items.has(id) { fail Refusal.exists }
+  if @held.under(id).is_empty() { fail Refusal.unknown_item }
+  for held in @held.release(id) {
+    @late.push(LateArrival { addendum: held.addendum, kind: :discarded, at: now })
+  }
 }
 
 // The status has this item's own grade, total and counts.

@@ -9,6 +9,7 @@ fn take_step(edit book: Book, step: Step, now: Moment) -> Text {
       receipt = book.post(Addendum { id: id_of(name), sequence, cents }, ending, now)
       return if receipt is :held_again { "held" } else { receipt.name }
     }
+    :discard(name) => book.discard(id_of(name), now)
     :snapshot => {
       var restored = Book.new()
       book.each_row(row => {

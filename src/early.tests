@@ -72,6 +72,23 @@ test "a held addendum that would overflow at its turn is set aside, and can be s
   })
 }
 
+test "a discard sets aside all that's held under a name, which is then free" {
+  with_server(() => {
+    expect send("clerk", "SUBMIT po-1 1 0 0\n") == "CLEARED po-1 1 0/0 full\n"
+    expect_held(["p0-4 2 9", "other 1 1", "p0-4 1 8"])
+    wait(2h)
+    expect send("operator", "DISCARD p0-4\nDISCARD p0-4\nDISCARD po-1\n")
+      == "DISCARDED 2\nERR unknown_item\nERR exists\n"
+
+    restart(each("kill", "sigterm"))
+    expect list("LATE") == ["LATE p0-4 2 9 discarded", "LATE p0-4 1 8 discarded", "END 2"]
+    expect send("operator", "LIST LATE\n").count(" 2027-03-01T11:00:") == 2
+    expect list("HELD") == ["HELD other 1 1", "END 1"]
+    expect_held(["p0-4 1 3"])
+    expect send("next", "SUBMIT p0-4 100 2 0\n") == "CLEARED p0-4 103 1/2 downgraded timeout\n"
+  })
+}
+
 test "a held addendum outlasts a restart and a day, and is set aside at the submission's time" {
   with_server(() => {
     expect_held(["po-1 2 20", "po-1 3 300"])
@@ -139,12 +156,15 @@ test "what stays held is listed once, though others are taken while the list is 
     lines = hold_many(count)
     start_of_list = write_bytes("operator", "LIST HELD\n", 0s).bytes().utf8_lossy()
 
-    // Each page's last row is taken, with its first.
-    taken = List
-      .filled_by(10, page => [page * engine.page_size, (page + 1) * engine.page_size - 1])
-      .flat_map(pair => pair)
-    requests = taken.map(i => "SUBMIT {long_name(i)} 1 1 0\n").join("")
-    expect send("clerk", requests).count("1/1 full\n") == taken.size
+    // Each page loses its first row to a submission, and its last to a discard.
+    var taken = List<Size>(), requests = ""
+    for first in 0..count by engine.page_size {
+      last = first + engine.page_size - 1
+      requests.add("SUBMIT {long_name(first)} 1 1 0\nDISCARD {long_name(last)}\n")
+      taken.extend([first, last])
+    }
+
+    expect send("clerk", requests).count("1/1 full\nDISCARDED 1\n") == 10
 
     whole = start_of_list + send("operator", "")
     listed = whole.lines().map(line => copy line.cut_text(" 2027-").0)

@@ -4,19 +4,21 @@ import error
 import server/state_machine
 import ./book { Addendum, Book, LateArrival, Status }
 import ./holds { Held }
-import ./item { Cents, Count, Ending, Item, ItemId, Receipt }
+import ./item { Cents, Count, Ending, Item, ItemId, Receipt, Sequence }
 import ./refusal { Refusal }
 
 pub type Command =
   | submit(id: ItemId, base: Cents, expected: Count, now: Moment)
   | post(addendum: Addendum, ending: Ending?, now: Moment)
   | end_wait(id: ItemId, ending: Ending)
+  | discard(id: ItemId, now: Moment)
 
 pub Command is Bytes
 
 pub data Answer {
-  status: Status?,           // of the command's item afterward, unless nobody has submitted it
-  receipt: Receipt? = none,  // for a post
+  status: Status?,                // of the command's item afterward, unless nobody has submitted it
+  receipt: Receipt? = none,       // for a post
+  released: List<Sequence> = [],  // the held addenda that a discard set aside
 }
 
 // Lists are read a page at a time, so that a long one doesn't hold up the commands.
@@ -52,16 +54,16 @@ pub fn run(folder: Path, serve: concurrent fn() fails error.Error) {
   )
 }
 
-// An item that was let in can still clear when memory is short.
+// When memory is short, an item that was let in can still clear, and a held addendum can still go.
 fn may_grow(command: Command) -> Bool {
   claim result == (command is :submit(_, _, _, _) | :post(_, _, _))
 
-  command is not :end_wait(_, _)
+  command is not :end_wait(_, _) | :discard(_, _)
 }
 
 spec fn Command.item_id(self) -> ItemId {
   match self {
-    :submit(id, _, _, _) | :end_wait(id, _) => id
+    :submit(id, _, _, _) | :end_wait(id, _) | :discard(id, _) => id
     :post(addendum, _, _) => addendum.id
   }
 }
@@ -72,6 +74,8 @@ spec fn refusal_of(book: Book, command: Command) -> Refusal? {
     :submit(id, _, _, _) => if book.items.has(id) { :exists } else { none }
     :post(addendum, ending, _) => book.refusal_of(addendum, ending)
     :end_wait(id, _) => if book.items.has(id) { none } else { :unknown_item }
+    :discard(id, _) if book.items.has(id) => :exists
+    :discard(id, _) => if book.held.under(id).size == 0 { :unknown_item } else { none }
   }
 }
 
@@ -127,6 +131,11 @@ fn execute(edit book: Book, command: Command) -> Answer {
     :end_wait(id, ending) => {
       book.end_wait(id, ending)
       Answer { status: book.status(id) }
+    }
+    :discard(id, now) => {
+      released = book.held.sequences_under(id)
+      book.discard(id, now)
+      Answer { status: none, released }
     }
   }
 }
@@ -207,6 +216,17 @@ pub fn end_wait(id: ItemId, ending: Ending) -> Status {
   claim if succeeds { last save returned answer and result == answer.status } else { save failed _ }
 
   save(:end_wait(id, ending)).status else panic("an unknown item's wait can't be ended")
+}
+
+pub fn discard(id: ItemId) -> List<Sequence> {
+  claim before save(command) { last Clock.now returned now and command == :discard(id, now) }
+  claim if succeeds {
+    last save returned answer and result == answer.released
+  } else {
+    save failed _
+  }
+
+  save(:discard(id, Clock.now())).released
 }
 
 pub fn status(id: ItemId) -> Status {

@@ -3,7 +3,7 @@ must only panic explicitly
 
 import sorted
 import ./book { Addendum }
-import ./item { ItemId, Receipt, max_addenda }
+import ./item { ItemId, Receipt, Sequence, max_addenda }
 import ./refusal { Refusal }
 
 const max_held = 50_000
@@ -23,6 +23,10 @@ pub fn Holds.new() -> Holds { Holds {} }
 
 pub fn Holds.under(self, id: ItemId) -> [Held] {
   if @by_name.get(id) is some(list) { list } else { [] }
+}
+
+pub fn Holds.sequences_under(self, id: ItemId) -> List<Sequence> {
+  @under(id).map(held => held.addendum.sequence)
 }
 
 pub spec fn Holds.has(self, addendum: Addendum) -> Bool {

@@ -15,7 +15,13 @@ import ./talk
 import ./waits { Desk, Waits }
 
 // No other code can change the book, so nothing goes around the checks that these make on a wait.
-claim never uses state_machine.execute except [engine.submit, engine.post, engine.end_wait]
+claim never uses state_machine.execute except [
+  engine.submit,
+  engine.post,
+  engine.end_wait,
+  engine.discard,
+]
+
 claim never uses state_machine.call_all except [state_machine.execute, state_machine.look_up]
 claim never uses engine.submit except [clearing.Submitter.submit_and_wait]
 claim never uses engine.post except [clearing.post]

@@ -10,6 +10,7 @@ pub type Step =
   | submit(Name, Cents, Small)
   | post(Name, Small, Cents, Ending?)
   | end_wait(Name, Ending)
+  | discard(Name)
   | snapshot
 
 pub data ModelItem {
@@ -89,6 +90,12 @@ fn Model.answer(edit self, step: Step) -> Text {
       if Int.of(item.total() + cents) is none { return "overflow" }
       item.applied.push((sequence, cents))
       "applied"
+    }
+    :discard(name) => {
+      if @items.any(item => item.name == name) { return "exists" }
+      taken = @take_held(name)
+      for addendum in taken { @late.push((addendum, "discarded")) }
+      if taken.is_empty() { "unknown_item" } else { "ok" }
     }
     :snapshot => "ok"
   }

@@ -14,6 +14,7 @@ pub type Request =
   | submit(Submission)
   | post(Addendum)
   | status(ItemId)
+  | discard(ItemId)
   | list_cleared(skip: Size)
   | list_late(skip: Size)
   | list_held(skip: Size)
@@ -52,13 +53,14 @@ pub fn parse(line: [u8]) -> Request {
       cents: parse_cents(cents),
     })
     ["STATUS", id] => :status(parse_id(id))
+    ["DISCARD", id] => :discard(parse_id(id))
     ["LIST", "CLEARED"] => :list_cleared(0)
     ["LIST", "CLEARED", skip] => :list_cleared(parse_skip(skip))
     ["LIST", "LATE"] => :list_late(0)
     ["LIST", "LATE", skip] => :list_late(parse_skip(skip))
     ["LIST", "HELD"] => :list_held(0)
     ["LIST", "HELD", skip] => :list_held(parse_skip(skip))
-    ["SUBMIT" | "ADD" | "STATUS" | "LIST", ..] => fail Refusal.bad_arguments
+    ["SUBMIT" | "ADD" | "STATUS" | "DISCARD" | "LIST", ..] => fail Refusal.bad_arguments
     else => fail Refusal.unknown_command
   }
 }
@@ -108,6 +110,7 @@ pub fn late_line(arrival: LateArrival) -> Text {
     :repeat => result == "LATE {sent} repeat {arrival.at}\n"
     :unexpected => result == "LATE {sent} unexpected {arrival.at}\n"
     :overflow => result == "LATE {sent} overflow {arrival.at}\n"
+    :discarded => result == "LATE {sent} discarded {arrival.at}\n"
   }
 
   Addendum { id, sequence, cents } = arrival.addendum
@@ -128,5 +131,7 @@ pub table receipt_line(receipt: Receipt) -> Text {
   :late                => "LATE\n"
   :held or :held_again => "HELD\n"
 }
+
+pub fn discarded_line(count: Size) -> Text { "DISCARDED {count}\n" }
 
 pub fn refusal_line(refusal: Refusal) -> Text { "ERR {refusal.name}\n" }

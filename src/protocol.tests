@@ -31,3 +31,9 @@ test "a list may skip its first lines" {
   expect parse("LIST LATE {each("-1", "9223372036854775807")}") fails :bad_skip
   expect parse(each("LIST", "LIST WAITING", "STATUS")) fails :bad_arguments
 }
+
+test "a malformed discard is refused as a malformed status is" {
+  verb = each("STATUS", "DISCARD")
+  expect parse(verb + each("", " a b")) fails :bad_arguments
+  expect parse("{verb} {each("x".repeat(65), "café")}") fails :bad_item
+}

@@ -21,6 +21,7 @@ type Stop = kill | power_loss | sigterm
 type Action =
   | submit(Name, Amount, Small)
   | add(Name, List<(Small, Amount)>)
+  | discard(Name)
   | hang_up(Name)
   | outlast_waits
   | restart(Stop)
@@ -77,6 +78,13 @@ fn Session.add(edit self, name: Name, addenda: [(Small, Amount)]) {
   expect heard.bytes() == replies
 }
 
+fn Session.discard(edit self, name: Name) {
+  count = @model.held.count(addendum => addendum.id == name.name)
+  answer = @model.take_step(:discard(name))
+  expect send("operator", "DISCARD {name.name}\n")
+    == if answer == "ok" { "DISCARDED {count}\n" } else { "ERR {answer}\n" }
+}
+
 fn Session.restart(edit self, stop: Stop) {
   @end_waits(:interrupted)
   match stop {
@@ -97,6 +105,7 @@ fn Session.act(edit self, action: Action) {
   match action {
     :submit(name, base, expected) => @submit(name, base.cents, expected)
     :add(name, addenda) => @add(name, addenda)
+    :discard(name) => @discard(name)
     :hang_up(name) => {
       disconnect(name.name)
       wait(10ms)
