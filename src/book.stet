@@ -92,6 +92,13 @@ pub fn Book.submit(edit self, id: ItemId, base: Cents, expected: Count, now: Mom
   @items[id] = item
 }
 
+// Submits the item only if its held addenda give it the full grade, so that it needs no wait.
+pub fn Book.submit_if_complete(edit self, id: ItemId, base: Cents, expected: Count, now: Moment) {
+  if @items.has(id) { fail Refusal.exists }
+  if not Intake(base, expected, @held.under(id), now).item.is_cleared() { fail Refusal.incomplete }
+  @submit(id, base, expected, now)
+}
+
 // An addendum is late if its item has cleared, or if `ending` says that the item's wait is over.
 pub spec fn Book.is_late(self, addendum: Addendum, ending: Ending?) -> Bool {
   @items.get(addendum.id) is some(item) and (item.grade is not none or ending is not none)

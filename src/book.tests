@@ -4,6 +4,8 @@ import ./model { Model, Step, id_of }
 fn take_step(edit book: Book, step: Step, now: Moment) -> Text {
   match step {
     :submit(name, base, expected) => book.submit(id_of(name), base, expected, now)
+    :submit_if_complete(name, base, expected) =>
+      book.submit_if_complete(id_of(name), base, expected, now)
     :end_wait(name, ending) => book.end_wait(id_of(name), ending)
     :post(name, sequence, cents, ending) => {
       receipt = book.post(Addendum { id: id_of(name), sequence, cents }, ending, now)

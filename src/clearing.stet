@@ -9,6 +9,7 @@ import ./hang_ups
 import ./item { Ending, ItemId, Receipt }
 import ./protocol { Submission }
 import ./refusal { Refusal }
+import ./tally { Tally }
 import ./waits { News, Waits }
 
 // What a connection's waits have found out. Its next submissions may already have arrived.
@@ -43,23 +44,30 @@ pub fn Submitter.submit_and_wait(
 
   // The submitter is told what the engine said, either to this task or to the one that woke it.
   claim if succeeds {
-    save_ending(submission.id) returned result
+    clear_at_once(submission) returned some(result)
+      or save_ending(submission.id) returned result
       or Waits.news(submission.id) returned some(:cleared(result))
   } else {
     listener.is_draining returned true
       or Waits.begin(submission.id) returned :busy
       or Waits.begin(submission.id) returned :full
+      or clear_at_once failed _
       or engine.submit failed _
       or engine.end_wait failed _
   }
+
+  // An item whose addenda are all held has no need to wait, so that's tried before anything else.
+  claim before Waits.begin { clear_at_once(submission) returned none }
+
+  id = submission.id
+  deadline = Clock.monotonic() + submission.wait
+  if clear_at_once(submission) is some(cleared) { return cleared }
 
   // A downgrade is final, so a server that's stopping takes on no item that it would have to wait
   // for.
   would_wait = submission.expected > 0 and not @has_hung_up
   if would_wait and listener.is_draining() { fail error.unavailable("the server is stopping") }
 
-  id = submission.id
-  deadline = Clock.monotonic() + submission.wait
   needs_place = would_wait and submission.wait > 0s and @is_staying(connection)
   ticket = match Waits.begin(id, deadline, connection.socket, needs_place) {
     :admitted(granted) => granted
@@ -86,6 +94,16 @@ pub fn Submitter.submit_and_wait(
   status
 }
 
+// If the addenda that are held give the item its full grade, this submits it, with no wait and no
+// place. Otherwise it changes nothing. The book decides, since a discard may get there first.
+fn clear_at_once(submission: Submission) -> Status? {
+  Submission { id, base, expected, .. } = submission
+  if expected == 0 or not Tally.may_hold_all(id, expected) { return none }
+  submitted = engine.submit_if_complete(id, base, expected) catch Refusal(_) { return none }
+  Tally.remove(id, submitted.released)
+  submitted.status
+}
+
 // A wait soon finds a hang-up by itself, so this only looks if the submitter would be turned away.
 fn Submitter.is_staying(edit self, connection: listener.Connection) -> Bool {
   if Waits.is_full() and hang_ups.has_arrived(connection.socket) { @has_hung_up = true }
@@ -96,7 +114,7 @@ type Saving = saved | refused(Refusal) | failed(error.Error)
 
 // This returns its failures, since failing would cancel the wait on the connection.
 fn save(submission: Submission) -> Saving {
-  status = engine.submit(submission.id, submission.base, submission.expected) catch e {
+  submitted = engine.submit(submission.id, submission.base, submission.expected) catch e {
     Waits.tell(submission.id, :submit_failed)
     return match e {
       Refusal(refusal) => :refused(refusal)
@@ -104,7 +122,8 @@ fn save(submission: Submission) -> Saving {
     }
   }
 
-  announce(status)
+  Tally.remove(submission.id, submitted.released)
+  announce(submitted.status)
   :saved
 }
 
@@ -207,9 +226,30 @@ pub fn post(addendum: Addendum) -> Receipt {
   claim after engine.post returned (_, some(after_post)) { announce(after_post) called }
 
   notice_hang_up(addendum.id)
-  (receipt, status) = engine.post(addendum, Waits.ending(addendum.id))
+  Tally.add(addendum.id, addendum.sequence)
+  (receipt, status) = engine.post(addendum, Waits.ending(addendum.id)) catch e {
+    may_be_held = e is error.Error(failure) and not failure.had_no_effect()
+    if not may_be_held { Tally.remove(addendum.id, [addendum.sequence]) }
+    fail e
+  }
+
+  if receipt is not :held { Tally.remove(addendum.id, [addendum.sequence]) }
   if status is some(known) { announce(known) }
   receipt
+}
+
+// Returns how many addenda were set aside.
+pub fn discard(id: ItemId) -> Size {
+  released = engine.discard(id)
+  Tally.remove(id, released)
+  released.size
+}
+
+// Call this once, before any client is served.
+pub fn tally_held() {
+  engine.each_held_page(0, page => {
+    for held in page { Tally.add(held.addendum.id, held.addendum.sequence) }
+  })
 }
 
 // A hang-up counts from the moment that it arrives, even if the submitter's task hasn't run since.

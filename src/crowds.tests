@@ -1,7 +1,7 @@
 // Crowds a server that has room for only a few connections.
 import tasks
 import server/listener
-import server/scenarios { close, set_disk_fault, wait, write_bytes }
+import server/scenarios { close, kill, set_disk_fault, start, wait, write_bytes }
 import ./main
 import ./talk
 
@@ -56,6 +56,7 @@ type Action =
   | try_to_wait
   | stop_waiting(Exit)
   | submit_without_waiting
+  | submit_with_all_held
   | submit_used_name
   | submit_to_full_disk
   | submit_to_failing_disk
@@ -138,6 +139,11 @@ fn Crowd.act(edit self, action: Action) {
       (first, second) = (@new_name(), @new_name())
       expect visit("SUBMIT {first} 700 0 600000\nSUBMIT {second} 800 2 0\n")
         == "CLEARED {first} 700 0/0 full\nCLEARED {second} 800 0/2 downgraded timeout\n"
+    }
+    :submit_with_all_held => {
+      id = @new_name()
+      expect visit("ADD {id} 2 20\nADD {id} 1 1\n") == "HELD\nHELD\n"
+      expect visit("SUBMIT {id} 700 2 600000\n") == "CLEARED {id} 721 2/2 full\n"
     }
     :submit_used_name => {
       @expect_refused("used", "ERR exists\n")
@@ -223,5 +229,69 @@ test "a feed that has yet to send anything isn't closed to make room for a clerk
     wait(1m)
     expect_turned_away("latecomer", "SUBMIT po-2 1000 1 600000\n")
     expect send("feed", "ADD po-1 1 250\n") == "APPLIED\n"
+  })
+}
+
+test "with no place free, an item's addenda stay held until they're all there, and it then clears" {
+  with_server(:two, () => {
+    expect visit("ADD po-5 1 11\n") == "HELD\n"
+    if each(true, false) {
+      kill()
+      start([])
+    }
+
+    expect send("waiter", "SUBMIT po-1 1000 1 600000\n") == ""
+    expect_turned_away("early", "SUBMIT po-5 400 2 600000\n")
+    held = visit("LIST HELD\n")
+    expect held.starts_with("HELD po-5 1 11 ") and held.ends_with("Z\nEND 1\n")
+
+    // A feed's repeat and its mistake mustn't make the server forget what's held.
+    expect visit("ADD po-5 2 4\nADD po-5 2 4\nADD po-5 1 12\n") == "HELD\nHELD\nERR conflict\n"
+    expect visit("SUBMIT po-5 400 2 600000\n") == "CLEARED po-5 415 2/2 full\n"
+  })
+}
+
+test "an item that an overflow leaves short is turned away, with nothing set aside" {
+  with_server(:one, () => {
+    expect visit("ADD big 1 10\n") == "HELD\n"
+    expect_turned_away("clerk", "SUBMIT big 9223372036854775800 1 600000\n")
+    expect visit("STATUS big\nLIST LATE\n") == "ERR unknown_item\nEND 0\n"
+    expect visit("SUBMIT big 5 1 600000\n") == "CLEARED big 15 1/1 full\n"
+  })
+}
+
+test "an addendum that was unsure but held spares its item the need for a place" {
+  with_server(:one, () => {
+    set_disk_fault(:error)
+    expect visit("ADD po-1 1 250\n") == "ERR unsure\n"
+    set_disk_fault(:ok)
+    wait(1m)
+    expect visit("SUBMIT po-1 1000 1 600000\n") == "CLEARED po-1 1250 1/1 full\n"
+  })
+}
+
+test "an item whose addenda are all held takes no place, even while a slow disk saves it" {
+  with_server(:two, () => {
+    expect visit("ADD po-1 1 250\n") == "HELD\n"
+    set_disk_fault(:slow(3s))
+    expect send("a", "SUBMIT po-1 1000 1 60000\n") == ""
+    expect send("b", "SUBMIT po-2 1000 1 60000\n") == ""
+    expect write_bytes("a", "", 10s).bytes() == "CLEARED po-1 1250 1/1 full\n"
+    expect write_bytes("a", "STATUS po-2\n", 10s).bytes() == "WAITING po-2 1000 0/1\n"
+  })
+}
+
+test "a clerk whose item lacks an addendum is turned away at once, however slow the disk is" {
+  with_server(:two, () => {
+    _ = visit(
+      each(
+        "ADD po-1 1 5\n",
+        "ADD po-1 2 5\nADD po-1 3 5\n",
+        "ADD po-1 1 5\nADD po-1 1 5\nADD po-1 1 6\nDISCARD po-1\nADD po-1 2 5\n",
+      )
+    )
+    set_disk_fault(:slow(3s))
+    expect send("waiter", "SUBMIT po-0 1000 1 60000\n") == ""
+    expect_turned_away("clerk", "SUBMIT po-1 1000 2 60000\n")
   })
 }

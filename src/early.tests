@@ -176,3 +176,18 @@ test "what stays held is listed once, though others are taken while the list is 
     }
   })
 }
+
+test "a server that's stopping still clears an item whose addenda are all held, and no other" {
+  with_server(() => {
+    expect_held(["po-2 1 20", "po-3 1 30"])
+    expect send("clerk", "SUBMIT po-1 1 1 60000\nSUBMIT po-2 2 1 60000\nSUBMIT po-3 3 2 60000\n")
+      == ""
+    restart("sigterm")
+    expect send("clerk", "").lines() == [
+      "CLEARED po-1 1 0/1 downgraded interrupted",
+      "CLEARED po-2 22 1/1 full",
+      "ERR unavailable",
+    ]
+    expect list("HELD") == ["HELD po-3 1 30", "END 1"]
+  })
+}

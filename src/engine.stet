@@ -4,6 +4,7 @@ import error
 import server/state_machine
 import ./book { Addendum, Book, LateArrival, Status }
 import ./holds { Held }
+import ./intake { Intake }
 import ./item { Cents, Count, Ending, Item, ItemId, Receipt, Sequence }
 import ./refusal { Refusal }
 
@@ -12,13 +13,14 @@ pub type Command =
   | post(addendum: Addendum, ending: Ending?, now: Moment)
   | end_wait(id: ItemId, ending: Ending)
   | discard(id: ItemId, now: Moment)
+  | submit_if_complete(id: ItemId, base: Cents, expected: Count, now: Moment)
 
 pub Command is Bytes
 
 pub data Answer {
   status: Status?,                // of the command's item afterward, unless nobody has submitted it
   receipt: Receipt? = none,       // for a post
-  released: List<Sequence> = [],  // the held addenda that a discard set aside
+  released: List<Sequence> = [],  // the held addenda that it took in or set aside
 }
 
 // Lists are read a page at a time, so that a long one doesn't hold up the commands.
@@ -56,14 +58,16 @@ pub fn run(folder: Path, serve: concurrent fn() fails error.Error) {
 
 // When memory is short, an item that was let in can still clear, and a held addendum can still go.
 fn may_grow(command: Command) -> Bool {
-  claim result == (command is :submit(_, _, _, _) | :post(_, _, _))
+  claim result
+    == (command is :submit(_, _, _, _) | :submit_if_complete(_, _, _, _) | :post(_, _, _))
 
   command is not :end_wait(_, _) | :discard(_, _)
 }
 
 spec fn Command.item_id(self) -> ItemId {
   match self {
-    :submit(id, _, _, _) | :end_wait(id, _) | :discard(id, _) => id
+    :submit(id, _, _, _) | :submit_if_complete(id, _, _, _) => id
+    :end_wait(id, _) | :discard(id, _) => id
     :post(addendum, _, _) => addendum.id
   }
 }
@@ -72,6 +76,17 @@ spec fn Command.item_id(self) -> ItemId {
 spec fn refusal_of(book: Book, command: Command) -> Refusal? {
   match command {
     :submit(id, _, _, _) => if book.items.has(id) { :exists } else { none }
+    :submit_if_complete(id, _, _, _) if book.items.has(id) => :exists
+    :submit_if_complete(id, base, expected, now) => if Intake(
+      base,
+      expected,
+      book.held.under(id),
+      now,
+    ).item.is_cleared() {
+      none
+    } else {
+      :incomplete
+    }
     :post(addendum, ending, _) => book.refusal_of(addendum, ending)
     :end_wait(id, _) => if book.items.has(id) { none } else { :unknown_item }
     :discard(id, _) if book.items.has(id) => :exists
@@ -121,8 +136,14 @@ fn execute(edit book: Book, command: Command) -> Answer {
 
   match command {
     :submit(id, base, expected, now) => {
+      released = book.held.sequences_under(id)
       book.submit(id, base, expected, now)
-      Answer { status: book.status(id) }
+      Answer { status: book.status(id), released }
+    }
+    :submit_if_complete(id, base, expected, now) => {
+      released = book.held.sequences_under(id)
+      book.submit_if_complete(id, base, expected, now)
+      Answer { status: book.status(id), released }
     }
     :post(addendum, ending, now) => {
       receipt = book.post(addendum, ending, now)
@@ -186,14 +207,43 @@ fn ask(query: Query) -> Found {
   state_machine.look_up(Engine, query)
 }
 
-pub fn submit(id: ItemId, base: Cents, expected: Count) -> Status {
-  claim before save(command) {
+pub data Submitted { status: Status, released: List<Sequence> }
+
+fn save_submission(command: Command) -> Submitted {
+  claim before save(sent) { sent == command }
+  claim if succeeds {
+    last save returned answer
+      and answer.status == result.status
+      and answer.released == result.released
+  } else {
+    save failed _
+  }
+
+  answer = save(command)
+  Submitted {
+    status: answer.status else panic("the item was submitted"),
+    released: answer.released,
+  }
+}
+
+pub fn submit(id: ItemId, base: Cents, expected: Count) -> Submitted {
+  claim before save_submission(command) {
     last Clock.now returned now and command == :submit(id, base, expected, now)
   }
 
-  claim if succeeds { last save returned answer and result == answer.status } else { save failed _ }
+  claim if succeeds { last save_submission returned result } else { save_submission failed _ }
 
-  save(:submit(id, base, expected, Clock.now())).status else panic("the item was just submitted")
+  save_submission(:submit(id, base, expected, Clock.now()))
+}
+
+pub fn submit_if_complete(id: ItemId, base: Cents, expected: Count) -> Submitted {
+  claim before save_submission(command) {
+    last Clock.now returned now and command == :submit_if_complete(id, base, expected, now)
+  }
+
+  claim if succeeds { last save_submission returned result } else { save_submission failed _ }
+
+  save_submission(:submit_if_complete(id, base, expected, Clock.now()))
 }
 
 pub fn post(addendum: Addendum, ending: Ending?) -> (Receipt, Status?) {

@@ -12,11 +12,13 @@ import server/state_machine
 import ./clearing
 import ./engine { Engine }
 import ./talk
+import ./tally { Counts, Tally }
 import ./waits { Desk, Waits }
 
 // No other code can change the book, so nothing goes around the checks that these make on a wait.
 claim never uses state_machine.execute except [
   engine.submit,
+  engine.submit_if_complete,
   engine.post,
   engine.end_wait,
   engine.discard,
@@ -24,6 +26,8 @@ claim never uses state_machine.execute except [
 
 claim never uses state_machine.call_all except [state_machine.execute, state_machine.look_up]
 claim never uses engine.submit except [clearing.Submitter.submit_and_wait]
+claim never uses engine.submit_if_complete except [clearing.clear_at_once]
+claim never uses engine.discard except [clearing.discard]
 claim never uses engine.post except [clearing.post]
 claim never uses engine.end_wait except [clearing.save_ending]
 
@@ -35,7 +39,9 @@ data Options is cli.Cli {
 fn serve(address: net.Address, folder: Path, limits: listener.Options) {
   with Engine = state_machine.new() {
     engine.run(folder, () => {
-      with Waits = Desk.new(engine.waiting_ids(), limits.effective_max_connections()) {
+      with Waits = Desk.new(engine.waiting_ids(), limits.effective_max_connections()),
+          Tally = Counts.new() {
+        clearing.tally_held()
         clearing.sweep()  // so that the first client already finds those items cleared
         listen(address, limits)
       }

@@ -8,6 +8,7 @@ pub type Small = Int where 0 <= it <= 3
 
 pub type Step =
   | submit(Name, Cents, Small)
+  | submit_if_complete(Name, Cents, Small)
   | post(Name, Small, Cents, Ending?)
   | end_wait(Name, Ending)
   | discard(Name)
@@ -68,6 +69,13 @@ fn Model.answer(edit self, step: Step) -> Text {
 
       @items.push(item)
       "ok"
+    }
+    :submit_if_complete(name, base, expected) => {
+      var trial = copy self
+      answer = trial.answer(:submit(name, base, expected))
+      if answer == "ok" and trial.items.last()?.grade() is none { return "incomplete" }
+      self = trial
+      answer
     }
     :end_wait(name, ending) => {
       edit item = @items.first_where(each => each.name == name) else return "unknown_item"

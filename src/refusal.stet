@@ -14,3 +14,4 @@ pub type Refusal =
   | conflict  // that sequence number was applied or held with another amount
   | overflow  // the total wouldn't fit in 64 bits
   | held_full
+  | incomplete  // the item would have to wait; a client isn't told this, but goes on to wait

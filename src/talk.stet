@@ -121,7 +121,7 @@ fn respond(edit connection: listener.Connection, edit submitter: Submitter, line
     }
     :post(addendum) => connection.send(protocol.receipt_line(clearing.post(addendum)))
     :status(id) => connection.send(protocol.status_line(engine.status(id)))
-    :discard(id) => connection.send(protocol.discarded_line(engine.discard(id).size))
+    :discard(id) => connection.send(protocol.discarded_line(clearing.discard(id)))
     :list_cleared(skip) => {
       send_list(edit connection, skip, at => engine.cleared_page(at).map(protocol.status_line))
     }
