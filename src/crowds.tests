@@ -295,3 +295,32 @@ test "a clerk whose item lacks an addendum is turned away at once, however slow 
     expect_turned_away("clerk", "SUBMIT po-1 1000 2 60000\n")
   })
 }
+
+test "with no place free, a discard that races a submission leaves no clerk waiting" {
+  with_server(:five, () => {
+    var crowd = Crowd { places: 3 }
+    while crowd.try_to_wait() {}
+    expect visit("ADD raced 1 250\n") == "HELD\n"
+    replies = simulate(
+      only: [],
+      () => tasks.all(
+        () => send("operator", "DISCARD raced\n"),
+        () => send("clerk", "SUBMIT raced 1000 1 60000\n"),
+      ),
+    )
+    expect replies == ("DISCARDED 1\n", "ERR server_full\n")
+      or replies == ("ERR exists\n", "CLEARED raced 1250 1/1 full\n")
+  })
+}
+
+test "a submission that's queued behind a discard is turned away, though its addenda were held" {
+  with_server(:five, () => {
+    var crowd = Crowd { places: 3 }
+    while crowd.try_to_wait() {}
+    expect visit("ADD raced 1 250\n") == "HELD\n"
+    set_disk_fault(:slow(3s))
+    expect send("operator", "DISCARD raced\n") == ""
+    expect write_bytes("clerk", "SUBMIT raced 1000 1 60000\n", 20s).bytes() == "ERR server_full\n"
+    expect send("operator", "STATUS raced\n") == "DISCARDED 1\nERR unknown_item\n"
+  })
+}

@@ -1,4 +1,5 @@
 // Sends the whole server addenda ahead of their items.
+import tasks
 import server/scenarios {
   close, kill, move_clock, power_loss, send_sigterm, start, wait, write_bytes, write_bytes_until,
 }
@@ -189,5 +190,70 @@ test "a server that's stopping still clears an item whose addenda are all held, 
       "ERR unavailable",
     ]
     expect list("HELD") == ["HELD po-3 1 30", "END 1"]
+  })
+}
+
+// Addendum n is for 10^n cents, so a total's digits say how often each one was counted. The item
+// expects two, so the third is never applied.
+fn addendum(n: Size) -> Text { "po-1 {n} {10.pow(n)}" }
+
+// The first `early` of three addenda have been held. This posts the rest, as a clerk submits their
+// item and an operator discards it, and returns the replies to all three.
+fn race(early: Size, wait_ms: Size) -> List<Text> {
+  (replies, _, _) = tasks.all(
+    () => tasks.map_index(3, i => if i < early {
+      "HELD\n"
+    } else {
+      send("feed-{i}", "ADD {addendum(i + 1)}\n")
+    }),
+    () => send("clerk", "SUBMIT po-1 0 2 {wait_ms}\n"),
+    () => send("discarder", "DISCARD po-1\n"),
+  )
+  replies
+}
+
+fn hold_first(count: Size) {
+  for n in 1..=count { expect_held([addendum(n)]) }
+}
+
+fn expect_each_in_one_place(replies: [Text]) {
+  status = send("operator", "STATUS po-1\n")
+  (held, late) = (list("HELD"), list("LATE"))
+  is_submitted = status != "ERR unknown_item\n"
+  if is_submitted { expect held == ["END 0"] }
+
+  total = if is_submitted { status.words().get(2)?.to_int() else panic("no total") } else { 0 }
+  for i, reply in replies {
+    places = total / 10.pow(i + 1) % 10
+      + held.count(line => line == "HELD {addendum(i + 1)}")
+      + late.count(line => line.starts_with("LATE {addendum(i + 1)} "))
+    match reply {
+      "HELD\n" | "APPLIED\n" | "LATE\n" => expect places == 1
+      "ERR bad_sequence\n" | "ERR unavailable\n" => expect places == 0
+      else => expect places <= 1
+    }
+  }
+}
+
+test "however addenda race a submission and a discard, each ends in one place, and none is held" {
+  with_server(() => {
+    (early, wait_ms) = (each(0..=2), each(0, 60_000))
+    hold_first(early)
+    replies = simulate(only: [], () => race(early, wait_ms))
+    expect replies.all(reply => reply is "HELD\n" | "APPLIED\n" | "LATE\n" | "ERR bad_sequence\n")
+    expect list("HELD") == ["END 0"]
+    expect_each_in_one_place(replies)
+  })
+}
+
+test "whatever fails, an addendum that was held is in exactly one place after a power cut" {
+  with_server(() => {
+    early = each(1, 2)
+    hold_first(early)
+    replies = simulate(() => race(early, 60_000))
+    wait(2m)
+    _ = send("other", "SUBMIT po-2 1 0 0\n")  // This write builds on whatever a failed sync left.
+    restart("power loss")
+    expect_each_in_one_place(replies)
   })
 }

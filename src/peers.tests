@@ -178,7 +178,14 @@ test "the room that's kept from clerks serves every feed, wherever it is and whe
   for i in 7..15 { expect heard_by("clerk-{i}") == ["ERR server_full"] }
 }
 
-type Request = submit(Name, Small) | add(Name, Small) | status(Name) | list | malformed
+type Request =
+  | submit(Name, Small)
+  | add(Name, Small)
+  | discard(Name)
+  | status(Name)
+  | list
+  | malformed
+
 type Batch = List<Request> where it.size <= 12
 
 table Departure | action: test_peers.Action | after_ms: Int {
@@ -199,6 +206,10 @@ fn line_of(request: Request, edit model: Model) -> Text {
     :add(name, sequence) => {
       _ = model.take_step(:post(name, sequence, 5, none))
       "ADD {name.name} {sequence} 5\n"
+    }
+    :discard(name) => {
+      _ = model.take_step(:discard(name))
+      "DISCARD {name.name}\n"
     }
     :status(name) => "STATUS {name.name}\n"
     :list => "LIST CLEARED\n"

@@ -161,15 +161,29 @@ fn Session.check_operator(edit self) {
   expect list("HELD").map(line => copy line.cut_last(' ').0) == held
 }
 
-// A session begins with a waiting item, so that few of its actions are wasted on an empty book.
-test "the server tells everyone what the model does" (base: Amount, actions: Actions) {
+fn play(actions: [Action]) {
   scenarios.run(main.main, settings: ["--listen", "127.0.0.1:8090"], () => {
     var session = Session {}
-    session.submit(:a, base.cents, 2)
     for action in actions {
       session.act(action)
       session.check_submitters()
       session.check_operator()
     }
   })
+}
+
+// A session begins with a waiting item, so that few of its actions are wasted on an empty book.
+test "the server tells everyone what the model does" (base: Amount, actions: Actions) {
+  play([Action.submit(:a, base, 2)] + actions)
+}
+
+type Interlude = List<Action> where it.size <= 4
+
+test "the server does as the model with addenda that come first" (
+  early: List<(Small, Amount)>,
+  between: Interlude,
+  base: Amount,
+  expected: Small,
+) {
+  play([Action.add(:a, early)] + between + [:submit(:a, base, expected)])
 }
