@@ -1,6 +1,7 @@
 #!/usr/bin/env python3
 """Crowds the built server with waiting clerks, under a real limit on its files or its memory."""
 import contextlib
+import itertools
 import os
 import resource
 import shutil
@@ -43,6 +44,11 @@ def check_crowd(connections, places):
     assert hasty.ask("SUBMIT none 700 0 600000") == "CLEARED none 700 0/0 full"
     assert hasty.ask("SUBMIT now 800 2 0") == "CLEARED now 800 0/2 downgraded timeout"
 
+    assert hasty.ask("ADD early 1 11") == "HELD"
+    others.append(turned_away("SUBMIT early 400 2 600000"))
+    assert hasty.ask("ADD early 2 4") == "HELD"
+    assert hasty.ask("SUBMIT early 400 2 600000") == "CLEARED early 415 2/2 full"
+
     feed = Client()
     assert feed.ask("ADD po-1 1 250") == "APPLIED"
     assert clerks[1].read() == "CLEARED po-1 1250 1/1 full"
@@ -66,9 +72,14 @@ def check_crowd(connections, places):
         assert clerks[n].read() == f"CLEARED po-{n} 1250 1/1 full"
 
 
-def check_rush(server):
+def check_rush(server, held):
     """More clerks than there are connections arrive at once, with a feed right behind them."""
-    first = waiting("first", 1000, Client())
+    operator = Client()
+    first = waiting("first", 1000, operator)
+    for n, sequence in itertools.product(range(800), held):
+        assert operator.ask(f"ADD po-{n} {sequence} 5") == "HELD"
+    operator.close()
+
     server.send_signal(signal.SIGSTOP)
     os.waitpid(server.pid, os.WUNTRACED)
     clerks = [Client() for _ in range(800)]
@@ -97,5 +108,6 @@ resource.setrlimit(resource.RLIMIT_NOFILE, (most_files, most_files))
 for limit, connections, places in LIMITS:
     with fresh_server(limit):
         check_crowd(connections, places)
-    with fresh_server(limit) as server:
-        check_rush(server)
+    for held in ([], [2]):  # the numbers that are held for each item, which expects just number 1
+        with fresh_server(limit) as server:
+            check_rush(server, held)

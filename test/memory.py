@@ -4,6 +4,7 @@
 Submissions and addenda then have to be refused and leave no trace, and waits have to end as usual.
 """
 import itertools
+import shutil
 
 from harness import Client, start
 
@@ -19,7 +20,7 @@ class Filler:
     def __init__(self):
         self.feeds = [Client() for _ in range(FEEDS)]
         self.numbers = itertools.count()
-        self.cleared, self.late = [], []
+        self.cleared, self.late, self.held = [], [], []
 
     def submission(self):
         item = f"{next(self.numbers):064}"
@@ -29,6 +30,10 @@ class Filler:
     def late_addendum(self):
         addendum = f"{0:064} {next(self.numbers)} 1"
         return f"ADD {addendum}", "LATE", self.late, f"LATE {addendum} unapplied"
+
+    def early_addendum(self):
+        addendum = f"{next(self.numbers):064} 1 1"
+        return f"ADD {addendum}", "HELD", self.held, f"HELD {addendum}"
 
     def send_until_refused(self, request, feeds):
         """Stops once a whole round is refused, since memory goes up and down near the limit."""
@@ -80,6 +85,24 @@ try:
     assert sorted(Client().list("CLEARED")) == sorted(filler.cleared + ended)
     late = [line.rpartition(" ")[0] for line in Client().list("LATE")]
     assert sorted(late) == sorted(filler.late)
+finally:
+    server.kill()
+    server.wait()
+
+# Held addenda can fill it too. They can still be discarded then, and they all fit at a restart.
+shutil.rmtree("records")
+server = start(STET_MEMORY=LIMIT)
+try:
+    filler = Filler()
+    for feeds in (filler.feeds, filler.feeds[:1]):
+        filler.send_until_refused(filler.early_addendum, feeds)
+    assert filler.feeds[0].ask(f"DISCARD {filler.held.pop().split()[1]}") == "DISCARDED 1"
+    server.terminate()
+    assert server.wait(60) == 0
+
+    server = start(STET_MEMORY=LIMIT)
+    held = [line.rpartition(" ")[0] for line in Client().list("HELD")]
+    assert sorted(held) == sorted(filler.held)
 finally:
     server.kill()
     server.wait()

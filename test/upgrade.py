@@ -39,6 +39,7 @@ for run in range(2):
         assert operator.ask("STATUS old") == CLEARED[0]
         assert operator.list("CLEARED") == CLEARED
         assert operator.list("LATE") == LATE
+        assert operator.list("HELD") == []
         assert operator.ask(f"SUBMIT new-{run} 1 0 0") == f"CLEARED new-{run} 1 0/0 full"
         CLEARED.append(f"CLEARED new-{run} 1 0/0 full")
         server.terminate()
