@@ -5,7 +5,7 @@ must only panic explicitly
 import bytes { Bytes }
 import server/state_machine
 import ./holds { Held, Holds, Serial }
-import ./intake { Intake }
+import ./intake { Intake, is_made_from, set_aside_from }
 import ./item { Cents, Count, Ending, Grade, Item, ItemId, Receipt, Sequence }
 import ./refusal { Refusal }
 
@@ -20,6 +20,9 @@ pub type Book {
     @cleared.count(each => each == id) == if item.grade is none { 0 } else { 1 }
   }
   claim every id in @cleared { @items.has(id) }
+
+  // **Nothing stays held** under a name that has been submitted.
+  claim every id, _ in @items { @held.under(id).size == 0 }
 
   // **Final grades.** No item is lost, and nothing about a cleared item ever changes.
   claim every method {
@@ -65,22 +68,39 @@ pub data Status { id: ItemId, grade: Grade?, total: Cents, applied: Size, expect
 
 pub fn Book.new() -> Book {
   claim result.items.size == 0 and result.late.size == 0
+  claim every id: ItemId { result.held.under(id).size == 0 }
 
   Book {}
 }
 
-// Every item but this one is as it was before, and no other has been added.
+// Every other name has the item, if any, and the held addenda that it had before.
 pub spec fn Book.keeps_other_items(self, before: Book, id: ItemId) -> Bool {
-  every other: ItemId {
+  @held.keeps_other_names(before.held, id) and every other: ItemId {
     other == id or identical(@items.get(other), before.items.get(other))
   }
+}
+
+// The item has been submitted. What was held for it is in its total, or at the end of the late
+// list.
+pub spec fn Book.has_submitted(
+  self,
+  before: Book,
+  id: ItemId,
+  base: Cents,
+  expected: Count,
+  now: Moment,
+) -> Bool {
+  item = @items.get(id) else return false
+  early = before.held.under(id)
+  is_made_from(item, base, expected, early)
+    and @late == before.late + set_aside_from(base, expected, early, now)
 }
 
 pub fn Book.submit(edit self, id: ItemId, base: Cents, expected: Count, now: Moment) {
   claim if (old @items).has(id) {
     fails :exists and identical(self, old self)
   } else {
-    succeeds and @items[id].base == base and @items[id].expected == expected
+    succeeds and @has_submitted(old self, id, base, expected, now)
   }
 
   claim @keeps_other_items(old self, id)
@@ -92,8 +112,24 @@ pub fn Book.submit(edit self, id: ItemId, base: Cents, expected: Count, now: Mom
   @items[id] = item
 }
 
+// None of the addenda that the item expects is missing from those held, or would be set aside.
+pub spec fn Book.holds_all(self, id: ItemId, base: Cents, expected: Count, now: Moment) -> Bool {
+  early = @held.under(id)
+  early.size - set_aside_from(base, expected, early, now).size == expected
+}
+
 // Submits the item only if its held addenda give it the full grade, so that it needs no wait.
 pub fn Book.submit_if_complete(edit self, id: ItemId, base: Cents, expected: Count, now: Moment) {
+  claim if (old @items).has(id) {
+    fails :exists and identical(self, old self)
+  } else if (old self).holds_all(id, base, expected, now) {
+    succeeds and @has_submitted(old self, id, base, expected, now) and @items[id].grade == :full
+  } else {
+    fails :incomplete and identical(self, old self)
+  }
+
+  claim @keeps_other_items(old self, id)
+
   if @items.has(id) { fail Refusal.exists }
   if not Intake(base, expected, @held.under(id), now).item.is_cleared() { fail Refusal.incomplete }
   @submit(id, base, expected, now)
@@ -160,6 +196,13 @@ pub spec fn Book.has_logged(
     and if ending is some(reason) { item.is_ended_from(was, reason) } else { identical(item, was) }
 }
 
+// The addendum is the newest that's held under its name, which still has no item.
+pub spec fn Book.has_held(self, before: Book, addendum: Addendum, now: Moment) -> Bool {
+  @held.has_added(before.held, addendum, now)
+    and not @items.has(addendum.id)
+    and @late == before.late
+}
+
 // `ending` is set if the item's wait is over. The book may not have heard that yet, and then the
 // item clears first, so that the addendum is late.
 pub fn Book.post(edit self, addendum: Addendum, ending: Ending?, now: Moment) -> Receipt {
@@ -172,6 +215,7 @@ pub fn Book.post(edit self, addendum: Addendum, ending: Ending?, now: Moment) ->
   claim if succeeds and result is :applied { @has_applied(old self, addendum) }
   claim if succeeds and result is :duplicate | :held_again { identical(self, old self) }
   claim if succeeds and result is :late { @has_logged(old self, addendum, ending, now) }
+  claim if succeeds and result is :held { @has_held(old self, addendum, now) }
   claim @keeps_other_items(old self, addendum.id)
 
   // **Late addenda.** Nothing is added to an item that has cleared or whose wait is over.
@@ -181,6 +225,7 @@ pub fn Book.post(edit self, addendum: Addendum, ending: Ending?, now: Moment) ->
 
   // A feed is never told that an addendum counted when it didn't.
   claim if succeeds and result is :applied | :duplicate { @has_in_total(addendum) }
+  claim if succeeds and result is :held | :held_again { @held.has(addendum) }
 
   if ending is some(reason) and @items.has(addendum.id) { @end_wait(addendum.id, reason) }
   edit item = @items.get(addendum.id) else return @held.hold(addendum, now)
@@ -217,13 +262,32 @@ pub fn Book.end_wait(edit self, id: ItemId, ending: Ending) {
   @cleared.push(id)
 }
 
-// Sets aside all that's held under a name.
+// All that was held under the name is at the end of the late list, and the name is free.
+pub spec fn Book.has_discarded(self, before: Book, id: ItemId, now: Moment) -> Bool {
+  arrivals = before.held.under(id)
+    .map(held => LateArrival { addendum: held.addendum, kind: :discarded, at: now })
+  @late == before.late + arrivals and @held.under(id).size == 0 and not @items.has(id)
+}
+
 pub fn Book.discard(edit self, id: ItemId, now: Moment) {
+  claim if (old @items).has(id) {
+    fails :exists and identical(self, old self)
+  } else if (old @held).under(id).size == 0 {
+    fails :unknown_item and identical(self, old self)
+  } else {
+    succeeds and @has_discarded(old self, id, now)
+  }
+
+  claim @keeps_other_items(old self, id)
+
   if @items.has(id) { fail Refusal.exists }
   if @held.under(id).is_empty() { fail Refusal.unknown_item }
-  for held in @held.release(id) {
-    @late.push(LateArrival { addendum: held.addendum, kind: :discarded, at: now })
-  }
+  released = @held.release(id)
+  @late.append(released.map(held => LateArrival {
+    addendum: held.addendum,
+    kind: :discarded,
+    at: now,
+  }))
 }
 
 // The status has this item's own grade, total and counts.
@@ -331,7 +395,16 @@ pub Book is state_machine.InRows {
     }
 
     claim if row is :late(arrival) {
-      @late == old @late + [arrival] and identical(@items, old @items)
+      @late == old @late + [arrival]
+        and identical(@items, old @items)
+        and identical(@held, old @held)
+    }
+
+    claim if row is :held(held) {
+      id = held.addendum.id
+      @held.under(id) == (old @held).under(id) + [held]
+        and @keeps_other_items(old self, id)
+        and @late == old @late
     }
 
     match row {

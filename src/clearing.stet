@@ -97,6 +97,16 @@ pub fn Submitter.submit_and_wait(
 // If the addenda that are held give the item its full grade, this submits it, with no wait and no
 // place. Otherwise it changes nothing. The book decides, since a discard may get there first.
 fn clear_at_once(submission: Submission) -> Status? {
+  claim before engine.submit_if_complete(item_id, sent_base, sent_expected) {
+    (item_id, sent_base, sent_expected) == (submission.id, submission.base, submission.expected)
+  }
+
+  claim if succeeds and result is some(status) {
+    any engine.submit_if_complete returned answer { answer.status == status }
+  }
+
+  claim if fails { engine.submit_if_complete failed _ }
+
   Submission { id, base, expected, .. } = submission
   if expected == 0 or not Tally.may_hold_all(id, expected) { return none }
   submitted = engine.submit_if_complete(id, base, expected) catch Refusal(_) { return none }
@@ -222,6 +232,9 @@ pub fn post(addendum: Addendum) -> Receipt {
 
   claim engine.post.calls.size == 1
 
+  // Nothing is held before it's in the tally.
+  claim before engine.post { Tally.add(addendum.id, addendum.sequence) called }
+
   // The item's submitter is told as soon as the book says that it has cleared.
   claim after engine.post returned (_, some(after_post)) { announce(after_post) called }
 
@@ -240,6 +253,12 @@ pub fn post(addendum: Addendum) -> Receipt {
 
 // Returns how many addenda were set aside.
 pub fn discard(id: ItemId) -> Size {
+  claim if succeeds {
+    any engine.discard(named) returned sequences { named == id and result == sequences.size }
+  } else {
+    engine.discard failed _
+  }
+
   released = engine.discard(id)
   Tally.remove(id, released)
   released.size

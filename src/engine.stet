@@ -4,7 +4,6 @@ import error
 import server/state_machine
 import ./book { Addendum, Book, LateArrival, Status }
 import ./holds { Held }
-import ./intake { Intake }
 import ./item { Cents, Count, Ending, Item, ItemId, Receipt, Sequence }
 import ./refusal { Refusal }
 
@@ -77,15 +76,8 @@ spec fn refusal_of(book: Book, command: Command) -> Refusal? {
   match command {
     :submit(id, _, _, _) => if book.items.has(id) { :exists } else { none }
     :submit_if_complete(id, _, _, _) if book.items.has(id) => :exists
-    :submit_if_complete(id, base, expected, now) => if Intake(
-      base,
-      expected,
-      book.held.under(id),
-      now,
-    ).item.is_cleared() {
-      none
-    } else {
-      :incomplete
+    :submit_if_complete(id, base, expected, now) => {
+      if book.holds_all(id, base, expected, now) { none } else { :incomplete }
     }
     :post(addendum, ending, _) => book.refusal_of(addendum, ending)
     :end_wait(id, _) => if book.items.has(id) { none } else { :unknown_item }
@@ -101,11 +93,26 @@ fn execute(edit book: Book, command: Command) -> Answer {
   claim if refusal_of(old book, command) is some(refusal) {
     fails refusal and identical(book, old book)
   } else {
-    succeeds and result.status == book.status(command.item_id())
+    succeeds
+      and if result.status is some(status) {
+        book.is_status_of(command.item_id(), status)
+      } else {
+        not book.items.has(command.item_id())
+      }
   }
 
-  claim if succeeds and command is :submit(id, base, expected, _) {
-    book.items[id].base == base and book.items[id].expected == expected
+  claim if succeeds and command is :submit(id, base, expected, now) {
+    book.has_submitted(old book, id, base, expected, now)
+  }
+
+  claim if succeeds and command is :submit_if_complete(id, base, expected, now) {
+    book.has_submitted(old book, id, base, expected, now) and book.items[id].grade == :full
+  }
+
+  claim if succeeds and command is :discard(id, now) { book.has_discarded(old book, id, now) }
+
+  claim if succeeds and command is not :post(_, _, _) {
+    result.released == (old book).held.under(command.item_id()).map(held => held.addendum.sequence)
   }
 
   claim if succeeds and command is :end_wait(id, ending) {
@@ -117,7 +124,7 @@ fn execute(edit book: Book, command: Command) -> Answer {
     result.receipt == receipt and match receipt {
       :applied => book.has_applied(old book, addendum)
       :duplicate | :held_again => identical(book, old book)
-      :held => book.held.has(addendum)
+      :held => book.has_held(old book, addendum, now)
       :late => book.has_logged(old book, addendum, ending, now)
     }
   }
@@ -169,7 +176,7 @@ fn look_up(book: Book, query: Query) -> Found {
     :clearings(ids) => result is :statuses(rows) and book.are_clearings_of(ids, rows)
     :cleared(skip) => result is :statuses(rows) and book.is_cleared_page(skip, page_size, rows)
     :late(skip) => result is :arrivals(rows) and book.is_late_page(skip, page_size, rows)
-    :held(from, skip) => result is :held(rows) and rows == book.held.page(from, skip, page_size)
+    :held(from, skip) => result is :held(rows) and book.held.is_page(from, skip, page_size, rows)
   }
 
   claim never panics
@@ -252,7 +259,7 @@ pub fn post(addendum: Addendum, ending: Ending?) -> (Receipt, Status?) {
   }
 
   claim if succeeds {
-    last save returned answer and answer == Answer { receipt: result.0, status: result.1 }
+    last save returned answer and answer.receipt == result.0 and answer.status == result.1
   } else {
     save failed _
   }

@@ -18,8 +18,42 @@ pub type Holds {
   by_serial: sorted.SortedMap<Int, Held> = sorted.SortedMap.new(),
   pub readonly next_serial: Serial = 0,
 }
+  claim @by_serial.is_valid() and @by_serial.size <= 50_000
+  claim every _, list in @by_name { could_be_held(list) }
 
-pub fn Holds.new() -> Holds { Holds {} }
+  // The two maps have the same addenda, so operators see just those that a submission would take.
+  claim every id, list in @by_name {
+    every held in list {
+      held.addendum.id == id and @by_serial.get(held.serial) == held
+    }
+  }
+
+  claim every entry in @by_serial.entries() {
+    entry.key == entry.value.serial
+      and entry.key < @next_serial
+      and @by_name.get(entry.value.addendum.id) is some(list)
+      and list.has(entry.value)
+  }
+
+// One name's addenda are oldest first, and each has a number of its own, within the limits.
+pub spec fn could_be_held(list: [Held]) -> Bool {
+  (every held in list { 1 <= held.addendum.sequence <= 10_000 }) and every later in 0..list.size {
+    every earlier in 0..later {
+      list[earlier].addendum.sequence != list[later].addendum.sequence
+        and list[earlier].serial < list[later].serial
+    }
+  }
+}
+
+pub fn Holds.new() -> Holds {
+  claim every id: ItemId { result.under(id).size == 0 }
+
+  Holds {}
+}
+
+pub spec fn Holds.keeps_other_names(self, before: Holds, id: ItemId) -> Bool {
+  every other: ItemId { other == id or @under(other) == before.under(other) }
+}
 
 pub fn Holds.under(self, id: ItemId) -> [Held] {
   if @by_name.get(id) is some(list) { list } else { [] }
@@ -45,7 +79,22 @@ pub spec fn Holds.refusal_of(self, addendum: Addendum) -> Refusal? {
   if @by_serial.size >= 50_000 or @next_serial == Int.max_value() { :held_full } else { none }
 }
 
+pub spec fn Holds.has_added(self, before: Holds, addendum: Addendum, now: Moment) -> Bool {
+  @under(addendum.id)
+    == before.under(addendum.id) + [Held { addendum, at: now, serial: before.next_serial }]
+}
+
 pub fn Holds.hold(edit self, addendum: Addendum, now: Moment) -> Receipt {
+  claim if (old self).refusal_of(addendum) is some(refusal) {
+    fails refusal and identical(self, old self)
+  } else if (old self).has(addendum) {
+    succeeds and result == :held_again and identical(self, old self)
+  } else {
+    succeeds and result == :held and @has_added(old self, addendum, now)
+  }
+
+  claim @keeps_other_names(old self, addendum.id)
+
   if not (1 <= addendum.sequence <= max_addenda) { fail Refusal.bad_sequence }
   if @under(addendum.id).first_where(held => held.addendum.sequence == addendum.sequence)
       is some(earlier) {
@@ -57,21 +106,59 @@ pub fn Holds.hold(edit self, addendum: Addendum, now: Moment) -> Receipt {
   held = Held { addendum, at: now, serial: @next_serial }
   @next_serial = @next_serial.checked_add(1) else fail Refusal.held_full
   @by_name.get_or_insert(addendum.id, []).push(held)
-  _ = @by_serial.put(held.serial, held)
+  put_by_serial(edit @by_serial, held)
   :held
+}
+
+// This stands alone so that the prover can see that the map is far from its own limit.
+fn put_by_serial(edit by_serial: sorted.SortedMap<Int, Held>, held: Held) {
+  require by_serial.size < max_held
+  claim never panics
+
+  _ = by_serial.put(held.serial, held)
 }
 
 // Removes and returns all that's held under a name, oldest first.
 pub fn Holds.release(edit self, id: ItemId) -> List<Held> {
+  claim result == (old self).under(id) and could_be_held(result)
+  claim @under(id).size == 0 and @keeps_other_names(old self, id)
+
   released = @by_name.swap_remove(id) else return []
-  for held in released { _ = @by_serial.remove(held.serial) }
+  for at, held in released {
+    invariant @by_serial.is_valid() and @by_serial.size <= 50_000
+    invariant every entry in @by_serial.entries() {
+      (old @by_serial).entries().has(entry) and not released[..at].has(entry.value)
+    }
+
+    invariant every serial: Int {
+      @by_serial.get(serial) == (old @by_serial).get(serial)
+        or (old @by_serial).get(serial)?.addendum.id == id
+    }
+
+    _ = @by_serial.remove(held.serial)
+  }
+
   released
 }
 
-// Of the addenda from the serial `from` on, this leaves out `skip`, and returns the next `limit`.
+// Of the addenda from the serial `from` on, a page leaves out `skip`, and has the next `limit`.
+pub spec fn Holds.is_page(self, from: Int, skip: Size, limit: Size, rows: [Held]) -> Bool {
+  rest = @by_serial.entries().filter(entry => entry.key >= from)
+  rows.size == min(limit, max(rest.size - skip, 0))
+    and every at, held in rows { held == rest[skip + at].value }
+}
+
 pub fn Holds.page(self, from: Int, skip: Size, limit: Size) -> List<Held> {
+  claim @is_page(from, skip, limit, result)
+
   var rows = List<Held>(), skipped: Size = 0
+  spec rest = @by_serial.entries().filter(entry => entry.key >= from)
   for entry in @by_serial.iter().at_least(from) {
+    invariant _rest.is_valid() and not _rest.is_reversed()
+    invariant skipped <= skip and rows.size <= limit and (rows.size == 0 or skipped == skip)
+    invariant skipped + rows.size <= rest.size and _rest.entries() == rest[skipped + rows.size..]
+    invariant every at, held in rows { held == rest[skip + at].value }
+
     if rows.size == limit { break }
     if skipped < skip { skipped += 1 } else { rows.push(entry.value) }
   }
@@ -84,6 +171,9 @@ pub fn Holds.each(self, visit: fn(Held)) {
 }
 
 pub fn Holds.restore(edit self, held: Held) {
+  claim @under(held.addendum.id) == (old self).under(held.addendum.id) + [held]
+  claim @keeps_other_names(old self, held.addendum.id)
+
   @skip_to(held.serial)
   receipt = @hold(held.addendum, held.at) catch _ {
     panic("a snapshot has only what could be held")

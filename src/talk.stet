@@ -97,6 +97,12 @@ fn respond(edit connection: listener.Connection, edit submitter: Submitter, line
     }
   }
 
+  claim if succeeds and protocol.parse(line) returns :discard(id) {
+    any clearing.discard(named) returned count {
+      named == id and was_only_reply(protocol.discarded_line(count))
+    }
+  }
+
   // Nothing here refuses a submission or an addendum that could be read.
   claim if fails and protocol.parse(line) returns :submit(_) {
     Submitter.submit_and_wait failed _
