@@ -28,6 +28,7 @@ None.
 - A waiting clerk's place is free as soon as the wait ends, for any reason, even if the clearing isn't yet on disk. A submission that's refused keeps none.
 - When no place is free, a `SUBMIT` that would have to wait gets `ERR server_full` even if its name is in use. A clerk whose hang-up has already reached the server needs no place, so its items clear downgraded.
 - A clerk who is turned away holds a connection for as long as it's still sending, up to 8 seconds. So a rush of clerks with large batches can fill the rest for a moment, and a feed that gets `ERR server_full` should try again.
+- A clerk is turned away without waiting for the disk, unless its item's numbers all seemed to be held: one would overflow, was just being discarded, or was part of a request that got `ERR unsure`. That clerk holds its connection for one write, as does one whose item clears at once.
 - Once the server is stopping, a submission that would have to wait gets `ERR unavailable`, even if it was sent earlier.
 - When memory is nearly used up, a wait with over 64 KB of requests behind it may be `interrupted`. Its connection then gets `ERR server_full`, and those requests aren't carried out.
 - An item that expects no addenda clears at once, at full grade.

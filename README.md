@@ -1,11 +1,11 @@
 # Addendum Wait Server
 
-A TCP server where a submitter waits for a purchase item's addenda. If they all arrive, the item clears at full grade. If the wait runs out or the submitter hangs up, it clears downgraded with the addenda so far, and any that come afterward are logged as late. Records are kept on disk.
+A TCP server where a submitter waits for a purchase item's addenda. If they all arrive, the item clears at full grade. If the wait runs out or the submitter hangs up, it clears downgraded with the addenda so far, and any that come afterward are logged as late. Any that come before the item are held for it. Records are kept on disk.
 
     stet build
     tmp/main --listen 127.0.0.1:7000 --data data
 
-There's no sign-in, so listen only where everyone who can connect is trusted. SIGTERM stops the server. Stop it that way before an upgrade, since after a crash only the same build will open the data.
+There's no sign-in, so listen only where everyone who can connect is trusted. SIGTERM stops the server. Stop it that way before an upgrade, since after a crash only the same build will open the data. A build from before held addenda can't open this one's data.
 
 ## The protocol
 A request is one line of words, and any connection may send any request. Amounts are whole cents, which may be negative. With a submitter, a feed and an operator connected, as by `nc 127.0.0.1 7000`:
@@ -23,30 +23,47 @@ A request is one line of words, and any connection may send any request. Amounts
 | Request | Reply |
 |-|-|
 | `SUBMIT item base expected wait_ms` | A clearing, once the item has cleared |
-| `ADD item sequence cents` | `APPLIED`, `DUPLICATE` or `LATE`. An item's addenda are numbered from 1 to `expected` |
+| `ADD item sequence cents` | `APPLIED`, `DUPLICATE` or `LATE`, or `HELD` if nobody has submitted the item. An item's addenda are numbered from 1 to `expected` |
 | `STATUS item` | A clearing, or `WAITING item total applied/expected` |
 | `LIST CLEARED [skip]` | Each clearing, oldest first, and then `END count` |
 | `LIST LATE [skip]` | `LATE item sequence cents kind time` for each late arrival, oldest first, and then `END count` |
+| `LIST HELD [skip]` | `HELD item sequence cents time` for each addendum that's still held, oldest first, and then `END count` |
+| `DISCARD item` | `DISCARDED count`, once all that was held under that name is set aside |
 
-A clearing is `CLEARED item total applied/expected` and then `full`, or `downgraded` and why: `timeout`, `hangup`, or `interrupted` if the server stopped or failed during the wait. A late arrival's kind is `repeat` if that very addendum is already in the total, and otherwise `unapplied`. `skip` leaves out that many lines from the start.
+A clearing is `CLEARED item total applied/expected` and then `full`, or `downgraded` and why: `timeout`, `hangup`, or `interrupted` if the server stopped or failed during the wait. An addendum that came after its item had cleared has the kind `repeat` if that very addendum is already in the total, and otherwise `unapplied`. A held one that was set aside has `unexpected`, `overflow` or `discarded`. `skip` leaves out that many lines from the start.
 
 An item's name is 1 to 64 printable ASCII characters. It may expect up to 10,000 addenda, and wait up to 24 hours. Amounts and totals are signed 64-bit numbers.
 
 | `ERR` and then | Meaning |
 |-|-|
 | `exists`, `busy` | The item was submitted before, or another submission of it is under way. Ask with `STATUS` |
-| `unknown_item` | Nobody has submitted the item yet |
-| `conflict` | That sequence number was applied with another amount |
+| `unknown_item` | Nobody has submitted the item yet. For a `DISCARD`, nothing is held for it either |
+| `conflict` | That sequence number was applied or held with another amount |
+| `held_full` | The addendum would have to be held, and 50,000 already are |
 | `overflow` | The addendum would overflow the total |
 | `bad_arguments`, `bad_item`, `bad_amount`, `bad_count`, `bad_wait`, `bad_sequence`, `bad_skip` | That part is malformed or out of range |
 | `unavailable` | The disk is full or failing, memory is short, or the server is stopping. Try again later |
-| `unsure` | The request may have taken effect. Send an `ADD` again, and follow a `SUBMIT` with `STATUS` |
+| `unsure` | The request may have taken effect. Send an `ADD` again, follow a `SUBMIT` with `STATUS`, and a `DISCARD` with `LIST HELD` |
 | `unknown_command`, `line_too_long`, `server_full` | The server then closes the connection. A line may have 256 bytes |
 
 A request that gets any error but `unsure` has changed nothing.
 
+## Addenda that come first
+    feed>      ADD po-2 1 100
+    feed<      HELD
+    submitter> SUBMIT po-2 500 1 0
+    submitter< CLEARED po-2 600 1/1 full
+
+An `ADD` for a name that nobody has submitted is saved, and never expires. Its number must be 1 to 10,000. The same number and amount again gets `HELD` and changes nothing. Holding doesn't submit the item, so `STATUS` still gets `ERR unknown_item`. The server holds at most 50,000 addenda in all, which take about 30 MB.
+
+An accepted `SUBMIT` takes all that's held under its name at once, in the order that it first arrived. One that's refused or turned away leaves it all held.
+- Each addendum is applied, unless its number is above `expected` or it would overflow the total at that point. Those are set aside: they go on the end of `LIST LATE`, as `unexpected` or `overflow`, with the time of the submission. They don't count as received, so an overflowing one's number can be sent again.
+- If the item then has every addendum that it expects, it clears at once at full grade, even if its wait is 0, its clerk has hung up or no place is free. Otherwise it waits for the rest.
+
+A mistyped name is held like any other, so look through `LIST HELD` now and then. It gives the time that each addendum first arrived. Without `skip`, one that stays held while the list is sent appears exactly once. `DISCARD` puts a name's addenda on the end of `LIST LATE`, oldest first, as `discarded` and with the time of the discard. The name and its numbers can then be used again. It gets `ERR exists` if the item has been submitted.
+
 ## How many clerks can wait
-Waiting clerks may hold three quarters, rounded down, of the connections that the server can take, which leaves room for feeds and operators. When they hold that many, a `SUBMIT` that would have to wait gets `ERR server_full`, and its connection is closed. Nothing is recorded and the requests behind it aren't carried out, so send them all again later. A `SUBMIT` that expects no addenda, or whose wait is 0, is still carried out.
+Waiting clerks may hold three quarters, rounded down, of the connections that the server can take, which leaves room for feeds and operators. When they hold that many, a `SUBMIT` that would have to wait gets `ERR server_full`, and its connection is closed. Nothing is recorded and the requests behind it aren't carried out, so send them all again later. A `SUBMIT` that expects no addenda, whose addenda are all held, or whose wait is 0, is still carried out.
 
 Connections that aren't waiting can still fill the rest, and a feed that connects then gets `ERR server_full` too. So have clerks disconnect once they've been answered.
 
@@ -63,26 +80,29 @@ The number of connections is set at the start, by the limit on open files or on 
 To allow more, raise the hard limit on open files (`ulimit -Hn`, or `LimitNOFILE` under systemd) and restart the server. Allow about two files and 55 KB for each waiting clerk. The memory limit is `STET_MEMORY`, as in `STET_MEMORY=2G`, or else the container's or the machine's.
 
 ## What's proved
-**The records.** These hold for every command that's run on the records in memory (src/item.stet, src/book.stet and `execute` in src/engine.stet).
-- Once an item has cleared, its grade, total and addenda never change, and it's on the list of cleared items exactly once. Both lists only grow at the end.
+**The records.** These hold for every command that's run on the records in memory (src/item.stet, src/holds.stet, src/intake.stet, src/book.stet and `execute` in src/engine.stet).
+- Once an item has cleared, its grade, total and addenda never change, and it's on the list of cleared items exactly once. That list and the late list only grow at the end.
 - An item has the full grade exactly when every addendum that it expected was applied.
 - A total is exactly the base amount plus the applied addenda.
-- A submission is accepted unless its name has been used. An expected addendum that's new to a waiting item is applied, unless it would overflow the total, and then it's refused.
+- A submission that may wait is accepted unless its name has been used. An expected addendum that's new to a waiting item is applied, unless it would overflow the total, and then it's refused.
 - A refused command changes nothing, and nor does a repeated sequence number for a waiting item.
 - An addendum for an item that has cleared, or whose wait is known to be over, is logged as late and isn't applied. It's marked as a repeat exactly when that number and amount are in the total.
-- Ending a wait keeps the addenda so far. No command touches any item but its own.
-- A status has the item's own total, grade and counts. A page of either list has just the rows that were asked for, in order.
+- An addendum for a name that nobody has submitted is held, with its time, unless its number is out of range, that number is held with another amount, or the limit has been reached. Holding it again changes nothing, and no more than 50,000 are ever held.
+- A submission takes its name's held addenda in order. Each is either applied or put on the late list, by the rules above, and no addendum or cent is lost or counted twice. A discard puts them all on the late list. Nothing is ever held under a name that has been submitted.
+- An attempt to clear an item at once, with no wait and no place, succeeds exactly when its name is unused and its held addenda give it the full grade.
+- Ending a wait keeps the addenda so far. No command touches the item or the held addenda of any name but its own.
+- A status has the item's own total, grade and counts. A page of any list has just the rows that were asked for, in order.
 - No command or query on the records can panic.
 
 **Waits.** These are in src/waits.stet, src/clearing.stet and src/main.stet.
 - A wait is over from the moment of its deadline. Once it's noted as ended, it stays ended for the same reason for as long as it's kept.
-- An item is only saved once its wait has begun. Every addendum reaches the records along with whether that wait is known to be over, and an item is only downgraded when it is. That a wait ends early only for a good reason is just tested.
+- An item is only saved once its wait has begun, unless its held addenda clear it at once. Every addendum reaches the records along with whether that wait is known to be over, and an item is only downgraded when it is. That a wait ends early only for a good reason is just tested.
 - Given a number of connections, the places for waiting clerks are three quarters of it, rounded down, and no more are ever held. That the number is the server's own, and leaves room for a feed, is only tested. A wait keeps its place until it's noted as ended or answered, and no longer.
-- A submission asks for a place exactly when it expects addenda, its wait isn't 0 and no hang-up has been seen. It's refused one only when none is free, which touches no wait, and its item is then never saved.
+- A submission that wasn't cleared at once asks for a place exactly when it expects addenda, its wait isn't 0 and no hang-up has been seen. It's refused one only when none is free, which touches no wait, and its item is then never saved.
 
 **Requests and replies.** These are in src/protocol.stet, src/talk.stet and the rest of src/engine.stet.
 - A `SUBMIT` or an `ADD` whose name is valid and whose numbers are within the limits above is passed on with the numbers that were sent. Only the records, the state machine or the connection can then fail it, or for a `SUBMIT`, a shutdown, the lack of a place or another wait for that name.
-- A successful `ADD` or `STATUS` is answered with the records' own answer. A `SUBMIT` is answered with the clearing that it saved or was woken with. The line for a status or a late arrival shows its own numbers and grade or kind.
+- A successful `ADD`, `STATUS` or `DISCARD` is answered with the records' own answer. A `SUBMIT` is answered with the clearing that it saved or was woken with. The line for a status, a late arrival or a held addendum shows its own numbers and grade or kind.
 
 The proofs stop at the `state_machine` library: they cover what it's sent, and the functions that it's given to run, but not the call that hands it those functions. They also cover each step of a wait by itself, and not the order in which different connections take those steps.
 
@@ -90,12 +110,13 @@ The proofs stop at the `state_machine` library: they cover what it's sent, and t
 - Noticing a timeout, a hang-up or a shutdown, working out a deadline, waking the submitter, and keeping a wait until its clearing is on disk.
 - Telling a clerk, within five seconds, of a clearing whose last addendum got `ERR unsure`.
 - Letting feeds and operators in past a crowd of clerks, from any address, closing a clerk who is turned away, and closing no quiet feed.
+- Noticing that an item's addenda are all held, so that it needs no place, while other clerks are turned away without a wait for the disk (src/tally.stet).
 - Carrying out what a client sent before it left, and taking on no item that can't be waited for.
 - Which names are valid, refusing malformed requests, the wording of receipts and errors, joining a list's pages, and the limits on lines and silent connections.
-- Saving the records, and bringing them back after a restart.
+- Saving the records, held addenda included, bringing them back after a restart or a crash, and opening an older build's.
 - What happens when memory is short. That just submissions and addenda count as growth is proved.
 
-The tests compare both the records and the whole server with a plain model, and run the server with scripted peers, races, crashes, power cuts and a full, failing or slow disk. test/run.py runs the built server on real sockets at its largest sizes, test/crowd.py fills it with clerks, and test/memory.py and test/batches.py fill its memory.
+The tests compare both the records and the whole server with a plain model, and run the server with scripted peers, races, crashes, power cuts and a full, failing or slow disk. test/run.py and test/held.py run the built server on real sockets at its largest sizes, test/upgrade.py starts it on an older build's data, test/crowd.py fills it with clerks, and test/memory.py and test/batches.py fill its memory.
 
 ## What's checked at run time
-An item's total and grade are checked against its addenda whenever it's read from a snapshot, and the server won't start from a snapshot that has an item twice.
+An item's total and grade are checked against its addenda whenever it's read from a snapshot, and the server won't start from a snapshot that has an item twice, or an addendum that couldn't have been held.
