@@ -1,20 +1,21 @@
 # Notes
 
 ## Open questions about the spec
-None.
+- What should `MOVE` do with an addendum that `to` already holds, with the same number and amount? The ticket has each keep its time and its place, but a number counts once (rule 4), so only one can stay. It's treated as a repeated `ADD`: the one that `to` had stays as it was, even if it's the newer, and the copy is counted in `MOVED` but listed nowhere.
 
 ## Rules that must always hold
 1. An item clears exactly once, and its grade and total never change afterward.
-2. An item gets the full grade only if every addendum that it expected was either held when it was submitted, or came while its submitter was still waiting. If they all were, it gets it. One that was set aside or refused doesn't count.
+2. An item gets the full grade only if every addendum that it expected was either held when it was submitted, or came or was moved to it while its submitter was still waiting. If they all were, it gets it. One that was set aside or refused doesn't count.
 3. A total is the base amount plus the applied addenda, to the cent. An addendum that would overflow it is refused, or set aside if it was held.
 4. A sequence number counts once for an item, however often it's sent.
-5. An addendum that comes after its item has cleared is listed as late.
+5. An addendum that comes, or is moved, after its item has cleared is listed as late.
 6. Whatever the server has told a client is still true after a crash or a power cut.
 7. A clerk who is still connected is told promptly, and once, that the item has cleared. A `SUBMIT` has one reply, so a clerk who got `ERR unsure` has to ask with `STATUS`.
 8. However many clerks try to wait, their waits alone never keep a feed or an operator from connecting.
 9. A submission that's turned away has changed nothing, and no clerk who is already waiting pays for it.
-10. An addendum that got `HELD` is never lost or counted twice. At every moment, and after any crash, it's in exactly one place: still held, in its item's total, or set aside on the late list.
-11. However an `ADD` races a `SUBMIT` or a `DISCARD`, nothing stays held under a name that has been submitted.
+10. An addendum that got `HELD` is never lost or counted twice. At every moment, and after any crash, it's in exactly one place: still held, in its item's total, or on the late list. A move changes which item is its own. If that item is still to clear and already has its number and amount, the two are one addendum.
+11. However an `ADD` or a `MOVE` races a `SUBMIT` or a `DISCARD`, nothing stays held under a name that has been submitted.
+12. A move happens whole or not at all, even across a crash, and no `STATUS` shows half of one.
 
 ## Other rules that a user would notice
 - A wait is counted from when the server reads the `SUBMIT`, on a clock that a change of the date doesn't move. An addendum whose turn comes at the deadline or after it is late.
@@ -28,14 +29,17 @@ None.
 - A waiting clerk's place is free as soon as the wait ends, for any reason, even if the clearing isn't yet on disk. A submission that's refused keeps none.
 - When no place is free, a `SUBMIT` that would have to wait gets `ERR server_full` even if its name is in use. A clerk whose hang-up has already reached the server needs no place, so its items clear downgraded.
 - A clerk who is turned away holds a connection for as long as it's still sending, up to 8 seconds. So a rush of clerks with large batches can fill the rest for a moment, and a feed that gets `ERR server_full` should try again.
-- A clerk is turned away without waiting for the disk, unless its item's numbers all seemed to be held: one would overflow, was just being discarded, or was part of a request that got `ERR unsure`. That clerk holds its connection for one write, as does one whose item clears at once.
+- A clerk is turned away without waiting for the disk, unless its item's numbers all seemed to be held: one would overflow, was just being discarded or moved away, or was part of a request that got `ERR unsure`. They all seem held while a `MOVE` to that name is under way, and until the next restart if one got `ERR unsure`. That clerk holds its connection for one write, as does one whose item clears at once.
 - Once the server is stopping, a submission that would have to wait gets `ERR unavailable`, even if it was sent earlier.
 - When memory is nearly used up, a wait with over 64 KB of requests behind it may be `interrupted`. Its connection then gets `ERR server_full`, and those requests aren't carried out.
 - An item that expects no addenda clears at once, at full grade.
 - An item's name can never be used again, and names that differ in case are different items.
-- An addendum that comes before its item is held until the item is submitted or the name is discarded. Its number must be 1 to 10,000, and at most 50,000 are held in all. When that many are, a repeat still gets `HELD`, and a bad number or a conflict still gets its own error.
+- An addendum that comes before its item is held until the item is submitted, or the name is discarded or moved to an item that has been. Its number must be 1 to 10,000, and at most 50,000 are held in all. When that many are, a repeat still gets `HELD`, and a bad number or a conflict still gets its own error.
 - An accepted submission takes all that's held under its name, in the order that it first arrived, and sets aside any that it doesn't expect or that would overflow its total. If it then has every addendum, it hasn't had to wait: it needs no place, and is carried out even while the server is stopping.
-- Held addenda are in the order that the server took them in, even if the date was set back meanwhile.
+- Held addenda are in the order that the server took them in, even if the date was set back meanwhile. A move doesn't change that order, so a submission takes a name's own addenda and those that were moved to it by when each first arrived.
+- A `MOVE` to an item that has cleared, or whose wait is over, succeeds and lists every addendum as late, with the time of the move. So are those that are left once a move has given an item its last addendum, whatever their numbers. A move can't be undone once an item has taken it.
+- A `MOVE` is judged by its words first, then by `from`, and then by `to`. So a bad name gets `ERR bad_item` even if it's given twice, and a good one given twice gets `ERR bad_arguments` even if it has been submitted.
+- A `LIST HELD` that's being sent during a move shows each addendum that stays held once, but may show some under the old name and the rest under the new.
 - A waiting item takes the sequence numbers 1 to `expected`, in any order, and refuses any other, so a stray addendum can't stand in for a missing one.
 - A total may be negative.
 - Overflow is judged as each addendum arrives. A refused one doesn't count as received, so its number can be sent again.
@@ -48,5 +52,5 @@ None.
 - There's no limit for each address, so one address's idle connections can fill all that waiting clerks leave.
 - A connection that's silent for an hour is closed, unless it's waiting for an item. None is closed to make room for another, even if it has never sent anything.
 - A line has 30 seconds to arrive in full, or its connection is closed. A line that's cut short isn't carried out.
-- No item or late arrival is ever removed, and all records are also kept in memory. When that's short, submissions and addenda get `ERR unavailable`, but waits still end and `DISCARD` still works.
-- There's no sign-in, so anyone who can reach the port may submit, post, list and discard.
+- No item or late arrival is ever removed, and all records are also kept in memory. When that's short, submissions, addenda and moves get `ERR unavailable`, but waits still end and `DISCARD` still works.
+- There's no sign-in, so anyone who can reach the port may submit, post, list, move and discard.
