@@ -13,6 +13,10 @@ pub type Serial = Int where 0 <= it
 
 pub data Held { addendum: Addendum, at: Moment, serial: Serial }
 
+pub fn Held.renamed(self, id: ItemId) -> Held {
+  Held { ..self, addendum: Addendum { ..@addendum, id } }
+}
+
 pub type Holds {
   by_name: Map<ItemId, List<Held>> = Map(),  // oldest first
   by_serial: sorted.SortedMap<Int, Held> = sorted.SortedMap.new(),
@@ -139,6 +143,26 @@ pub fn Holds.release(edit self, id: ItemId) -> List<Held> {
   }
 
   released
+}
+
+// Holds all of one name's addenda under another, with their times and serials. A copy of one that's
+// already there is dropped, as a repeat is by `hold`. Returns the numbers that are new to `to`.
+pub fn Holds.move(edit self, from: ItemId, to: ItemId) -> List<Sequence> {
+  proved require from != to
+
+  amounts = Map.of(@under(to), held => (held.addendum.sequence, held.addendum.cents))
+  for held in @under(from) {
+    if amounts.get(held.addendum.sequence) is some(cents) and cents != held.addendum.cents {
+      fail Refusal.conflict
+    }
+  }
+
+  arrivals = @release(from)
+    .filter(held => not amounts.has(held.addendum.sequence))
+    .map(held => held.renamed(to))
+  for held in arrivals { put_by_serial(edit @by_serial, held) }
+  @by_name[to] = (@under(to) + arrivals).sorted_by(held => held.serial)
+  arrivals.map(held => held.addendum.sequence)
 }
 
 // Of the addenda from the serial `from` on, a page leaves out `skip`, and has the next `limit`.

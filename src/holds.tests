@@ -46,3 +46,38 @@ test "50,000 are held and no more, until some are released" {
   expect hold(edit holds, "more", 1) == :held
   expect hold(edit holds, "more", 2) fails :held_full
 }
+
+test "moved addenda keep their places, among those of their new name too" {
+  var holds = Holds.new()
+  for (id, sequence) in [("a", 2), ("other", 1), ("b", 3), ("a", 1)] {
+    _ = hold(edit holds, id, sequence)
+  }
+
+  expect holds.move("a", "b") == [2, 1]
+  expect names(holds.page(0, 0, 10)) == ["b 2", "other 1", "b 3", "b 1"]
+  expect names(holds.under("b")) == ["b 2", "b 3", "b 1"] and holds.under("a").is_empty()
+}
+
+test "a moved copy leaves the one that was there, and another amount stops the whole move" {
+  var holds = Holds.new()
+  for (id, sequence) in [("a", 1), ("a", 2), ("b", 1), ("c", 3)] {
+    _ = hold(edit holds, id, sequence)
+  }
+
+  expect holds.move("a", "b") == [2]
+  expect names(holds.page(0, 0, 10)) == ["b 2", "b 1", "c 3"]
+
+  _ = hold(edit holds, "c", 1, 6)
+  before = copy holds
+  expect holds.move("c", "b") fails :conflict
+  expect holds == before
+}
+
+test "a move needs no room, and only makes some by dropping a copy" {
+  var holds = Holds.new()
+  for n in 1..=50_000 { _ = hold(edit holds, "n-{n}", 1) }
+  expect holds.move("n-1", "right") == [1]
+  expect hold(edit holds, "more", 1) fails :held_full
+  expect holds.move("n-2", "right") == []
+  expect hold(edit holds, "more", 1) == :held
+}
