@@ -4,6 +4,7 @@ must only panic explicitly
 
 import bytes { Bytes }
 import server/state_machine
+import ./delivery { Delivery }
 import ./holds { Held, Holds, Serial }
 import ./intake { Intake, is_made_from, set_aside_from }
 import ./item { Cents, Count, Ending, Grade, Item, ItemId, Receipt, Sequence }
@@ -49,6 +50,11 @@ pub type LateKind =
   | discarded   // It was held, and an operator discarded its name.
 
 pub data LateArrival { addendum: Addendum, kind: LateKind, at: Moment }
+
+pub fn LateArrival.after_clearing(item: Item, addendum: Addendum, now: Moment) -> LateArrival {
+  is_repeat = item.addenda.get(addendum.sequence) == addendum.cents
+  LateArrival { addendum, kind: if is_repeat { :repeat } else { :unapplied }, at: now }
+}
 
 pub LateArrival is Bytes {
   version = 2
@@ -233,14 +239,7 @@ pub fn Book.post(edit self, addendum: Addendum, ending: Ending?, now: Moment) ->
   match receipt {
     :applied => if item.is_cleared() { @cleared.push(addendum.id) }
     :duplicate | :held | :held_again => {}
-    :late => {
-      is_repeat = item.addenda.get(addendum.sequence) == addendum.cents
-      @late.push(LateArrival {
-        addendum,
-        kind: if is_repeat { :repeat } else { :unapplied },
-        at: now,
-      })
-    }
+    :late => @late.push(LateArrival.after_clearing(item, addendum, now))
   }
 
   receipt
@@ -288,6 +287,31 @@ pub fn Book.discard(edit self, id: ItemId, now: Moment) {
     kind: :discarded,
     at: now,
   }))
+}
+
+// `ending` is set if the wait for `to` is over, as it is for a post. Returns the numbers that are
+// newly held under `to`.
+pub fn Book.move(
+  edit self,
+  from: ItemId,
+  to: ItemId,
+  ending: Ending?,
+  now: Moment,
+) -> List<Sequence> {
+  if from == to { fail Refusal.bad_arguments }
+  if @items.has(from) { fail Refusal.exists }
+  if @held.under(from).is_empty() { fail Refusal.unknown_item }
+  if not @items.has(to) { return @held.move(from, to) }
+
+  // An item that has cleared refuses nothing, so no refusal can follow this change.
+  if ending is some(reason) { @end_wait(to, reason) }
+  moved = @held.under(from).map(held => held.renamed(to))
+  Delivery { item, late } = Delivery(@items[to], moved, now)
+  _ = @held.release(from)
+  @late.extend(late)
+  if item.is_cleared() and not @items[to].is_cleared() { @cleared.push(to) }
+  @items[to] = item
+  []
 }
 
 // The status has this item's own grade, total and counts.

@@ -1,5 +1,5 @@
 // Compares the book with a plain model.
-import ./model { Model, Step, id_of }
+import ./model { Amount, Model, Small, Step, id_of }
 
 fn take_step(edit book: Book, step: Step, now: Moment) -> Text {
   match step {
@@ -12,6 +12,7 @@ fn take_step(edit book: Book, step: Step, now: Moment) -> Text {
       return if receipt is :held_again { "held" } else { receipt.name }
     }
     :discard(name) => book.discard(id_of(name), now)
+    :move(from, to, ending) => _ = book.move(id_of(from), id_of(to), ending, now)
     :snapshot => {
       var restored = Book.new()
       book.each_row(row => {
@@ -26,7 +27,7 @@ fn take_step(edit book: Book, step: Step, now: Moment) -> Text {
   "ok"
 }
 
-test "the book agrees with a plain model, and survives a snapshot" (steps: List<Step>) {
+fn compare_with_model(steps: [Step]) {
   var book = Book.new(), model = Model {}
   for at, step in steps {
     answer = take_step(edit book, step, Moment.epoch() + 1001us * at) catch refusal { refusal.name }
@@ -44,4 +45,24 @@ test "the book agrees with a plain model, and survives a snapshot" (steps: List<
     late = book.late_page(0, steps.size)
     expect late.map(arrival => (arrival.addendum, copy arrival.kind.name)) == model.late
   }
+}
+
+test "the book agrees with a plain model, and survives a snapshot" (steps: List<Step>) {
+  compare_with_model(steps)
+}
+
+// Steps that are drawn freely seldom leave a move anything to do.
+test "a move agrees with the model, whatever its two names have" (
+  addenda: List<(Bool, Small, Amount)>,
+  base: Amount,
+  ending: Ending?,
+) {
+  posts = addenda.map(((is_mistyped, sequence, amount)) => {
+    Step.post(if is_mistyped { :a } else { :b }, sequence, amount.cents, none)
+  })
+
+  submission = Step.submit(:b, base.cents, each(0..=3))
+  move = Step.move(:a, :b, each(none, ending))
+  compare_with_model(posts + [move, :snapshot, submission])
+  compare_with_model(posts + [submission, move, :snapshot])
 }

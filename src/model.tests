@@ -6,12 +6,21 @@ import ./item { Cents, Ending, Grade, ItemId }
 pub type Name = a | b
 pub type Small = Int where 0 <= it <= 3
 
+// Few amounts, so that repeats are common, and some that overflow.
+pub table Amount | cents: Cents {
+  surcharge      | 250
+  correction     | -75
+  largest        | Int.max_value()
+  smallest       | Int.min_value()
+}
+
 pub type Step =
   | submit(Name, Cents, Small)
   | submit_if_complete(Name, Cents, Small)
   | post(Name, Small, Cents, Ending?)
   | end_wait(Name, Ending)
   | discard(Name)
+  | move(from: Name, to: Name, ending: Ending?)
   | snapshot
 
 pub data ModelItem {
@@ -105,8 +114,33 @@ fn Model.answer(edit self, step: Step) -> Text {
       for addendum in taken { @late.push((addendum, "discarded")) }
       if taken.is_empty() { "unknown_item" } else { "ok" }
     }
+    :move(from, to, ending) => @move(from, to, ending)
     :snapshot => "ok"
   }
+}
+
+// A move is tried as the feed's own ADDs. If they're held, they then go back to their old places.
+fn Model.move(edit self, from: Name, to: Name, ending: Ending?) -> Text {
+  if from == to { return "bad_arguments" }
+  if @items.any(item => item.name == from) { return "exists" }
+  var trial = copy self
+  taken = trial.take_held(from)
+  if taken.is_empty() { return "unknown_item" }
+  for addendum in taken {
+    answer = trial.answer(:post(to, addendum.sequence, addendum.cents, ending))
+    if answer is not "applied" | "duplicate" | "late" | "held" { return answer }
+  }
+
+  if not @items.any(item => item.name == to) {
+    trial.held = @held.filter_map(addendum => {
+      if addendum.id != id_of(from) { return addendum }
+      renamed = Addendum { ..addendum, id: id_of(to) }
+      if @held.has(renamed) { none } else { renamed }
+    })
+  }
+
+  self = trial
+  "ok"
 }
 
 // A test's steps are too few, and their numbers too small, to reach the limits on holding.

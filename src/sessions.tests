@@ -4,17 +4,9 @@ import server/scenarios {
 }
 import ./item { Cents, Ending }
 import ./main
-import ./model { Model, Name, Small, line_for }
+import ./model { Amount, Model, Name, Small, line_for }
 
 with scenarios
-
-// Few amounts, so that repeats are common, and some that overflow.
-table Amount | cents: Cents {
-  surcharge  | 250
-  correction | -75
-  largest    | Int.max_value()
-  smallest   | Int.min_value()
-}
 
 type Stop = kill | power_loss | sigterm
 
