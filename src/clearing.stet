@@ -264,6 +264,34 @@ pub fn discard(id: ItemId) -> Size {
   released.size
 }
 
+// Returns how many addenda were held under `from`.
+pub fn move(from: ItemId, to: ItemId) -> Size {
+  // As for a post, the book is told whether the wait is over, and the submitter if it has cleared.
+  claim before engine.move(moved_from, moved_to, ending) {
+    (moved_from, moved_to) == (from, to)
+      and notice_hang_up(to) returned _
+      and last Waits.ending(to) returned ending
+  }
+
+  claim after engine.move returned answer {
+    if answer.status is some(after_move) { announce(after_move) called }
+  }
+
+  // One command does it all, so nothing can come between its addenda.
+  claim engine.move.calls.size == 1
+  claim if succeeds {
+    last engine.move returned answer and result == answer.released.size
+  } else {
+    engine.move failed _
+  }
+
+  notice_hang_up(to)
+  moved = engine.move(from, to, Waits.ending(to))
+  Tally.remove(from, moved.released)
+  if moved.status is some(known) { announce(known) }
+  moved.released.size
+}
+
 // Call this once, before any client is served.
 pub fn tally_held() {
   engine.each_held_page(0, page => {

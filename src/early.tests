@@ -8,24 +8,24 @@ import ./main
 
 with scenarios
 
-fn with_server(scenario: fn()) {
+pub fn with_server(scenario: fn()) {
   scenarios.run(main.main, settings: ["--listen", "127.0.0.1:8090"], scenario)
 }
 
-fn send(connection: Str, text: Str) -> Text {
+pub fn send(connection: Str, text: Str) -> Text {
   write_bytes(connection, text, 1s).bytes().utf8_lossy()
 }
 
-fn expect_held(addenda: [Str]) {
+pub fn expect_held(addenda: [Str]) {
   for addendum in addenda { expect send("feed", "ADD {addendum}\n") == "HELD\n" }
 }
 
 // Returns a list's lines, without their times.
-fn list(name: Str) -> List<Text> {
+pub fn list(name: Str) -> List<Text> {
   send("operator", "LIST {name}\n").lines().map(line => line.cut_text(" 2027-").0)
 }
 
-fn restart(stop: Str) {
+pub fn restart(stop: Str) {
   match stop {
     "kill" => kill()
     "power loss" => power_loss()

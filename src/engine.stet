@@ -13,13 +13,14 @@ pub type Command =
   | end_wait(id: ItemId, ending: Ending)
   | discard(id: ItemId, now: Moment)
   | submit_if_complete(id: ItemId, base: Cents, expected: Count, now: Moment)
+  | move(from: ItemId, to: ItemId, ending: Ending?, now: Moment)
 
 pub Command is Bytes
 
 pub data Answer {
   status: Status?,                // of the command's item afterward, unless nobody has submitted it
   receipt: Receipt? = none,       // for a post
-  released: List<Sequence> = [],  // the held addenda that it took in or set aside
+  released: List<Sequence> = [],  // the held addenda that it took in, set aside or moved
 }
 
 // Lists are read a page at a time, so that a long one doesn't hold up the commands.
@@ -58,7 +59,8 @@ pub fn run(folder: Path, serve: concurrent fn() fails error.Error) {
 // When memory is short, an item that was let in can still clear, and a held addendum can still go.
 fn may_grow(command: Command) -> Bool {
   claim result
-    == (command is :submit(_, _, _, _) | :submit_if_complete(_, _, _, _) | :post(_, _, _))
+    == (command is :submit(_, _, _, _) | :submit_if_complete(_, _, _, _)
+      or command is :post(_, _, _) | :move(_, _, _, _))
 
   command is not :end_wait(_, _) | :discard(_, _)
 }
@@ -68,6 +70,7 @@ spec fn Command.item_id(self) -> ItemId {
     :submit(id, _, _, _) | :submit_if_complete(id, _, _, _) => id
     :end_wait(id, _) | :discard(id, _) => id
     :post(addendum, _, _) => addendum.id
+    :move(_, to, _, _) => to
   }
 }
 
@@ -83,6 +86,7 @@ spec fn refusal_of(book: Book, command: Command) -> Refusal? {
     :end_wait(id, _) => if book.items.has(id) { none } else { :unknown_item }
     :discard(id, _) if book.items.has(id) => :exists
     :discard(id, _) => if book.held.under(id).size == 0 { :unknown_item } else { none }
+    :move(_, _, _, _) => none
   }
 }
 
@@ -164,6 +168,11 @@ fn execute(edit book: Book, command: Command) -> Answer {
       released = book.held.sequences_under(id)
       book.discard(id, now)
       Answer { status: none, released }
+    }
+    :move(from, to, ending, now) => {
+      released = book.held.sequences_under(from)
+      _ = book.move(from, to, ending, now)
+      Answer { status: book.status(to), released }
     }
   }
 }
@@ -284,6 +293,16 @@ pub fn discard(id: ItemId) -> List<Sequence> {
   }
 
   save(:discard(id, Clock.now())).released
+}
+
+pub fn move(from: ItemId, to: ItemId, ending: Ending?) -> Answer {
+  claim before save(command) {
+    last Clock.now returned now and command == :move(from, to, ending, now)
+  }
+
+  claim if succeeds { last save returned result } else { save failed _ }
+
+  save(:move(from, to, ending, Clock.now()))
 }
 
 pub fn status(id: ItemId) -> Status {

@@ -22,12 +22,14 @@ claim never uses state_machine.execute except [
   engine.post,
   engine.end_wait,
   engine.discard,
+  engine.move,
 ]
 
 claim never uses state_machine.call_all except [state_machine.execute, state_machine.look_up]
 claim never uses engine.submit except [clearing.Submitter.submit_and_wait]
 claim never uses engine.submit_if_complete except [clearing.clear_at_once]
 claim never uses engine.discard except [clearing.discard]
+claim never uses engine.move except [clearing.move]
 claim never uses engine.post except [clearing.post]
 claim never uses engine.end_wait except [clearing.save_ending]
 

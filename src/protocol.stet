@@ -15,6 +15,7 @@ pub type Request =
   | post(Addendum)
   | status(ItemId)
   | discard(ItemId)
+  | move(from: ItemId, to: ItemId)
   | list_cleared(skip: Size)
   | list_late(skip: Size)
   | list_held(skip: Size)
@@ -54,15 +55,21 @@ pub fn parse(line: [u8]) -> Request {
     })
     ["STATUS", id] => :status(parse_id(id))
     ["DISCARD", id] => :discard(parse_id(id))
+    ["MOVE", from, to] => parse_move(parse_id(from), parse_id(to))
     ["LIST", "CLEARED"] => :list_cleared(0)
     ["LIST", "CLEARED", skip] => :list_cleared(parse_skip(skip))
     ["LIST", "LATE"] => :list_late(0)
     ["LIST", "LATE", skip] => :list_late(parse_skip(skip))
     ["LIST", "HELD"] => :list_held(0)
     ["LIST", "HELD", skip] => :list_held(parse_skip(skip))
-    ["SUBMIT" | "ADD" | "STATUS" | "DISCARD" | "LIST", ..] => fail Refusal.bad_arguments
+    ["SUBMIT" | "ADD" | "STATUS" | "DISCARD" | "MOVE" | "LIST", ..] => fail Refusal.bad_arguments
     else => fail Refusal.unknown_command
   }
+}
+
+fn parse_move(from: ItemId, to: ItemId) -> Request {
+  if from == to { fail Refusal.bad_arguments }
+  :move(from, to)
 }
 
 fn parse_id(word: Str) -> ItemId { ItemId.of(word) else fail Refusal.bad_item }
@@ -133,5 +140,7 @@ pub table receipt_line(receipt: Receipt) -> Text {
 }
 
 pub fn discarded_line(count: Size) -> Text { "DISCARDED {count}\n" }
+
+pub fn moved_line(count: Size) -> Text { "MOVED {count}\n" }
 
 pub fn refusal_line(refusal: Refusal) -> Text { "ERR {refusal.name}\n" }

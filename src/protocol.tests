@@ -37,3 +37,10 @@ test "a malformed discard is refused as a malformed status is" {
   expect parse(verb + each("", " a b")) fails :bad_arguments
   expect parse("{verb} {each("x".repeat(65), "café")}") fails :bad_item
 }
+
+test "a move has two names, which differ" {
+  expect parse("MOVE a A") == :move("a", "A")
+  expect parse(each("MOVE", "MOVE a", "MOVE a b c", "MOVE a a")) fails :bad_arguments
+  bad = each("x".repeat(65), "café")
+  expect parse(each("MOVE {bad} a", "MOVE a {bad}", "MOVE {bad} {bad}")) fails :bad_item
+}

@@ -1,7 +1,7 @@
 // Why a request was refused, which the client is told as `ERR name`. A refusal changes nothing.
 pub type Refusal =
   | unknown_command
-  | bad_arguments  // too many or too few
+  | bad_arguments  // too many or too few, or a move from a name to itself
   | bad_item
   | bad_amount
   | bad_count

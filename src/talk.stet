@@ -103,6 +103,12 @@ fn respond(edit connection: listener.Connection, edit submitter: Submitter, line
     }
   }
 
+  claim if succeeds and protocol.parse(line) returns :move(from, to) {
+    any clearing.move(moved_from, moved_to) returned count {
+      (moved_from, moved_to) == (from, to) and was_only_reply(protocol.moved_line(count))
+    }
+  }
+
   // Nothing here refuses a submission or an addendum that could be read.
   claim if fails and protocol.parse(line) returns :submit(_) {
     Submitter.submit_and_wait failed _
@@ -128,6 +134,7 @@ fn respond(edit connection: listener.Connection, edit submitter: Submitter, line
     :post(addendum) => connection.send(protocol.receipt_line(clearing.post(addendum)))
     :status(id) => connection.send(protocol.status_line(engine.status(id)))
     :discard(id) => connection.send(protocol.discarded_line(clearing.discard(id)))
+    :move(from, to) => connection.send(protocol.moved_line(clearing.move(from, to)))
     :list_cleared(skip) => {
       send_list(edit connection, skip, at => engine.cleared_page(at).map(protocol.status_line))
     }

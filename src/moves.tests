@@ -1,0 +1,134 @@
+// Has an operator move held addenda from a mistyped name, on the whole server.
+import server/scenarios { close, set_disk_fault, wait, write_bytes }
+import ./early { expect_held, list, restart, send, with_server }
+
+with scenarios
+
+fn operate(request: Str) -> Text { send("operator", "{request}\n") }
+
+test "addenda that are moved to a name with no item keep their times and places" {
+  with_server(() => {
+    expect_held(["p0-1 2 -75", "other 1 9", "po-1 3 5", "p0-1 1 250"])
+    before = operate("LIST HELD")
+    wait(10m)
+    expect operate("MOVE p0-1 po-1") == "MOVED 2\n"
+    expect list("HELD")
+      == ["HELD po-1 2 -75", "HELD other 1 9", "HELD po-1 3 5", "HELD po-1 1 250", "END 4"]
+    expect operate("LIST HELD") == before.replace("p0-1", "po-1")
+    expect send("clerk", "SUBMIT po-1 1000 3 0\n") == "CLEARED po-1 1180 3/3 full\n"
+    expect list("LATE") == ["END 0"]
+  })
+}
+
+test "a waiting item gets moved addenda at once, and its clerk hears when the last has come" {
+  with_server(() => {
+    expect_held(["other 1 9"])
+    expect send("clerk", "SUBMIT po-2 500 3 600000\n") == ""
+    expect send("feed", "ADD po-2 1 100\n") == "APPLIED\n"
+    expect_held(["p0-2 2 20"])
+    expect operate("MOVE p0-2 po-2\nSTATUS po-2") == "MOVED 1\nWAITING po-2 620 2/3\n"
+    expect_held(["p0-2 3 3"])
+    expect write_bytes("operator", "MOVE p0-2 po-2\n", 20ms).bytes() == "MOVED 1\n"
+    expect write_bytes("clerk", "", 10ms).bytes() == "CLEARED po-2 623 3/3 full\n"
+    expect list("HELD") == ["HELD other 1 9", "END 1"]
+  })
+}
+
+test "if an item can't take one of them, none is moved" {
+  with_server(() => {
+    expect_held(["other 1 9"])
+    expect send("clerk", "SUBMIT po-3 300 2 600000\n") == ""
+    expect_held(["p0-3 1 10", "p0-3 7 70"])
+    expect operate("MOVE p0-3 po-3\nSTATUS po-3") == "ERR bad_sequence\nWAITING po-3 300 0/2\n"
+    expect list("HELD 1") == ["HELD p0-3 1 10", "HELD p0-3 7 70", "END 2"]
+  })
+}
+
+test "a refused move gets the error of the oldest that can't be taken, as the total then stands" {
+  with_server(() => {
+    expect send("clerk", "SUBMIT big 9223372036854775800 4 600000\n") == ""
+    expect send("feed", "ADD big 4 0\n") == "APPLIED\n"
+    expect_held(["a 1 5", "a 2 5", "a 9 1", "b 4 1", "b 9 1", "c 2 -10", "c 4 0", "c 1 15"])
+    expect operate("MOVE a big\nMOVE b big\nMOVE b c\nSTATUS big")
+      == "ERR overflow\nERR conflict\nERR conflict\nWAITING big 9223372036854775800 1/4\n"
+    expect operate("MOVE c big\nSTATUS big") == "MOVED 3\nWAITING big 9223372036854775805 3/4\n"
+    expect list("LATE") == ["END 0"]
+  })
+}
+
+test "a move needs something held under a name with no item, and a refusal keeps the connection" {
+  with_server(() => {
+    expect_held(["p0-1 1 5", "other 1 9"])
+    expect operate("MOVE p0-1 po-1\nSUBMIT po-1 1 1 0") == "MOVED 1\nCLEARED po-1 6 1/1 full\n"
+    expect operate("MOVE p0-1 po-4\nMOVE po-1 po-4") == "ERR unknown_item\nERR exists\n"
+    expect operate("MOVE other other\nMOVE other\nMOVE other a b")
+      == "ERR bad_arguments\n".repeat(3)
+    expect operate("MOVE other café") == "ERR bad_item\n"
+    expect list("HELD") == ["HELD other 1 9", "END 1"]
+  })
+}
+
+test "a move outlasts a restart, and leaves the old name free" {
+  with_server(() => {
+    expect_held(["other 1 9", "p0-3 1 10", "p0-3 7 70"])
+    before = operate("LIST HELD")
+    expect operate("MOVE other po-5") == "MOVED 1\n"
+    restart(each("kill", "power loss", "sigterm"))
+    expect list("HELD") == ["HELD po-5 1 9", "HELD p0-3 1 10", "HELD p0-3 7 70", "END 3"]
+    expect operate("LIST HELD") == before.replace("other", "po-5")
+    expect send("clerk", "SUBMIT other 50 1 0\nSUBMIT po-5 50 1 0\n")
+      == "CLEARED other 50 0/1 downgraded timeout\nCLEARED po-5 59 1/1 full\n"
+  })
+}
+
+test "an addendum that's held under both names counts once, and keeps the right name's time" {
+  with_server(() => {
+    expect_held(["p0-1 1 250", "p0-1 2 -75", "po-1 1 250"])
+    before = operate("LIST HELD 1")
+    expect operate("MOVE p0-1 po-1") == "MOVED 2\n"
+    expect operate("LIST HELD") == before.replace("p0-1", "po-1")
+    expect send("clerk", "SUBMIT po-1 1000 2 0\n") == "CLEARED po-1 1175 2/2 full\n"
+    expect list("LATE") == ["END 0"]
+  })
+}
+
+test "what's moved after an item's last addendum is late, as of the move" {
+  with_server(() => {
+    expect send("clerk", "SUBMIT po-1 1000 2 86400000\n") == ""
+    expect send("feed", "ADD po-1 1 250\n") == "APPLIED\n"
+    expect_held(["p0-1 2 -75", "p0-1 7 70", "p0-1 1 250", "P0-1 2 4"])
+    wait(2h)
+    expect operate("MOVE p0-1 po-1\nMOVE P0-1 po-1\nLIST CLEARED")
+      == "MOVED 3\nMOVED 1\nCLEARED po-1 1175 2/2 full\nEND 1\n"
+    expect list("LATE")
+      == ["LATE po-1 7 70 unapplied", "LATE po-1 1 250 repeat", "LATE po-1 2 4 unapplied", "END 3"]
+    expect operate("LIST LATE").count(" 2027-03-01T11:00:") == 3
+  })
+}
+
+test "a move can't upgrade an item whose wait is over, though its clearing isn't yet saved" {
+  with_server(() => {
+    expect_held(["p0-1 1 250"])
+    (ending, wait_ms) = each(("hangup", 60_000), ("timeout", 500))
+    set_disk_fault(:slow(3s))
+    expect send("clerk", "SUBMIT po-1 1000 1 {wait_ms}\n") == ""
+    if ending == "hangup" { close("clerk") }
+    wait(10ms)
+    expect write_bytes("operator", "MOVE p0-1 po-1\n", 20s).bytes() == "MOVED 1\n"
+    expect write_bytes("operator", "STATUS po-1\n", 20s).bytes()
+      == "CLEARED po-1 1000 0/1 downgraded {ending}\n"
+    expect list("LATE") == ["LATE po-1 1 250 unapplied", "END 1"]
+  })
+}
+
+test "a clerk hears promptly of the full grade, though the operator was unsure of the move" {
+  with_server(() => {
+    expect_held(["p0-1 1 250"])
+    expect send("clerk", "SUBMIT po-1 1000 1 86400000\n") == ""
+    set_disk_fault(:error)
+    expect write_bytes("operator", "MOVE p0-1 po-1\n", 1m).bytes() == "ERR unsure\n"
+    set_disk_fault(:ok)
+    expect write_bytes("clerk", "", 5s).bytes() == "CLEARED po-1 1250 1/1 full\n"
+    expect operate("MOVE p0-1 po-1") == "ERR unknown_item\n"
+  })
+}
