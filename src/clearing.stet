@@ -285,8 +285,17 @@ pub fn move(from: ItemId, to: ItemId) -> Size {
     engine.move failed _
   }
 
+  claim before engine.move { Tally.begin_move(to) called }
+
   notice_hang_up(to)
-  moved = engine.move(from, to, Waits.ending(to))
+  Tally.begin_move(to)
+  moved = engine.move(from, to, Waits.ending(to)) catch e {
+    may_be_moved = e is error.Error(failure) and not failure.had_no_effect()
+    if not may_be_moved { Tally.end_move(to, []) }
+    fail e
+  }
+
+  Tally.end_move(to, moved.newly_held)
   Tally.remove(from, moved.released)
   if moved.status is some(known) { announce(known) }
   moved.released.size

@@ -324,3 +324,51 @@ test "a submission that's queued behind a discard is turned away, though its add
     expect send("operator", "STATUS raced\n") == "DISCARDED 1\nERR unknown_item\n"
   })
 }
+
+test "an item that a move has completed needs no place, even if the move was unsure" {
+  with_server(:one, () => {
+    expect visit("ADD p0-1 1 250\nADD po-1 2 -75\n") == "HELD\nHELD\n"
+    if each(true, false) {
+      expect visit("MOVE p0-1 po-1\n") == "MOVED 1\n"
+    } else {
+      set_disk_fault(:error)
+      expect visit("MOVE p0-1 po-1\n") == "ERR unsure\n"
+      set_disk_fault(:ok)
+      wait(1m)
+    }
+
+    expect_turned_away("clerk", "SUBMIT p0-1 1000 1 600000\n")
+    leave("clerk")
+    expect visit("SUBMIT po-1 1000 2 600000\n") == "CLEARED po-1 1175 2/2 full\n"
+  })
+}
+
+test "a submission that's queued behind the move that completes it needs no place" {
+  with_server(:five, () => {
+    var crowd = Crowd { places: 3 }
+    while crowd.try_to_wait() {}
+    expect visit("ADD typo 1 250\n") == "HELD\n"
+    set_disk_fault(:slow(3s))
+    expect send("operator", "MOVE typo right\n") == ""
+    expect write_bytes("clerk", "SUBMIT right 1000 1 60000\n", 20s).bytes()
+      == "CLEARED right 1250 1/1 full\n"
+  })
+}
+
+test "once a move is answered, a clerk whose item lacks an addendum is again turned away at once" {
+  with_server(:two, () => {
+    _ = visit(
+      "ADD po-1 2 5\n" + each(
+        "MOVE nothing po-1\n",
+        "ADD p0-1 3 5\nMOVE p0-1 po-1\n",
+        "ADD p0-1 1 5\nADD p0-1 2 6\nMOVE p0-1 po-1\n",
+        "ADD po-1 1 5\nMOVE po-1 other\n",
+        "ADD p0-1 1 5\nADD p0-1 2 5\nMOVE p0-1 po-1\nDISCARD po-1\nADD po-1 1 5\n",
+      )
+    )
+    wait(1s)
+    set_disk_fault(:slow(3s))
+    expect send("waiter", "SUBMIT po-0 1000 1 60000\n") == ""
+    expect_turned_away("clerk", "SUBMIT po-1 1000 2 60000\n")
+  })
+}

@@ -18,9 +18,10 @@ pub type Command =
 pub Command is Bytes
 
 pub data Answer {
-  status: Status?,                // of the command's item afterward, unless nobody has submitted it
-  receipt: Receipt? = none,       // for a post
+  status: Status?,  // of the command's item afterward, unless nobody has submitted it
+  receipt: Receipt? = none,  // for a post
   released: List<Sequence> = [],  // the held addenda that it took in, set aside or moved
+  newly_held: List<Sequence> = [],  // those that a move added to what its new name holds
 }
 
 // Lists are read a page at a time, so that a long one doesn't hold up the commands.
@@ -171,8 +172,8 @@ fn execute(edit book: Book, command: Command) -> Answer {
     }
     :move(from, to, ending, now) => {
       released = book.held.sequences_under(from)
-      _ = book.move(from, to, ending, now)
-      Answer { status: book.status(to), released }
+      newly_held = book.move(from, to, ending, now)
+      Answer { status: book.status(to), released, newly_held }
     }
   }
 }
