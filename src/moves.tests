@@ -1,4 +1,5 @@
 // Has an operator move held addenda from a mistyped name, on the whole server.
+import tasks
 import server/scenarios { close, set_disk_fault, wait, write_bytes }
 import ./early { expect_held, list, restart, send, with_server }
 
@@ -130,5 +131,79 @@ test "a clerk hears promptly of the full grade, though the operator was unsure o
     set_disk_fault(:ok)
     expect write_bytes("clerk", "", 5s).bytes() == "CLEARED po-1 1250 1/1 full\n"
     expect operate("MOVE p0-1 po-1") == "ERR unknown_item\n"
+  })
+}
+
+// These have been held under p0-1, for amounts whose digits show in a total how often each counted.
+const mistyped: List<Text> = ["1 1", "2 10", "3 100"]
+
+data Raced { move: Text, rival: Text, statuses: List<Text> }
+
+// An operator moves them to po-1, as a clerk submits that, a rival sends a request of its own and
+// somebody watches.
+fn race(expected: Size, rival: Str) -> Raced {
+  (move, _, rival_reply, statuses) = tasks.all(
+    () => send("mover", "MOVE p0-1 po-1\n"),
+    () => send("clerk", "SUBMIT po-1 0 {expected} 60000\n"),
+    () => send("rival", "{rival}\n"),
+    () => send("watcher", "STATUS po-1\n".repeat(4)),
+  )
+  Raced { move, rival: rival_reply, statuses: statuses.lines().map(line => copy line) }
+}
+
+// Returns none unless the line is a whole status.
+fn total_in(line: Str) -> Int? {
+  if line.contains("/") { line.words().get(2)?.to_int() } else { none }
+}
+
+// All three are in one place, just once, and that's where the operator was told they'd be.
+fn expect_whole(raced: Raced) {
+  for status in raced.statuses { expect total_in(status) is none | some(0) | some(111) }
+
+  var places = List<Text>()
+  listed = list("HELD") + list("LATE")
+  for name in ["p0-1", "po-1", "po-2"] {
+    total = total_in(operate("STATUS {name}"))
+    expect total is none | some(0) | some(111)
+    if total == 111 { places.push(name) }
+    for kind in ["HELD", "LATE"] {
+      lines = listed.filter(line => line.starts_with("{kind} {name} "))
+      if lines.is_empty() { continue }
+      expect lines.map(line => line.words().list()[2..4].join(" ")) == mistyped
+      expect kind == "LATE" or total is none
+      places.push(name)
+    }
+  }
+
+  expect places.size == 1
+  if raced.move == "MOVED 3\n" { expect places == ["po-1"] }
+  if raced.move.starts_with("ERR ") and not raced.move.starts_with("ERR unsure") {
+    expect places != ["po-1"]
+  }
+}
+
+const rivals: List<Text> = ["DISCARD p0-1", "SUBMIT p0-1 0 3 0", "MOVE p0-1 po-2"]
+
+test "of a move and a rival for the same addenda, just one gets them, and it gets them all" {
+  with_server(() => {
+    for addendum in mistyped { expect_held(["p0-1 {addendum}"]) }
+    (expected, rival) = (each(3, 4), each(rivals))
+    raced = simulate(only: [], () => race(expected, rival))
+    expect raced.move is "MOVED 3\n" | "ERR unknown_item\n" | "ERR exists\n"
+    expect (raced.move == "MOVED 3\n")
+      == (raced.rival is "ERR unknown_item\n" | "CLEARED p0-1 0 0/3 downgraded timeout\n")
+    expect_whole(raced)
+  })
+}
+
+test "whatever fails, a move is whole or undone after a power cut, and nobody saw half of it" {
+  with_server(() => {
+    for addendum in mistyped { expect_held(["p0-1 {addendum}"]) }
+    rival = each("LIST HELD", "DISCARD p0-1")
+    raced = simulate(() => race(3, rival))
+    wait(2m)
+    _ = send("other", "SUBMIT other 1 0 0\n")  // This write builds on whatever a failed sync left.
+    restart("power loss")
+    expect_whole(raced)
   })
 }

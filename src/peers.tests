@@ -87,6 +87,23 @@ test "no addendum counts after a hang-up, whichever connection the server turns 
   expect heard_by("feed") == ["LATE", "CLEARED po-1 1000 0/{expected} downgraded hangup"]
 }
 
+test "no moved addendum counts after a hang-up, whichever connection the server turns to first" {
+  hang_up = each(test_peers.Action.close, :reset, :shutdown)
+  request = "MOVE p0-1 po-1\n"
+  sent_early = each(0, 1, request.size - 1)
+  play([
+    peer("clerk", 100, "SUBMIT po-1 1000 1 60000\n"),
+    peer("operator", 100, "ADD p0-1 1 250\n", [
+      send(each(20, 500), request[..sent_early]),
+      Step { ..send(0, each("", "STATUS po-1\n")), peer: "clerk" },
+      Step { action: hang_up, peer: "clerk" },
+      send(0, "{request[sent_early..]}STATUS po-1\n"),
+    ]),
+  ])
+
+  expect heard_by("operator") == ["HELD", "MOVED 1", "CLEARED po-1 1000 0/1 downgraded hangup"]
+}
+
 test "a hang-up ends the waits of the submissions that were sent ahead, too" {
   requests = "SUBMIT po-1 1 1 60000\nSUBMIT po-2 2 1 60000\nSUBMIT po-3 3 1 60000\n"
   clerk = peer("clerk", 100, requests, [Step { after_ms: each(0, 100), action: :shutdown }])
@@ -182,6 +199,7 @@ type Request =
   | submit(Name, Small)
   | add(Name, Small)
   | discard(Name)
+  | move(Name, Name)
   | status(Name)
   | list
   | malformed
@@ -210,6 +228,10 @@ fn line_of(request: Request, edit model: Model) -> Text {
     :discard(name) => {
       _ = model.take_step(:discard(name))
       "DISCARD {name.name}\n"
+    }
+    :move(mistyped, right) => {
+      _ = model.take_step(:move(mistyped, right, none))
+      "MOVE {mistyped.name} {right.name}\n"
     }
     :status(name) => "STATUS {name.name}\n"
     :list => "LIST CLEARED\n"

@@ -14,6 +14,7 @@ type Action =
   | submit(Name, Amount, Small)
   | add(Name, List<(Small, Amount)>)
   | discard(Name)
+  | move(Name, Name)
   | hang_up(Name)
   | outlast_waits
   | restart(Stop)
@@ -77,6 +78,13 @@ fn Session.discard(edit self, name: Name) {
     == if answer == "ok" { "DISCARDED {count}\n" } else { "ERR {answer}\n" }
 }
 
+fn Session.move(edit self, from: Name, to: Name) {
+  count = @model.held.count(addendum => addendum.id == from.name)
+  answer = @model.take_step(:move(from, to, none))
+  expect send("operator", "MOVE {from.name} {to.name}\n")
+    == if answer == "ok" { "MOVED {count}\n" } else { "ERR {answer}\n" }
+}
+
 fn Session.restart(edit self, stop: Stop) {
   @end_waits(:interrupted)
   match stop {
@@ -98,6 +106,7 @@ fn Session.act(edit self, action: Action) {
     :submit(name, base, expected) => @submit(name, base.cents, expected)
     :add(name, addenda) => @add(name, addenda)
     :discard(name) => @discard(name)
+    :move(from, to) => @move(from, to)
     :hang_up(name) => {
       disconnect(name.name)
       wait(10ms)
@@ -178,4 +187,17 @@ test "the server does as the model with addenda that come first" (
   expected: Small,
 ) {
   play([Action.add(:a, early)] + between + [:submit(:a, base, expected)])
+}
+
+test "the server does as the model with addenda that are moved" (
+  mistyped: List<(Small, Amount)>,
+  own: List<(Small, Amount)>,
+  between: Interlude,
+  base: Amount,
+  expected: Small,
+) {
+  added = [Action.add(:a, mistyped), :add(:b, own)]
+  (submission, move) = (Action.submit(:b, base, expected), Action.move(:a, :b))
+  (first, last) = each((submission, move), (move, submission))
+  play(added + [first] + between + [last])
 }
