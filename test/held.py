@@ -1,7 +1,8 @@
 #!/usr/bin/env python3
-"""Has the built server hold as many addenda as it may, under many names and under few."""
+"""Has the built server hold as many addenda as it may, under many names and few, and move them."""
 import shutil
 import subprocess
+import time
 
 from harness import Client, start
 
@@ -81,7 +82,53 @@ def check_largest_items():
     restart_and_compare()
 
 
-for check in (check_many_names, check_largest_items):
+def check_move_when_full():
+    hold([f"n-{n} 1 5" for n in range(1, MAX_HELD + 1)])
+    client = Client()
+    assert client.ask("MOVE n-1 right") == "MOVED 1"
+    assert client.ask("ADD more 1 5") == "ERR held_full"
+    assert client.ask("SUBMIT right 10 1 0") == "CLEARED right 15 1/1 full"
+    assert client.ask("ADD more 1 5") == "HELD"
+
+
+def check_largest_moves():
+    odd, even, twin, other, late, right, waiting = [letter * 64 for letter in "abcdefg"]
+    numbers = range(1, MAX_ADDENDA + 1)
+    hold([f"{name} {n} {n}" for n in numbers for name in (odd if n % 2 else even, other, late)])
+    hold([f"{name} {n} {n}" for n in numbers for name in (twin, "stays")])
+    operator, clerk = Client(), Client()
+    assert operator.ask("ADD more 1 5") == "ERR held_full"
+    held = operator.list("HELD")
+
+    assert operator.ask(f"MOVE {odd} {even}") == f"MOVED {MAX_ADDENDA // 2}"
+    assert operator.ask(f"MOVE {even} {right}") == f"MOVED {MAX_ADDENDA}"
+    assert operator.ask(f"MOVE {twin} {right}") == f"MOVED {MAX_ADDENDA}"
+    held = [line.replace(odd, right).replace(even, right) for line in held if twin not in line]
+    assert operator.list("HELD") == held
+
+    # Statuses are asked for all through the move.
+    before = f"WAITING {waiting} 0 0/{MAX_ADDENDA}"
+    after = f"CLEARED {waiting} {sum(numbers)} {MAX_ADDENDA}/{MAX_ADDENDA} full"
+    clerk.send(f"SUBMIT {waiting} 0 {MAX_ADDENDA} 600000")
+    watcher = Client()
+    watcher.await_status(waiting, before)
+    operator.send(f"MOVE {other} {waiting}")
+    deadline = time.monotonic() + 60
+    while (status := watcher.ask(f"STATUS {waiting}")) != after:
+        assert status == before and time.monotonic() < deadline, status
+    assert operator.read() == f"MOVED {MAX_ADDENDA}" and clerk.read() == after
+
+    assert operator.ask(f"MOVE {late} {waiting}") == f"MOVED {MAX_ADDENDA}"
+    assert without_times(operator.list("LATE")) == [
+        f"LATE {line.removeprefix('HELD ').replace(late, waiting)} repeat"
+        for line in without_times(held)
+        if late in line
+    ]
+    restart_and_compare()
+    assert Client().ask(f"SUBMIT {right} 0 {MAX_ADDENDA} 0") == after.replace(waiting, right)
+
+
+for check in (check_many_names, check_largest_items, check_move_when_full, check_largest_moves):
     server = start()
     try:
         check()

@@ -1,10 +1,20 @@
 #!/usr/bin/env python3
-"""Starts the built server on the data that a build from before held addenda left at a clean stop."""
+"""Starts the built server on the data that older builds left at a clean stop."""
 import os
+import shutil
 
 from harness import Client, start
 
-OLD_FILES = {
+
+def lay_out(files):
+    shutil.rmtree("records", ignore_errors=True)
+    os.mkdir("records", 0o700)
+    for name, contents in files.items():
+        with open(f"records/{name}", "wb") as file:
+            file.write(contents)
+
+
+BEFORE_HOLDING = {
     "state_machine.0": b"\n" * 47 + bytes.fromhex(
         "373036303233333439202333203236300a0a3335363730313531323920302052c2deac436f6c6485030d2d96"
         "04a9f2a972d2601864186401c139f7c07e14c2deac4577686f6c6585030d2d9604a9f2a972d26402384a0118"
@@ -26,10 +36,7 @@ LATE = [
     "LATE whole 1 250 repeat 2027-01-07T15:04:29.852196Z",
 ]
 
-os.mkdir("records", 0o700)
-for name, contents in OLD_FILES.items():
-    with open(f"records/{name}", "wb") as file:
-        file.write(contents)
+lay_out(BEFORE_HOLDING)
 
 # The second start reads this build's own snapshot of those records.
 for run in range(2):
@@ -47,3 +54,30 @@ for run in range(2):
     finally:
         server.kill()
         server.wait()
+
+BEFORE_MOVING = {
+    "state_machine.0": b"\n" + b"-" * 62 + b"\n",
+    "state_machine.1": b"\n" * 46 + bytes.fromhex(
+        "33353634373733333736202332203234320a0a3432353833393131323520302052c2deac4577686f6c658503"
+        "0d2d9604a9f2a972d2620118fa19e20419e80301c0454cc1facf840000503bad42684b02c0278b1eaddb4dfa"
+        "7c640683d85d64632bd344676f6e650701c1facf840000503bad42684b02c0ed8d1e8ddc4dfa7c640683d85d"
+        "64632bd34577686f6c650902c10fa083b416ad42684b001e31d94dfa7c640683d85d64632bd343306c640501"
+        "c104fa040a0a323138343231333439362031200a"
+    ),
+}
+
+lay_out(BEFORE_MOVING)
+server = start()
+try:
+    operator = Client()
+    assert operator.list("HELD") == ["HELD 0ld 1 5 2027-01-07T16:03:18.392113Z"]
+    assert operator.ask("MOVE 0ld old") == "MOVED 1"
+    assert operator.list("HELD") == ["HELD old 1 5 2027-01-07T16:03:18.392113Z"]
+    assert operator.list("CLEARED") == ["CLEARED whole 1250 1/1 full"]
+    assert operator.list("LATE") == [
+        "LATE gone 1 7 discarded 2027-01-07T16:03:18.392749Z",
+        "LATE whole 2 9 unexpected 2027-01-07T16:03:18.392973Z",
+    ]
+finally:
+    server.kill()
+    server.wait()
