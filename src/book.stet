@@ -4,7 +4,7 @@ must only panic explicitly
 
 import bytes { Bytes }
 import server/state_machine
-import ./delivery { Delivery }
+import ./delivery { Delivery, first_refusal, is_delivered, late_from }
 import ./holds { Held, Holds, Serial }
 import ./intake { Intake, is_made_from, set_aside_from }
 import ./item { Cents, Count, Ending, Grade, Item, ItemId, Receipt, Sequence }
@@ -289,6 +289,50 @@ pub fn Book.discard(edit self, id: ItemId, now: Moment) {
   }))
 }
 
+// What's held under `from`, oldest first, as if it had been sent for `to`.
+pub spec fn Book.moved(self, from: ItemId, to: ItemId) -> [Held] {
+  @held.under(from).map(held => held.renamed(to))
+}
+
+// These are the only reasons to refuse a move. How many are held isn't one.
+pub spec fn Book.refusal_of_move(self, from: ItemId, to: ItemId, ending: Ending?) -> Refusal? {
+  if from == to { return :bad_arguments }
+  if @items.has(from) { return :exists }
+  if @held.under(from).size == 0 { return :unknown_item }
+  item = @items.get(to) else return if @held.has_conflict(from, to) { :conflict } else { none }
+  if ending is none { first_refusal(item, @moved(from, to)) } else { none }
+}
+
+// Nothing is held under `from`, which is still free. `to` holds it all, or its item was given it.
+pub spec fn Book.has_moved(
+  self,
+  before: Book,
+  from: ItemId,
+  to: ItemId,
+  ending: Ending?,
+  now: Moment,
+) -> Bool {
+  if @held.under(from).size > 0 or @items.has(from) { return false }
+  was = before.items.get(to)
+    else return @held.has_moved(before.held, from, to)
+      and not @items.has(to)
+      and @late == before.late
+
+  item = @items.get(to) else return false
+  moved = before.moved(from, to)
+  if ending is some(reason) {
+    item.is_ended_from(was, reason) and @late == before.late + late_from(item, moved, now)
+  } else {
+    is_delivered(item, was, moved) and @late == before.late + late_from(was, moved, now)
+  }
+}
+
+pub spec fn Book.keeps_items_but(self, before: Book, from: ItemId, to: ItemId) -> Bool {
+  @held.keeps_names_but(before.held, from, to) and every other: ItemId {
+    other == to or identical(@items.get(other), before.items.get(other))
+  }
+}
+
 // `ending` is set if the wait for `to` is over, as it is for a post. Returns the numbers that are
 // newly held under `to`.
 pub fn Book.move(
@@ -298,6 +342,29 @@ pub fn Book.move(
   ending: Ending?,
   now: Moment,
 ) -> List<Sequence> {
+  // **Whole or not at all.**
+  claim if (old self).refusal_of_move(from, to, ending) is some(refusal) {
+    fails refusal and identical(self, old self)
+  } else {
+    succeeds and @has_moved(old self, from, to, ending, now)
+  }
+
+  claim @keeps_items_but(old self, from, to)
+
+  // Nothing is added to an item that has cleared or whose wait is over.
+  claim if (old @items).get(to) is some(was) and (was.is_cleared() or ending is not none) {
+    identical(@items[to].addenda, was.addenda)
+  }
+
+  // No addendum is lost.
+  claim if succeeds {
+    every held in (old self).moved(from, to) {
+      @held.has(held.addendum)
+        or @has_in_total(held.addendum)
+        or @late[old @late.size..].any(arrival => arrival.addendum == held.addendum)
+    }
+  }
+
   if from == to { fail Refusal.bad_arguments }
   if @items.has(from) { fail Refusal.exists }
   if @held.under(from).is_empty() { fail Refusal.unknown_item }

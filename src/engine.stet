@@ -87,7 +87,7 @@ spec fn refusal_of(book: Book, command: Command) -> Refusal? {
     :end_wait(id, _) => if book.items.has(id) { none } else { :unknown_item }
     :discard(id, _) if book.items.has(id) => :exists
     :discard(id, _) => if book.held.under(id).size == 0 { :unknown_item } else { none }
-    :move(_, _, _, _) => none
+    :move(from, to, ending, _) => book.refusal_of_move(from, to, ending)
   }
 }
 
@@ -116,7 +116,12 @@ fn execute(edit book: Book, command: Command) -> Answer {
 
   claim if succeeds and command is :discard(id, now) { book.has_discarded(old book, id, now) }
 
-  claim if succeeds and command is not :post(_, _, _) {
+  claim if succeeds and command is :move(from, to, ending, now) {
+    book.has_moved(old book, from, to, ending, now)
+      and result.released == (old book).held.under(from).map(held => held.addendum.sequence)
+  }
+
+  claim if succeeds and command is not :post(_, _, _) | :move(_, _, _, _) {
     result.released == (old book).held.under(command.item_id()).map(held => held.addendum.sequence)
   }
 
@@ -134,7 +139,11 @@ fn execute(edit book: Book, command: Command) -> Answer {
     }
   }
 
-  claim book.keeps_other_items(old book, command.item_id())
+  claim if command is :move(from, to, _, _) {
+    book.keeps_items_but(old book, from, to)
+  } else {
+    book.keeps_other_items(old book, command.item_id())
+  }
 
   // No command alters an item that has cleared, or a line that an operator may have listed.
   claim every id, item in old book.items {

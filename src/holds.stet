@@ -14,6 +14,9 @@ pub type Serial = Int where 0 <= it
 pub data Held { addendum: Addendum, at: Moment, serial: Serial }
 
 pub fn Held.renamed(self, id: ItemId) -> Held {
+  claim result.addendum == Addendum { id, sequence: @addendum.sequence, cents: @addendum.cents }
+  claim result.at == @at and result.serial == @serial
+
   Held { ..self, addendum: Addendum { ..@addendum, id } }
 }
 
@@ -126,10 +129,15 @@ fn put_by_serial(edit by_serial: sorted.SortedMap<Int, Held>, held: Held) {
 pub fn Holds.release(edit self, id: ItemId) -> List<Held> {
   claim result == (old self).under(id) and could_be_held(result)
   claim @under(id).size == 0 and @keeps_other_names(old self, id)
+  claim @by_serial.size + result.size == (old @by_serial).size and @next_serial == old @next_serial
+  claim every held in result { @by_serial.get(held.serial) is none }
 
   released = @by_name.swap_remove(id) else return []
   for at, held in released {
-    invariant @by_serial.is_valid() and @by_serial.size <= 50_000
+    invariant @by_serial.is_valid() and @by_serial.size + at == (old @by_serial).size
+    invariant every next in at..released.size { @by_serial.get(released[next].serial) is not none }
+
+    invariant every done in released[..at] { @by_serial.get(done.serial) is none }
     invariant every entry in @by_serial.entries() {
       (old @by_serial).entries().has(entry) and not released[..at].has(entry.value)
     }
@@ -145,24 +153,123 @@ pub fn Holds.release(edit self, id: ItemId) -> List<Held> {
   released
 }
 
+spec fn are_in_conflict(a: Held, b: Held) -> Bool {
+  a.addendum.sequence == b.addendum.sequence and a.addendum.cents != b.addendum.cents
+}
+
+pub spec fn Holds.has_conflict(self, from: ItemId, to: ItemId) -> Bool {
+  @under(from).any(moved => @under(to).any(own => are_in_conflict(moved, own)))
+}
+
+// `to` has what it had, each of `from`'s that wasn't a copy of one of those, and nothing else.
+pub spec fn Holds.has_moved(self, before: Holds, from: ItemId, to: ItemId) -> Bool {
+  @under(from).size == 0
+    and (every own in before.under(to) { @under(to).has(own) })
+    and (every moved in before.under(from) {
+      before.has(moved.renamed(to).addendum) or @under(to).has(moved.renamed(to))
+    })
+    and every held in @under(to) {
+      before.under(to).has(held) or any moved in before.under(from) { held == moved.renamed(to) }
+    }
+}
+
+pub spec fn Holds.keeps_names_but(self, before: Holds, from: ItemId, to: ItemId) -> Bool {
+  every other: ItemId {
+    other == from or other == to or @under(other) == before.under(other)
+  }
+}
+
 // Holds all of one name's addenda under another, with their times and serials. A copy of one that's
 // already there is dropped, as a repeat is by `hold`. Returns the numbers that are new to `to`.
 pub fn Holds.move(edit self, from: ItemId, to: ItemId) -> List<Sequence> {
   proved require from != to
+  claim if (old self).has_conflict(from, to) {
+    fails :conflict and identical(self, old self)
+  } else {
+    succeeds and @has_moved(old self, from, to)
+  }
 
-  amounts = Map.of(@under(to), held => (held.addendum.sequence, held.addendum.cents))
-  for held in @under(from) {
+  claim @keeps_names_but(old self, from, to)
+  claim never panics
+
+  arrivals = without_copies(@under(from), @under(to)).map(held => held.renamed(to))
+  _ = @release(from)
+  @admit(to, arrivals)
+  arrivals.map(held => held.addendum.sequence)
+}
+
+// Returns those of `moved` whose numbers aren't in `own`. The rest have to have the same amounts.
+fn without_copies(moved: [Held], own: [Held]) -> List<Held> {
+  proved require could_be_held(moved) and could_be_held(own)
+  claim if moved.any(held => own.any(other => are_in_conflict(held, other))) {
+    fails :conflict
+  } else {
+    succeeds and could_be_held(result) and result.size <= moved.size and every held: Held {
+      result.has(held)
+        == (moved.has(held)
+          and every other in own { other.addendum.sequence != held.addendum.sequence })
+    }
+  }
+
+  claim never panics
+
+  amounts = Map.of(own, held => (held.addendum.sequence, held.addendum.cents))
+  for held in moved {
     if amounts.get(held.addendum.sequence) is some(cents) and cents != held.addendum.cents {
       fail Refusal.conflict
     }
   }
 
-  arrivals = @release(from)
-    .filter(held => not amounts.has(held.addendum.sequence))
-    .map(held => held.renamed(to))
-  for held in arrivals { put_by_serial(edit @by_serial, held) }
-  @by_name[to] = (@under(to) + arrivals).sorted_by(held => held.serial)
-  arrivals.map(held => held.addendum.sequence)
+  moved.filter(held => not amounts.has(held.addendum.sequence))
+}
+
+// Puts addenda that were released back in their old places, among those that `id` already has.
+fn Holds.admit(edit self, id: ItemId, arrivals: [Held]) {
+  proved require could_be_held(arrivals) and @by_serial.size + arrivals.size <= 50_000
+  proved require every held in arrivals {
+    held.addendum.id == id
+      and held.serial < @next_serial
+      and @by_serial.get(held.serial) is none
+      and every own in @under(id) { own.addendum.sequence != held.addendum.sequence }
+  }
+
+  claim every held: Held {
+    @under(id).has(held) == ((old self).under(id).has(held) or arrivals.has(held))
+  }
+
+  claim @keeps_other_names(old self, id)
+  claim never panics
+
+  @by_name[id] = merged(@under(id), arrivals)
+  for at, held in arrivals {
+    invariant @by_serial.is_valid() and @by_serial.size <= (old @by_serial).size + at
+    invariant every entry in @by_serial.entries() {
+      (old @by_serial).entries().has(entry)
+        or (entry.key == entry.value.serial and arrivals.has(entry.value))
+    }
+
+    invariant every done in arrivals[..at] { @by_serial.get(done.serial) == done }
+    invariant every serial: Int {
+      (old @by_serial).get(serial) is none or @by_serial.get(serial) == (old @by_serial).get(serial)
+    }
+
+    put_by_serial(edit @by_serial, held)
+  }
+}
+
+fn merged(own: [Held], arrivals: [Held]) -> List<Held> {
+  proved require could_be_held(own) and could_be_held(arrivals)
+  proved require every held in arrivals {
+    every other in own {
+      other.serial != held.serial and other.addendum.sequence != held.addendum.sequence
+    }
+  }
+
+  claim could_be_held(result)
+  claim every held: Held { result.has(held) == (own.has(held) or arrivals.has(held)) }
+  claim never panics
+
+  (own + arrivals).sorted_by(held => held.serial)
 }
 
 // Of the addenda from the serial `from` on, a page leaves out `skip`, and has the next `limit`.

@@ -40,6 +40,12 @@ pub fn parse(line: [u8]) -> Request {
     succeeds and result == :post(Addendum { id, sequence, cents })
   }
 
+  claim if line.utf8()?.words().list() is some(["MOVE", from_name, to_name])
+      and ItemId.of(from_name) is some(from)
+      and ItemId.of(to_name) is some(to) {
+    if from == to { fails :bad_arguments } else { succeeds and result == :move(from, to) }
+  }
+
   text = line.utf8() else fail Refusal.unknown_command
   match text.words().list() {
     ["SUBMIT", id, base, expected, wait] => :submit(Submission {
