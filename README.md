@@ -29,6 +29,7 @@ A request is one line of words, and any connection may send any request. Amounts
 | `LIST LATE [skip]` | `LATE item sequence cents kind time` for each late arrival, oldest first, and then `END count` |
 | `LIST HELD [skip]` | `HELD item sequence cents time` for each addendum that's still held, oldest first, and then `END count` |
 | `DISCARD item` | `DISCARDED count`, once all that was held under that name is set aside |
+| `MOVE from to` | `MOVED count`, once all that was held under `from` has been given to `to` |
 
 A clearing is `CLEARED item total applied/expected` and then `full`, or `downgraded` and why: `timeout`, `hangup`, or `interrupted` if the server stopped or failed during the wait. An addendum that came after its item had cleared has the kind `repeat` if that very addendum is already in the total, and otherwise `unapplied`. A held one that was set aside has `unexpected`, `overflow` or `discarded`. `skip` leaves out that many lines from the start.
 
@@ -37,13 +38,13 @@ An item's name is 1 to 64 printable ASCII characters. It may expect up to 10,000
 | `ERR` and then | Meaning |
 |-|-|
 | `exists`, `busy` | The item was submitted before, or another submission of it is under way. Ask with `STATUS` |
-| `unknown_item` | Nobody has submitted the item yet. For a `DISCARD`, nothing is held for it either |
+| `unknown_item` | Nobody has submitted the item yet. For a `DISCARD`, or a `MOVE`'s `from`, nothing is held for it either |
 | `conflict` | That sequence number was applied or held with another amount |
 | `held_full` | The addendum would have to be held, and 50,000 already are |
 | `overflow` | The addendum would overflow the total |
 | `bad_arguments`, `bad_item`, `bad_amount`, `bad_count`, `bad_wait`, `bad_sequence`, `bad_skip` | That part is malformed or out of range |
 | `unavailable` | The disk is full or failing, memory is short, or the server is stopping. Try again later |
-| `unsure` | The request may have taken effect. Send an `ADD` again, follow a `SUBMIT` with `STATUS`, and a `DISCARD` with `LIST HELD` |
+| `unsure` | The request may have taken effect. Send an `ADD` again, follow a `SUBMIT` with `STATUS`, and a `DISCARD` or a `MOVE` with `LIST HELD` |
 | `unknown_command`, `line_too_long`, `server_full` | The server then closes the connection. A line may have 256 bytes |
 
 A request that gets any error but `unsure` has changed nothing.
@@ -61,6 +62,20 @@ An accepted `SUBMIT` takes all that's held under its name at once, in the order 
 - If the item then has every addendum that it expects, it clears at once at full grade, even if its wait is 0, its clerk has hung up or no place is free. Otherwise it waits for the rest.
 
 A mistyped name is held like any other, so look through `LIST HELD` now and then. It gives the time that each addendum first arrived. Without `skip`, one that stays held while the list is sent appears exactly once. `DISCARD` puts a name's addenda on the end of `LIST LATE`, oldest first, as `discarded` and with the time of the discard. The name and its numbers can then be used again. It gets `ERR exists` if the item has been submitted.
+
+## Moving addenda to the right name
+    feed>      ADD p0-3 1 100
+    feed<      HELD
+    operator>  MOVE p0-3 po-3
+    operator<  MOVED 1
+
+`MOVE` gives all that's held under `from` to `to`, oldest first, with the same numbers and amounts. It happens whole or not at all, even across a crash. Nothing is listed as discarded, and `from` can be used again.
+- If nobody has submitted `to`, they're held under it, beside any that it has. Each keeps its time and its place in `LIST HELD`. This works even when 50,000 are held.
+- Otherwise the item gets them at once, as if the feed had just sent them. If they're the last that it was waiting for, it clears at full grade. Any that reach it after it has cleared go on `LIST LATE`, so check `STATUS` first.
+- If `to` already holds or has applied the same number and amount, that addendum still counts once, and the one that was there stays as it was. `count` includes such copies.
+- If `to` can't take one of them, nothing is moved. The reply is the error that an `ADD` would have got for the first such one, at that point in the move: `bad_sequence`, `conflict` or `overflow`.
+
+It gets `ERR exists` if `from` has been submitted, `ERR unknown_item` if nothing is held under it, and `ERR bad_arguments` if the two names are the same.
 
 ## How many clerks can wait
 Waiting clerks may hold three quarters, rounded down, of the connections that the server can take, which leaves room for feeds and operators. When they hold that many, a `SUBMIT` that would have to wait gets `ERR server_full`, and its connection is closed. Nothing is recorded and the requests behind it aren't carried out, so send them all again later. A `SUBMIT` that expects no addenda, whose addenda are all held, or whose wait is 0, is still carried out.
@@ -80,7 +95,7 @@ The number of connections is set at the start, by the limit on open files or on 
 To allow more, raise the hard limit on open files (`ulimit -Hn`, or `LimitNOFILE` under systemd) and restart the server. Allow about two files and 55 KB for each waiting clerk. The memory limit is `STET_MEMORY`, as in `STET_MEMORY=2G`, or else the container's or the machine's.
 
 ## What's proved
-**The records.** These hold for every command that's run on the records in memory (src/item.stet, src/holds.stet, src/intake.stet, src/book.stet and `execute` in src/engine.stet).
+**The records.** These hold for every command that's run on the records in memory (src/item.stet, src/holds.stet, src/intake.stet, src/delivery.stet, src/book.stet and `execute` in src/engine.stet).
 - Once an item has cleared, its grade, total and addenda never change, and it's on the list of cleared items exactly once. That list and the late list only grow at the end.
 - An item has the full grade exactly when every addendum that it expected was applied.
 - A total is exactly the base amount plus the applied addenda.
@@ -89,34 +104,37 @@ To allow more, raise the hard limit on open files (`ulimit -Hn`, or `LimitNOFILE
 - An addendum for an item that has cleared, or whose wait is known to be over, is logged as late and isn't applied. It's marked as a repeat exactly when that number and amount are in the total.
 - An addendum for a name that nobody has submitted is held, with its time, unless its number is out of range, that number is held with another amount, or the limit has been reached. Holding it again changes nothing, and no more than 50,000 are ever held.
 - A submission takes its name's held addenda in order. Each is either applied or put on the late list, by the rules above, and no addendum or cent is lost or counted twice. A discard puts them all on the late list. Nothing is ever held under a name that has been submitted.
+- A move is refused for just the reasons above, with the first one's error, and then changes nothing. Otherwise it leaves nothing under `from`, and each addendum is held under `to`, in its total or on the late list. Those that stay held keep their times and places, apart from copies. Those that an item gets are applied or listed as late in order, and none is added to an item that has cleared or whose wait is known to be over.
 - An attempt to clear an item at once, with no wait and no place, succeeds exactly when its name is unused and its held addenda give it the full grade.
-- Ending a wait keeps the addenda so far. No command touches the item or the held addenda of any name but its own.
+- Ending a wait keeps the addenda so far. No command touches the item or the held addenda of any name but its own, or for a move its two.
 - A status has the item's own total, grade and counts. A page of any list has just the rows that were asked for, in order.
 - No command or query on the records can panic.
 
 **Waits.** These are in src/waits.stet, src/clearing.stet and src/main.stet.
 - A wait is over from the moment of its deadline. Once it's noted as ended, it stays ended for the same reason for as long as it's kept.
-- An item is only saved once its wait has begun, unless its held addenda clear it at once. Every addendum reaches the records along with whether that wait is known to be over, and an item is only downgraded when it is. That a wait ends early only for a good reason is just tested.
+- An item is only saved once its wait has begun, unless its held addenda clear it at once. Every addendum and every move reaches the records along with whether that wait is known to be over, and an item is only downgraded when it is. That a wait ends early only for a good reason is just tested.
 - Given a number of connections, the places for waiting clerks are three quarters of it, rounded down, and no more are ever held. That the number is the server's own, and leaves room for a feed, is only tested. A wait keeps its place until it's noted as ended or answered, and no longer.
 - A submission that wasn't cleared at once asks for a place exactly when it expects addenda, its wait isn't 0 and no hang-up has been seen. It's refused one only when none is free, which touches no wait, and its item is then never saved.
 
 **Requests and replies.** These are in src/protocol.stet, src/talk.stet and the rest of src/engine.stet.
 - A `SUBMIT` or an `ADD` whose name is valid and whose numbers are within the limits above is passed on with the numbers that were sent. Only the records, the state machine or the connection can then fail it, or for a `SUBMIT`, a shutdown, the lack of a place or another wait for that name.
-- A successful `ADD`, `STATUS` or `DISCARD` is answered with the records' own answer. A `SUBMIT` is answered with the clearing that it saved or was woken with. The line for a status, a late arrival or a held addendum shows its own numbers and grade or kind.
+- A `MOVE` with two valid names that differ is read with those names, and is one command to the records.
+- A successful `ADD`, `STATUS`, `DISCARD` or `MOVE` is answered with the records' own answer. A `SUBMIT` is answered with the clearing that it saved or was woken with. The line for a status, a late arrival or a held addendum shows its own numbers and grade or kind.
 
 The proofs stop at the `state_machine` library: they cover what it's sent, and the functions that it's given to run, but not the call that hands it those functions. They also cover each step of a wait by itself, and not the order in which different connections take those steps.
 
 ## What's only tested
 - Noticing a timeout, a hang-up or a shutdown, working out a deadline, waking the submitter, and keeping a wait until its clearing is on disk.
-- Telling a clerk, within five seconds, of a clearing whose last addendum got `ERR unsure`.
+- Telling a clerk, within five seconds, of a clearing whose last addendum or move got `ERR unsure`.
 - Letting feeds and operators in past a crowd of clerks, from any address, closing a clerk who is turned away, and closing no quiet feed.
 - Noticing that an item's addenda are all held, so that it needs no place, while other clerks are turned away without a wait for the disk (src/tally.stet).
 - Carrying out what a client sent before it left, and taking on no item that can't be waited for.
 - Which names are valid, refusing malformed requests, the wording of receipts and errors, joining a list's pages, and the limits on lines and silent connections.
+- That a move stays whole through races, crashes and power cuts, and that no `STATUS` shows half of one.
 - Saving the records, held addenda included, bringing them back after a restart or a crash, and opening an older build's.
-- What happens when memory is short. That just submissions and addenda count as growth is proved.
+- What happens when memory is short. That just submissions, addenda and moves count as growth is proved.
 
-The tests compare both the records and the whole server with a plain model, and run the server with scripted peers, races, crashes, power cuts and a full, failing or slow disk. test/run.py and test/held.py run the built server on real sockets at its largest sizes, test/upgrade.py starts it on an older build's data, test/crowd.py fills it with clerks, and test/memory.py and test/batches.py fill its memory.
+The tests compare both the records and the whole server with a plain model, and run the server with scripted peers, races, crashes, power cuts and a full, failing or slow disk. test/run.py and test/held.py run the built server on real sockets at its largest sizes, test/upgrade.py starts it on older builds' data, test/crowd.py fills it with clerks, and test/memory.py and test/batches.py fill its memory.
 
 ## What's checked at run time
 An item's total and grade are checked against its addenda whenever it's read from a snapshot, and the server won't start from a snapshot that has an item twice, or an addendum that couldn't have been held.
