@@ -104,7 +104,7 @@ To allow more, raise the hard limit on open files (`ulimit -Hn`, or `LimitNOFILE
 - An addendum for an item that has cleared, or whose wait is known to be over, is logged as late and isn't applied. It's marked as a repeat exactly when that number and amount are in the total.
 - An addendum for a name that nobody has submitted is held, with its time, unless its number is out of range, that number is held with another amount, or the limit has been reached. Holding it again changes nothing, and no more than 50,000 are ever held.
 - A submission takes its name's held addenda in order. Each is either applied or put on the late list, by the rules above, and no addendum or cent is lost or counted twice. A discard puts them all on the late list. Nothing is ever held under a name that has been submitted.
-- A move is refused for just the reasons above, with the first one's error, and then changes nothing. Otherwise it leaves nothing under `from`, and each addendum is held under `to`, in its total or on the late list. Those that stay held keep their times and places, apart from copies. Those that an item gets are applied or listed as late in order, and none is added to an item that has cleared or whose wait is known to be over.
+- A move is refused for just the reasons above, with the first one's error, and then changes nothing. Otherwise it leaves nothing under `from`, and each addendum is held under `to`, in its total or on the late list. Apart from copies, those that stay held keep their times and places, and those that an item gets are applied or listed as late, in order. None is added to an item that has cleared or whose wait is known to be over.
 - An attempt to clear an item at once, with no wait and no place, succeeds exactly when its name is unused and its held addenda give it the full grade.
 - Ending a wait keeps the addenda so far. No command touches the item or the held addenda of any name but its own, or for a move its two.
 - A status has the item's own total, grade and counts. A page of any list has just the rows that were asked for, in order.
