@@ -95,44 +95,49 @@ The number of connections is set at the start, by the limit on open files or on 
 To allow more, raise the hard limit on open files (`ulimit -Hn`, or `LimitNOFILE` under systemd) and restart the server. Allow about two files and 55 KB for each waiting clerk. The memory limit is `STET_MEMORY`, as in `STET_MEMORY=2G`, or else the container's or the machine's.
 
 ## What's proved
-**The records.** These hold for every command that's run on the records in memory (src/item.stet, src/holds.stet, src/intake.stet, src/delivery.stet, src/book.stet and `execute` in src/engine.stet).
+**The records.** These rules are about the records in memory, for a request that has reached them (src/item.stet, src/holds.stet, src/intake.stet, src/delivery.stet, src/book.stet and `execute` in src/engine.stet).
 - Once an item has cleared, its grade, total and addenda never change, and it's on the list of cleared items exactly once. That list and the late list only grow at the end.
 - An item has the full grade exactly when every addendum that it expected was applied.
 - A total is exactly the base amount plus the applied addenda.
-- A submission that may wait is accepted unless its name has been used. An expected addendum that's new to a waiting item is applied, unless it would overflow the total, and then it's refused.
-- A refused command changes nothing, and nor does a repeated sequence number for a waiting item.
-- An addendum for an item that has cleared, or whose wait is known to be over, is logged as late and isn't applied. It's marked as a repeat exactly when that number and amount are in the total.
-- An addendum for a name that nobody has submitted is held, with its time, unless its number is out of range, that number is held with another amount, or the limit has been reached. Holding it again changes nothing, and no more than 50,000 are ever held.
-- A submission takes its name's held addenda in order. Each is either applied or put on the late list, by the rules above, and no addendum or cent is lost or counted twice. A discard puts them all on the late list. Nothing is ever held under a name that has been submitted.
-- A move is refused for just the reasons above, with the first one's error, and then changes nothing. Otherwise it leaves nothing under `from`, and each addendum is held under `to`, in its total or on the late list. Apart from copies, those that stay held keep their times and places, and those that an item gets are applied or listed as late, in order. None is added to an item that has cleared or whose wait is known to be over.
-- An attempt to clear an item at once, with no wait and no place, succeeds exactly when its name is unused and its held addenda give it the full grade.
-- Ending a wait keeps the addenda so far. No command touches the item or the held addenda of any name but its own, or for a move its two.
-- A status has the item's own total, grade and counts. A page of any list has just the rows that were asked for, in order.
-- No command or query on the records can panic.
+- A submission is accepted unless its name has been used. The server may first try to clear it without a wait, which works exactly when the name is unused and its held addenda give it the full grade.
+- A waiting item applies each expected addendum that's new to it, or refuses it if it would overflow the total. A repeated sequence number changes nothing.
+- An addendum for an item that has cleared, or whose wait the server knows is over, is listed as late and isn't applied. It's marked as a repeat exactly when that number and amount are in the total.
+- An addendum for a name that nobody has submitted is held, with its time, unless its number is out of range, that number is held with another amount, or 50,000 are held. There are never more, and holding one again changes nothing.
+- A submission takes its name's held addenda in order. Each is applied or put on the late list, by the rules above, and no cent is lost or counted twice. A discard puts them all on the late list. Nothing is ever held under a name that has been submitted.
+- A move is refused only for the reasons above, with the error given there. Otherwise it leaves nothing under `from`, and each addendum is held under `to`, in its total or on the late list.
+- Moved addenda that stay held keep their times and order, unless `to` already held a copy. An item gets moved addenda in order, and applies none once it has cleared or the server knows that its wait is over.
+- An item whose wait ends keeps the addenda that it has.
+- A request that the records refuse changes nothing. No request changes the item or the held addenda of a name that it doesn't give.
+- A status has the item's own total, grade and counts. Lists are read a page at a time, and each page has just the rows that were asked for, in order.
+- No change or lookup in the records can panic.
 
-**Waits.** These are in src/waits.stet, src/clearing.stet and src/main.stet.
-- A wait is over from the moment of its deadline. Once it's noted as ended, it stays ended for the same reason for as long as it's kept.
-- An item is only saved once its wait has begun, unless its held addenda clear it at once. Every addendum and every move reaches the records along with whether that wait is known to be over, and an item is only downgraded when it is. That a wait ends early only for a good reason is just tested.
-- Given a number of connections, the places for waiting clerks are three quarters of it, rounded down, and no more are ever held. That the number is the server's own, and leaves room for a feed, is only tested. A wait keeps its place until it's noted as ended or answered, and no longer.
-- A submission that wasn't cleared at once asks for a place exactly when it expects addenda, its wait isn't 0 and no hang-up has been seen. It's refused one only when none is free, which touches no wait, and its item is then never saved.
+**Waits** (src/waits.stet, src/clearing.stet and src/main.stet). A *place* is room for one waiting clerk.
+- A wait is over from the moment of its deadline. Once the server has noted why a wait ended, that reason never changes.
+- An item's wait begins before the item is saved, unless its held addenda clear it at once.
+- Every addendum and every move is checked against its item's wait, and an item is downgraded only once the server has found that wait to be over.
+- The places are three quarters of the number of connections, rounded down, and no more are ever taken. A clerk keeps its place until the server notes that its wait is over, and no longer.
+- A submission that doesn't clear at once needs a place exactly when it expects addenda, its wait isn't 0 and no hang-up has been seen. It's denied one only when none is free. Its item then isn't saved, and no other wait is touched.
 
-**Requests and replies.** These are in src/protocol.stet, src/talk.stet and the rest of src/engine.stet.
-- A `SUBMIT` or an `ADD` whose name is valid and whose numbers are within the limits above is passed on with the numbers that were sent. Only the records, the state machine or the connection can then fail it, or for a `SUBMIT`, a shutdown, the lack of a place or another wait for that name.
-- A `MOVE` with two valid names that differ is read with those names, and is one command to the records.
-- A successful `ADD`, `STATUS`, `DISCARD` or `MOVE` is answered with the records' own answer. A `SUBMIT` is answered with the clearing that it saved or was woken with. The line for a status, a late arrival or a held addendum shows its own numbers and grade or kind.
+**Requests and replies** (src/protocol.stet, src/talk.stet and the rest of src/engine.stet).
+- A `SUBMIT`, `ADD` or `MOVE` that's well formed and within the limits above is read with the names and numbers that were sent. A `MOVE` is one change to the records.
+- Such a `SUBMIT` or `ADD` fails only if the records refuse it, or saving it or the connection fails. A `SUBMIT` may also fail because the server is stopping, no place is free or another clerk is waiting for that name.
+- A successful `SUBMIT` is answered with the clearing that it saved or that ended its wait, and a `STATUS` with the status that the records gave. The line for a status, a late arrival or a held addendum shows its own numbers and grade or kind.
+- The reply to a successful `ADD`, `DISCARD` or `MOVE` is made from the records' own answer. That it puts that answer in the right words is only tested.
 
-The proofs stop at the `state_machine` library: they cover what it's sent, and the functions that it's given to run, but not the call that hands it those functions. They also cover each step of a wait by itself, and not the order in which different connections take those steps.
+The proofs cover what the `state_machine` library is sent and the functions that it runs, but not the call that sets it up. They cover each step of a wait by itself, and not the order in which different connections take those steps.
 
 ## What's only tested
-- Noticing a timeout, a hang-up or a shutdown, working out a deadline, waking the submitter, and keeping a wait until its clearing is on disk.
+- Noticing a timeout, a hang-up or a shutdown, and ending a wait early for no other reason. Also working out a deadline, waking the submitter, and keeping a wait until its clearing is on disk.
 - Telling a clerk, within five seconds, of a clearing whose last addendum or move got `ERR unsure`.
-- Letting feeds and operators in past a crowd of clerks, from any address, closing a clerk who is turned away, and closing no quiet feed.
-- Noticing that an item's addenda are all held, so that it needs no place, while other clerks are turned away without a wait for the disk (src/tally.stet).
-- Carrying out what a client sent before it left, and taking on no item that can't be waited for.
-- Which names are valid, refusing malformed requests, the wording of receipts and errors, joining a list's pages, and the limits on lines and silent connections.
+- That the places are worked out from the server's real number of connections. Also letting feeds and operators in past a crowd of clerks, from any address, closing a clerk who is turned away, and closing no quiet feed.
+- Noticing that an item's addenda are all held, so that it needs no place, and going on to wait if they turn out not to be. Other clerks are turned away without a wait for the disk (src/tally.stet).
+- Carrying out each line once and in order, including what a client sent before it left, and taking on no item that can't be waited for.
+- Reading a `STATUS`, `DISCARD` or `LIST` as it was sent, so that it acts on the right name or list, and joining a list's pages.
+- Which names are valid, refusing malformed requests, and the limits on lines and silent connections.
+- Sending the right error, including the choice between `ERR unavailable`, which says that nothing changed, and `ERR unsure`.
 - That a move stays whole through races, crashes and power cuts, and that no `STATUS` shows half of one.
 - Saving the records, held addenda included, bringing them back after a restart or a crash, and opening an older build's.
-- What happens when memory is short. That just submissions, addenda and moves count as growth is proved.
+- What happens when memory is short. That only submissions, addenda and moves are marked to be refused then is proved.
 
 The tests compare both the records and the whole server with a plain model, and run the server with scripted peers, races, crashes, power cuts and a full, failing or slow disk. test/run.py and test/held.py run the built server on real sockets at its largest sizes, test/upgrade.py starts it on older builds' data, test/crowd.py fills it with clerks, and test/memory.py and test/batches.py fill its memory.
 
