@@ -1,13 +1,10 @@
 #!/usr/bin/env python3
 """Crowds the built server with waiting clerks, under a real limit on its files or its memory."""
-import contextlib
 import itertools
 import os
-import resource
-import shutil
 import signal
 
-from harness import Client, start
+from harness import Client, allow_many_clients, fresh_server
 
 # Each limit, with the numbers of connections and of waiting clerks that README.md gives for it.
 LIMITS = [({"max_files": 1024}, 704, 528), ({"STET_MEMORY": "16M"}, 409, 306)]
@@ -92,22 +89,10 @@ def check_rush(server, held):
     assert first.read() == "CLEARED first 1250 1/1 full"
 
 
-@contextlib.contextmanager
-def fresh_server(limit):
-    server = start(**limit)
-    try:
-        yield server
-    finally:
-        server.kill()
-        server.wait()
-        shutil.rmtree("records")
-
-
-_, most_files = resource.getrlimit(resource.RLIMIT_NOFILE)
-resource.setrlimit(resource.RLIMIT_NOFILE, (most_files, most_files))
+allow_many_clients()
 for limit, connections, places in LIMITS:
-    with fresh_server(limit):
+    with fresh_server(**limit):
         check_crowd(connections, places)
     for held in ([], [2]):  # the numbers that are held for each item, which expects just number 1
-        with fresh_server(limit) as server:
+        with fresh_server(**limit) as server:
             check_rush(server, held)

@@ -2,8 +2,12 @@
 
 The test runner starts each script in an empty folder, and sets PROGRAM and PORT.
 """
+import contextlib
+import itertools
 import os
 import resource
+import select
+import shutil
 import socket
 import subprocess
 import time
@@ -44,6 +48,12 @@ class Client:
         self.send(line)
         return self.read()
 
+    def has_news(self):
+        """Says whether anything has arrived since the last read, even a reset."""
+        poll = select.poll()
+        poll.register(self.socket, select.POLLIN)
+        return bool(poll.poll(0))
+
     def list(self, name):
         lines = [self.ask(f"LIST {name}")]
         while not lines[-1].startswith("END"):
@@ -65,3 +75,48 @@ class Client:
     def close(self):
         self.replies.close()
         self.socket.close()
+
+
+@contextlib.contextmanager
+def fresh_server(**limit):
+    server = start(**limit)
+    try:
+        yield server
+    finally:
+        server.kill()
+        server.wait()
+        shutil.rmtree("records")
+
+
+def allow_many_clients():
+    _, most_files = resource.getrlimit(resource.RLIMIT_NOFILE)
+    resource.setrlimit(resource.RLIMIT_NOFILE, (most_files, most_files))
+
+
+def add_records(request, numbers):
+    """Sends `request` with each number, until one is refused. Says whether they all fitted."""
+    feeds, batch = [Client() for _ in range(12)], 100  # Their records share a sync.
+    numbers, replies = iter(numbers), []
+    while "ERR unavailable" not in replies:
+        batches = [(feed, list(itertools.islice(numbers, batch))) for feed in feeds]
+        for feed, some in batches:
+            feed.socket.sendall("".join(request.format(n) + "\n" for n in some).encode())
+        replies = [feed.read() for feed, some in batches for _ in some]
+        assert all(reply == "ERR unavailable" or reply[:3] != "ERR" for reply in replies), replies
+        if not replies:
+            break
+    for feed in feeds:
+        feed.close()
+    return not replies
+
+
+def is_let_in(clerk, item, operator):
+    """Waits until the clerk's item is waiting, or the clerk has been turned away."""
+    deadline = time.monotonic() + 60
+    while not clerk.has_news():
+        if operator.ask(f"STATUS {item}").startswith("WAITING"):
+            return True
+        assert time.monotonic() < deadline
+    assert (reply := clerk.read()) == "ERR server_full", reply
+    assert (status := operator.ask(f"STATUS {item}")) == "ERR unknown_item", status
+    return False
