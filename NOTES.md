@@ -12,7 +12,7 @@
 6. Whatever the server has told a client is still true after a crash or a power cut.
 7. A clerk who is still connected is told promptly, and once, that the item has cleared. A `SUBMIT` has one reply, so a clerk who got `ERR unsure` has to ask with `STATUS`.
 8. However many clerks try to wait, their waits alone never keep a feed or an operator from connecting.
-9. A submission that's turned away has changed nothing, and no clerk who is already waiting pays for it.
+9. A submission that's turned away has changed nothing, and no clerk who is already waiting pays for it. Within README.md's limits, a clerk who has been let in to wait is never downgraded, cut off or denied its addenda because of clerks who came later.
 10. An addendum that got `HELD` is never lost or counted twice. At every moment, and after any crash, it's in exactly one place: still held, in its item's total, or on the late list. A move changes which item is its own. If that item is still to clear and already has its number and amount, the two are one addendum.
 11. However an `ADD` or a `MOVE` races a `SUBMIT` or a `DISCARD`, nothing stays held under a name that has been submitted.
 12. A move happens whole or not at all, even across a crash, and no `STATUS` shows half of one.
@@ -27,11 +27,11 @@
 - A restart counts as a disconnect, so every waiting item clears downgraded, with the addenda that it had.
 - A connection's requests are carried out one at a time, so those behind a `SUBMIT` wait for it. To wait for several items at once, use a connection for each.
 - A waiting clerk's place is free as soon as the wait ends, for any reason, even if the clearing isn't yet on disk. A submission that's refused keeps none.
-- When no place is free, a `SUBMIT` that would have to wait gets `ERR server_full` even if its name is in use. A clerk whose hang-up has already reached the server needs no place, so its items clear downgraded.
+- When no place is free, or there's no memory for a new clerk, a `SUBMIT` that would have to wait gets `ERR server_full` even if its name is in use. A clerk whose hang-up has already reached the server needs no place, so its items clear downgraded.
 - A clerk who is turned away holds a connection for as long as it's still sending, up to 8 seconds. So a rush of clerks with large batches can fill the rest for a moment, and a feed that gets `ERR server_full` should try again.
 - A clerk is turned away without waiting for the disk, unless its item's numbers all seemed to be held: one would overflow, was just being discarded or moved away, or was part of a request that got `ERR unsure`. They all seem held while a `MOVE` to that name is under way, and until the next restart if one got `ERR unsure`. That clerk holds its connection for one write, as does one whose item clears at once.
 - Once the server is stopping, a submission that would have to wait gets `ERR unavailable`, even if it was sent earlier.
-- When memory is nearly used up, a wait with over 64 KB of requests behind it may be `interrupted`. Its connection then gets `ERR server_full`, and those requests aren't carried out.
+- When short memory interrupts a wait with over 64 KB of requests behind it, those requests aren't carried out. Until then, such batches count as memory in use, so they can keep new clerks out.
 - An item that expects no addenda clears at once, at full grade.
 - An item's name can never be used again, and names that differ in case are different items.
 - An addendum that comes before its item is held until the item is submitted, or the name is discarded or moved to an item that has been. Its number must be 1 to 10,000, and at most 50,000 are held in all. When that many are, a repeat still gets `HELD`, and a bad number or a conflict still gets its own error.

@@ -89,10 +89,29 @@ The number of connections is set at the start, by the limit on open files or on 
 | 1,024 open files | 704 | 528 |
 | 4,096 open files | 3,008 | 2,256 |
 | 16,000 open files | 11,936 | 8,952 |
-| 16 MB of memory | 409 | 306 |
-| 64 MB of memory | 1,638 | 1,228 |
+| 16 MB of memory | 64 | 48 |
+| 64 MB of memory | 256 | 192 |
+| 256 MB of memory | 1,024 | 768 |
 
-To allow more, raise the hard limit on open files (`ulimit -Hn`, or `LimitNOFILE` under systemd) and restart the server. Allow about two files and 55 KB for each waiting clerk. The memory limit is `STET_MEMORY`, as in `STET_MEMORY=2G`, or else the container's or the machine's.
+To allow more, raise the hard limit on open files (`ulimit -Hn`, or `LimitNOFILE` under systemd) and restart the server. Allow about two files and 350 KB for each waiting clerk, beside the records. The memory limit is `STET_MEMORY`, as in `STET_MEMORY=2G`, or else the container's or the machine's.
+
+## When memory is short
+The records are all in memory, so fewer clerks fit as they grow. The server keeps 88 KB free for each waiting clerk, and 1.5 MB for them all. Counting that:
+- A new clerk is turned away with `ERR server_full` if the records would pass 62% of the limit, or all that's in use 68%. Those who are waiting go on waiting, and are told.
+- While anyone is waiting, memory is *short* once the records pass 66%, or all that's in use 76%. With nobody waiting, it's short once the records take 70%. Submissions, addenda and moves then get `ERR unavailable`. A clerk who has already waited on its connection is only refused then, and stays connected.
+
+| Limit | Items on record | Waiting clerks, with one submission each | With 64 KB behind each wait |
+|-|-:|-:|-:|
+| 16 MB | 30,000 | about 17 | about 13 |
+| 16 MB | 33,000 | none | none |
+| 64 MB | 60,000 | 192 | about 170 |
+| 64 MB | 100,000 | about 145 | about 105 |
+| 64 MB | 160,000 | about 40 | about 40 |
+| 64 MB | 170,000 | none | none |
+
+Those items had short names and no addenda. No record is ever removed, so raise the limit before they take half of it.
+
+A wait with up to 64 KB of requests behind it is safe from later clerks. One with more may be `interrupted` when memory is nearly used up. Its clerk is told so, and then gets `ERR server_full`.
 
 ## What's proved
 **The records.** These rules are about the records in memory, for a request that has reached them (src/item.stet, src/holds.stet, src/intake.stet, src/delivery.stet, src/book.stet and `execute` in src/engine.stet).

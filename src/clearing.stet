@@ -1,5 +1,6 @@
 // Brings submitters and feeds together: a submitter waits here until its item clears.
 import error
+import net
 import tasks
 import server/listener
 import server/waiters
@@ -7,6 +8,7 @@ import ./book { Addendum, Status }
 import ./engine
 import ./hang_ups
 import ./item { Ending, ItemId, Receipt }
+import ./memory
 import ./protocol { Submission }
 import ./refusal { Refusal }
 import ./tally { Tally }
@@ -16,6 +18,7 @@ import ./waits { News, Waits }
 pub type Submitter {
   has_hung_up: Bool = false,                    // so they mustn't wait
   pub readonly is_out_of_memory: Bool = false,  // so they can't, and mustn't be taken on
+  has_waited: Bool = false,                     // so they come before a new clerk's
 }
 
 pub fn Submitter.new() -> Submitter { Submitter {} }
@@ -42,6 +45,11 @@ pub fn Submitter.submit_and_wait(
         and not (hang_ups.has_arrived returned true))
   }
 
+  // Nobody takes a place unless there's memory for the wait.
+  claim before Waits.begin(_, _, _, asks_for_place) {
+    not asks_for_place or last Submitter.has_room returned true
+  }
+
   // The submitter is told what the engine said, either to this task or to the one that woke it.
   claim if succeeds {
     clear_at_once(submission) returned some(result)
@@ -49,6 +57,7 @@ pub fn Submitter.submit_and_wait(
       or Waits.news(submission.id) returned some(:cleared(result))
   } else {
     listener.is_draining returned true
+      or Submitter.has_room returned false
       or Waits.begin(submission.id) returned :busy
       or Waits.begin(submission.id) returned :full
       or clear_at_once failed _
@@ -69,14 +78,22 @@ pub fn Submitter.submit_and_wait(
   if would_wait and listener.is_draining() { fail error.unavailable("the server is stopping") }
 
   needs_place = would_wait and submission.wait > 0s and @is_staying(connection)
+  if needs_place and not @has_room() {
+    if @has_waited { fail error.unavailable("memory is short") }
+    fail listener.EndReason.full
+  }
+
   ticket = match Waits.begin(id, deadline, connection.socket, needs_place) {
     :admitted(granted) => granted
     :full => fail listener.EndReason.full
     :busy => fail Refusal.busy
   }
 
+  if needs_place { @has_waited = true }
+
   // The wait starts before the item is on disk, so that a slow disk can't hide a hang-up.
-  (news, saving) = tasks.all(() => @wait(edit connection, id, deadline), () => save(submission))
+  (news, saving) =
+    tasks.all(() => @wait(edit connection, id, deadline, needs_place), () => save(submission))
   match saving {
     :saved => {}
     :refused(refusal) => {
@@ -116,8 +133,14 @@ fn clear_at_once(submission: Submission) -> Status? {
 
 // A wait soon finds a hang-up by itself, so this only looks if the submitter would be turned away.
 fn Submitter.is_staying(edit self, connection: listener.Connection) -> Bool {
-  if Waits.is_full() and hang_ups.has_arrived(connection.socket) { @has_hung_up = true }
+  is_crowded = Waits.is_full() or not @has_room()
+  if is_crowded and hang_ups.has_arrived(connection.socket) { @has_hung_up = true }
   not @has_hung_up
+}
+
+// A crowd that has filled the room for new clerks doesn't stop one who is partway through a batch.
+fn Submitter.has_room(self) -> Bool {
+  memory.has_room(if @has_waited { :record } else { :new_clerk }, Waits.places_taken() + 1)
 }
 
 type Saving = saved | refused(Refusal) | failed(error.Error)
@@ -143,13 +166,14 @@ fn Submitter.wait(
   edit connection: listener.Connection,
   id: ItemId,
   deadline: MonotonicTime,
+  has_place: Bool,
 ) -> News? {
   if @has_hung_up {
     Waits.end(id, :hangup)
     return none
   }
 
-  news = wait_for_news(edit connection, id, deadline) catch reason {
+  news = wait_for_news(edit connection, id, deadline, has_place) catch reason {
     ending = ending_for(reason)
     @has_hung_up = ending is :hangup
     @is_out_of_memory = reason is :full
@@ -168,11 +192,19 @@ fn Submitter.wait(
 const whole_batch = waiters.WaitOptions { read_ahead_bytes: 4 << 20 }
 const brief_wait = 50ms
 
+// No memory is kept for a submission that has no place, and a hang-up can't change its grade.
+const no_batch = waiters.WaitOptions { read_ahead_bytes: 0 }
+
 fn wait_for_news(
   edit connection: listener.Connection,
   id: ItemId,
   deadline: MonotonicTime,
+  has_place: Bool,
 ) -> News? {
+  if not has_place {
+    return wait_in_queue(edit connection, id, deadline, no_batch)
+  }
+
   soon = min(deadline, Clock.monotonic() + brief_wait)
   news = wait_in_queue(edit connection, id, soon, waiters.WaitOptions {})
   if news is not none or soon == deadline { return news }
@@ -336,6 +368,12 @@ pub fn sweep() {
 
     Waits.finish(id)
   })
+}
+
+// Returns how the item cleared, if this connection was waiting for one when it was stopped.
+pub fn clear_abandoned(socket: net.ConnId) -> Status? {
+  id = try Waits.abandoned_by(socket)
+  save_ending(id) catch _ { return none }  // The sweep sees to it.
 }
 
 // An item can clear with nobody there to announce it, since an addendum may be saved after its feed

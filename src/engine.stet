@@ -5,6 +5,7 @@ import server/state_machine
 import ./book { Addendum, Book, LateArrival, Status }
 import ./holds { Held }
 import ./item { Cents, Count, Ending, Item, ItemId, Receipt, Sequence }
+import ./memory
 import ./refusal { Refusal }
 
 pub type Command =
@@ -210,14 +211,20 @@ fn look_up(book: Book, query: Query) -> Found {
   }
 }
 
-// The functions below pass on just what they're given and told, and add no refusals of their own.
+// The functions below pass on just what they're given and told. Their one refusal is of a record
+// that would take the memory that's kept for waiting clerks.
 fn save(command: Command) -> Answer {
-  claim state_machine.execute.calls.size == 1
-  claim if fails { state_machine.execute failed _ }
+  claim if may_grow(command) and memory.is_short returned true {
+    fails and state_machine.execute never called
+  } else {
+    state_machine.execute.calls.size == 1 and (succeeds or state_machine.execute failed _)
+  }
+
   claim every state_machine.execute<Book, Command, Query, Answer>(_, sent) returned answer {
     succeeds and sent == command and result == answer
   }
 
+  if may_grow(command) and memory.is_short() { fail error.unavailable("memory is short") }
   state_machine.execute(Engine, command)
 }
 

@@ -6,6 +6,7 @@ import server/listener
 import ./clearing { Submitter }
 import ./engine
 import ./hang_ups
+import ./memory
 import ./protocol
 import ./refusal { Refusal }
 
@@ -16,6 +17,7 @@ pub const options: listener.Options = listener.Options {
   request_read_timeout: 30s,
   shutdown_timeout: 4s,
   files_per_connection: 0,
+  memory_per_connection: memory.per_connection,
   evict_when_full: :never,    // A feed may also be quiet before its first addendum.
   queues_new_callers: false,  // A line of clerks would hold the room that's kept for feeds.
   // This turns off the limit on each public address, under which waiting clerks would use up the
@@ -55,21 +57,26 @@ fn converse(edit connection: listener.Connection, edit submitter: Submitter) {
         listener.EndReason(reason) => fail reason
       }
     }
+
+    if memory.is_short() { connection.flush() }  // Replies that are held back take memory too.
   }
 }
 
 // Once a reply can't be sent, the listener reads no more lines. But what becomes of a request
 // mustn't depend on whether its sender stayed for the replies.
 fn carry_out_rest(edit connection: listener.Connection, edit submitter: Submitter) {
-  var input = copy connection.buffered()
-  hang_ups.read_rest(connection.socket, edit input)
-  end = input.find_last('\n') else return
-  for raw_line in input[..end].split('\n') {
-    line = raw_line.strip_suffix("\r") else raw_line
-    if line.size > max_line_size or not tasks.yield_now() { return }
-    respond(edit connection, edit submitter, line) catch e {
-      if e is Refusal(:unknown_command) { return }
+  var input = List<u8>()
+  while hang_ups.read_more(edit connection, edit input) {
+    end = input.find_last('\n') else return
+    for raw_line in input[..end].split('\n') {
+      line = raw_line.strip_suffix("\r") else raw_line
+      if line.size > max_line_size or not tasks.yield_now() { return }
+      respond(edit connection, edit submitter, line) catch e {
+        if e is Refusal(:unknown_command) { return }
+      }
     }
+
+    input.remove_range(0, end + 1)
   }
 }
 
@@ -174,6 +181,10 @@ fn send_held(edit connection: listener.Connection, skip: Size) {
 pub fn send_goodbye(socket: net.Conn, reason: listener.EndReason) {
   match reason {
     :full => _ = Net.write(socket, "ERR server_full\n")
+    // The runtime may stop a wait that has read a large batch before that wait can end by itself.
+    :stopped(:memory) => if clearing.clear_abandoned(socket.id()) is some(status) {
+      _ = Net.write(socket, "{protocol.status_line(status)}ERR server_full\n")
+    }
     :too_long => _ = Net.write(socket, "ERR line_too_long\n")
     :draining | :idle | :stopped(_) | :closed | :aborted => {}
   }

@@ -12,6 +12,7 @@ import ./item { Ending, ItemId }
 
 pub shared port Waits = Desk {
   is_full,
+  places_taken,
   begin,
   socket,
   ending,
@@ -22,6 +23,7 @@ pub shared port Waits = Desk {
   answer_waiter,
   abandon,
   abandoned_ids,
+  abandoned_by,
   finish,
 }
 
@@ -107,6 +109,8 @@ pub fn Ticket.finish(take self) {
 }
 
 fn Desk.is_full(self) -> Bool { @places.size >= @max_places }
+
+fn Desk.places_taken(self) -> Size { @places.size }
 
 pub type Admission =
   | admitted(Ticket)
@@ -209,6 +213,14 @@ fn Desk.abandon(edit self, id: ItemId) {
 }
 
 fn Desk.abandoned_ids(self) -> List<ItemId> { @abandoned.keys() }
+
+fn Desk.abandoned_by(self, socket: net.ConnId) -> ItemId? {
+  for id in @abandoned {
+    if @socket(id) == socket { return id }
+  }
+
+  none
+}
 
 fn Desk.finish(edit self, id: ItemId) {
   claim not @waits.has(id) and @keeps_other_waits(old self, id)

@@ -3,40 +3,33 @@
 
 That may interrupt a clerk's wait, but mustn't downgrade the items that are queued behind it.
 """
-import contextlib
+import itertools
 import select
-import socket
 
-from harness import Client, start
+from harness import Client, add_records, is_let_in, start
 
 LIMIT = "16M"
-BATCH = 4000  # over the 64 KB that a connection may hold however short memory is
-MAX_CLERKS = 400  # far more than fit in the limit
+BATCH = 60_000  # far over the 64 KB that a connection may hold however short memory is
+CLERKS = 2
 
 
-def has_clearing(clerk):
-    with contextlib.suppress(ConnectionError):
-        return clerk.socket.recv(1, socket.MSG_PEEK) == b"C"
-
-
-def add_clerks_until_one_is_answered():
+def fill_memory_until_a_clerk_is_answered():
     """Returns the number of that clerk, and all of the clerks."""
-    clerks = []
-    for number in range(MAX_CLERKS):
-        clerks.append(Client())
-        with contextlib.suppress(ConnectionError):  # There may be no room for this one.
-            clerks[-1].send("\n".join(f"SUBMIT {number}-{i} 1 1 600000" for i in range(BATCH)))
+    operator, clerks = Client(), [Client() for _ in range(CLERKS)]
+    for number, clerk in enumerate(clerks):
+        clerk.send("\n".join(f"SUBMIT {number}-{i} 1 1 600000" for i in range(BATCH)))
+        assert is_let_in(clerk, f"{number}-0", operator)
 
-        ready, _, _ = select.select([clerk.socket for clerk in clerks], [], [], 0.02)
-        for at, clerk in enumerate(clerks):
-            if clerk.socket in ready and has_clearing(clerk):
-                return at, clerks
-    raise AssertionError("no wait was interrupted")
+    add_records("ADD h{} 1 5", itertools.count())
+    sockets = [clerk.socket for clerk in clerks]
+    ready, _, _ = select.select(sockets, [], [], 30)
+    assert ready, "no wait was interrupted"
+    return sockets.index(ready[0]), clerks
 
 
 server = start(STET_MEMORY=LIMIT)
 try:
-    number, clerks = add_clerks_until_one_is_answered()
+    number, clerks = fill_memory_until_a_clerk_is_answered()
     assert clerks[number].read() == f"CLEARED {number}-0 1 0/1 downgraded interrupted"
     assert (reply := clerks[number].read()) == "ERR server_full", reply
 

@@ -7,7 +7,7 @@ import signal
 from harness import Client, allow_many_clients, fresh_server
 
 # Each limit, with the numbers of connections and of waiting clerks that README.md gives for it.
-LIMITS = [({"max_files": 1024}, 704, 528), ({"STET_MEMORY": "16M"}, 409, 306)]
+LIMITS = [({"max_files": 1024}, 704, 528), ({"STET_MEMORY": "16M"}, 64, 48)]
 
 
 def turned_away(requests, client=None):

@@ -93,9 +93,9 @@ def allow_many_clients():
     resource.setrlimit(resource.RLIMIT_NOFILE, (most_files, most_files))
 
 
-def add_records(request, numbers):
+def add_records(request, numbers, connections=12):
     """Sends `request` with each number, until one is refused. Says whether they all fitted."""
-    feeds, batch = [Client() for _ in range(12)], 100  # Their records share a sync.
+    feeds, batch = [Client() for _ in range(connections)], 100  # Their records share a sync.
     numbers, replies = iter(numbers), []
     while "ERR unavailable" not in replies:
         batches = [(feed, list(itertools.islice(numbers, batch))) for feed in feeds]

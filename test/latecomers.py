@@ -7,7 +7,7 @@ CLERKS = 1228
 
 def check(records, submissions):
     operator, feed = Client(), Client()
-    assert add_records("SUBMIT f{} 1 0 0", range(1, records + 1))
+    assert add_records("SUBMIT f{} 1 0 0", range(1, records + 1), connections=48)
 
     clerks, waiting = [], []
     for i in range(CLERKS):

@@ -15,7 +15,7 @@ from harness import Client, add_records, allow_many_clients, fresh_server, is_le
 
 MAX_BEHIND = 64_000
 EXPECTED = 10
-RECORDS = ["SUBMIT f{} 1 0 0", "SUBMIT {:064} 1 1 0", "ADD used {} 5", "ADD h{} 1 5"]
+RECORDS = ["SUBMIT f{} 1 0 0", "SUBMIT {:064} 1 1 0", "ADD used {} 5", "ADD h{:063} 1 5"]
 BATCHES = ["SUBMIT {} 1 1 600000", "SUBMIT {} 1 0 600000", "ADD {} 1 5", "STATUS {}"]
 names = (f"n{n}" for n in itertools.count())
 
@@ -43,9 +43,9 @@ def let_clerks_in(rng, operator):
 
 
 def send_latecomers(rng, server):
-    """They stay connected, and read nothing. A rush arrives while the server is held up."""
+    """They read nothing, and may leave. A rush arrives while the server is held up."""
     request, size = rng.choice(BATCHES), rng.choice([0, 40, 25_000, MAX_BEHIND, 500_000])
-    is_rush, clerks = rng.random() < 0.5, []
+    is_rush, do_leave, clerks = rng.random() < 0.5, rng.random() < 0.3, []
     batches = [batch(request, size) for _ in range(20 if size > MAX_BEHIND else 400)]
     if is_rush:
         server.send_signal(signal.SIGSTOP)
@@ -54,6 +54,8 @@ def send_latecomers(rng, server):
         with contextlib.suppress(ConnectionError, BlockingIOError):
             clerks[-1].socket.setblocking(False)
             clerks[-1].socket.send(requests)
+        if do_leave:
+            clerks.pop().close()
     server.send_signal(signal.SIGCONT)
     return clerks
 
