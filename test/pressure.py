@@ -1,8 +1,8 @@
 #!/usr/bin/env python3
 """Draws ways for later clerks to use up the built server's memory while others are waiting.
 
-Whatever they do, a clerk who was let in, with up to 64 KB behind its wait, goes on waiting and is
-told how its item clears. To draw other rounds, give the first seed and the number of rounds.
+Whatever they do, a clerk who was let in, with up to 64 KB behind its wait, goes on waiting, gets
+its addenda and is told. To draw other rounds, give the first seed and the number of rounds.
 """
 import contextlib
 import itertools
@@ -79,7 +79,12 @@ def play(rng, server):
         status = operator.ask(f"STATUS {item}")
         assert status == f"WAITING {item} 1000 0/{EXPECTED}", status
         assert not clerk.has_news(), item
-        assert clerk.hang_up() == f"CLEARED {item} 1000 0/{EXPECTED} downgraded hangup"
+        if rng.random() < 0.2:
+            assert clerk.hang_up() == f"CLEARED {item} 1000 0/{EXPECTED} downgraded hangup"
+            continue
+        for sequence in range(1, EXPECTED + 1):
+            assert (reply := operator.ask(f"ADD {item} {sequence} 1")) == "APPLIED", reply
+        assert clerk.read() == f"CLEARED {item} {1000 + EXPECTED} {EXPECTED}/{EXPECTED} full"
     return len(waiting)
 
 

@@ -1,24 +1,18 @@
 #!/usr/bin/env python3
 """Fills the built server's memory with records. A waiting item must still get its addenda."""
-import itertools
-
-from harness import Client, start
+from harness import Client, add_records, start
 
 LIMIT = "16M"
 
-
-def send_until_refused(client, requests):
-    assert any(client.ask(request) == "ERR unavailable" for request in requests)
-
-
 server = start(STET_MEMORY=LIMIT)
 try:
-    feed, clerk, filler = Client(), Client(), Client()
+    feed, clerk = Client(), Client()
     assert feed.ask("ADD typo 2 7") == "HELD"
     clerk.send("SUBMIT w 100 2 600000")
     feed.await_status("w", "WAITING w 100 0/2")
-    send_until_refused(filler, (f"SUBMIT f{n} 1 0 0" for n in range(1, 500_000)))
-    send_until_refused(filler, itertools.repeat("ADD f1 1 5", 500_000))
+    for connections in (12, 1):  # Many fill it quickly, but hold memory themselves.
+        for request in (f"SUBMIT f{connections}-{{}} 1 0 0", "ADD f12-1 1 5"):
+            assert not add_records(request, range(1, 500_000), connections)
 
     assert (reply := feed.ask("ADD w 1 5")) == "APPLIED", reply
     assert (reply := feed.ask("MOVE typo w")) == "MOVED 1", reply
