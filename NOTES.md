@@ -52,5 +52,5 @@
 - There's no limit for each address, so one address's idle connections can fill all that waiting clerks leave.
 - A connection that's silent for an hour is closed, unless it's waiting for an item. None is closed to make room for another, even if it has never sent anything.
 - A line has 30 seconds to arrive in full, or its connection is closed. A line that's cut short isn't carried out.
-- No item or late arrival is ever removed, and all records are also kept in memory. When that's short, submissions, addenda and moves get `ERR unavailable`, but waits still end and `DISCARD` still works.
+- No item or late arrival is ever removed, and all records are also kept in memory. When that's short, waits still end and `DISCARD` still works. A waiting item whose addenda come on several connections at once may get a few more than its 100.
 - There's no sign-in, so anyone who can reach the port may submit, post, list, move and discard.

@@ -98,7 +98,8 @@ To allow more, raise the hard limit on open files (`ulimit -Hn`, or `LimitNOFILE
 ## When memory is short
 The records are all in memory, so fewer clerks fit as they grow. The server keeps 88 KB free for each waiting clerk, and 1.5 MB for them all. Counting that:
 - A new clerk is turned away with `ERR server_full` if the records would pass 62% of the limit, or all that's in use 68%. Those who are waiting go on waiting, and are told.
-- While anyone is waiting, memory is *short* once the records pass 66%, or all that's in use 76%. With nobody waiting, it's short once the records take 70%. Submissions, addenda and moves then get `ERR unavailable`. A clerk who has already waited on its connection is only refused then, and stays connected.
+- While anyone is waiting, memory is *short* once the records pass 66%, or all that's in use 76%. With nobody waiting, it's short once the records take 70%. Submissions then get `ERR unavailable`, as do addenda and moves that aren't for a waiting item. A clerk who has already waited on its connection is only refused then, and stays connected.
+- **A waiting item can still take 100 addenda by `ADD` while memory is short,** beside those that it had. Repeats and refusals don't count, and no other item can use them up. After that, its `ADD`s get `ERR unavailable` too. A `MOVE` to it always works, whatever its size.
 
 | Limit | Items on record | Waiting clerks, with one submission each | With 64 KB behind each wait |
 |-|-:|-:|-:|

@@ -250,7 +250,7 @@ fn save_ending(id: ItemId) -> Status {
 
 pub fn post(addendum: Addendum) -> Receipt {
   // The book is always told whether the item's wait is over, and the feed gets the book's receipt.
-  claim before engine.post(posted, ending) {
+  claim before engine.post(posted, ending, _) {
     posted == addendum
       and notice_hang_up(addendum.id) returned _
       and last Waits.ending(addendum.id) returned ending
@@ -264,6 +264,12 @@ pub fn post(addendum: Addendum) -> Receipt {
 
   claim engine.post.calls.size == 1
 
+  // Short memory refuses an addendum unless its item is waiting, and has some of its own room left.
+  claim before engine.post(_, ending, is_awaited) {
+    last Waits.spare_addenda(addendum.id) returned spare
+      and is_awaited == (ending is none and spare is some(count) and count > 0)
+  }
+
   // Nothing is held before it's in the tally.
   claim before engine.post { Tally.add(addendum.id, addendum.sequence) called }
 
@@ -272,12 +278,16 @@ pub fn post(addendum: Addendum) -> Receipt {
 
   notice_hang_up(addendum.id)
   Tally.add(addendum.id, addendum.sequence)
-  (receipt, status) = engine.post(addendum, Waits.ending(addendum.id)) catch e {
+  ending = Waits.ending(addendum.id)
+  is_awaited = Waits.spare_addenda(addendum.id) is some(spare) and spare > 0 and ending is none
+  is_short = memory.is_short()
+  (receipt, status) = engine.post(addendum, ending, is_awaited) catch e {
     may_be_held = e is error.Error(failure) and not failure.had_no_effect()
     if not may_be_held { Tally.remove(addendum.id, [addendum.sequence]) }
     fail e
   }
 
+  if is_short and receipt is :applied { Waits.use_spare_addendum(addendum.id) }
   if receipt is not :held { Tally.remove(addendum.id, [addendum.sequence]) }
   if status is some(known) { announce(known) }
   receipt
@@ -299,7 +309,7 @@ pub fn discard(id: ItemId) -> Size {
 // Returns how many addenda were held under `from`.
 pub fn move(from: ItemId, to: ItemId) -> Size {
   // As for a post, the book is told whether the wait is over, and the submitter if it has cleared.
-  claim before engine.move(moved_from, moved_to, ending) {
+  claim before engine.move(moved_from, moved_to, ending, _) {
     (moved_from, moved_to) == (from, to)
       and notice_hang_up(to) returned _
       and last Waits.ending(to) returned ending
@@ -317,11 +327,19 @@ pub fn move(from: ItemId, to: ItemId) -> Size {
     engine.move failed _
   }
 
+  // A move to a waiting item has no limit, since its addenda take more memory while they're held.
+  claim before engine.move(_, _, ending, is_awaited) {
+    last Waits.spare_addenda(to) returned spare
+      and is_awaited == (ending is none and spare is not none)
+  }
+
   claim before engine.move { Tally.begin_move(to) called }
 
   notice_hang_up(to)
   Tally.begin_move(to)
-  moved = engine.move(from, to, Waits.ending(to)) catch e {
+  ending = Waits.ending(to)
+  is_awaited = Waits.spare_addenda(to) is not none and ending is none
+  moved = engine.move(from, to, ending, is_awaited) catch e {
     may_be_moved = e is error.Error(failure) and not failure.had_no_effect()
     if not may_be_moved { Tally.end_move(to, []) }
     fail e

@@ -15,6 +15,9 @@ pub type Command =
   | discard(id: ItemId, now: Moment)
   | submit_if_complete(id: ItemId, base: Cents, expected: Count, now: Moment)
   | move(from: ItemId, to: ItemId, ending: Ending?, now: Moment)
+  // These do as `post` and `move` do, but may use the memory that's kept for a waiting item.
+  | awaited_post(addendum: Addendum, ending: Ending?, now: Moment)
+  | awaited_move(from: ItemId, to: ItemId, ending: Ending?, now: Moment)
 
 pub Command is Bytes
 
@@ -58,21 +61,23 @@ pub fn run(folder: Path, serve: concurrent fn() fails error.Error) {
   )
 }
 
-// When memory is short, an item that was let in can still clear, and a held addendum can still go.
+// When memory is short, an item that was let in can still get its addenda and clear, and a held
+// addendum can still go.
 fn may_grow(command: Command) -> Bool {
   claim result
     == (command is :submit(_, _, _, _) | :submit_if_complete(_, _, _, _)
       or command is :post(_, _, _) | :move(_, _, _, _))
 
   command is not :end_wait(_, _) | :discard(_, _)
+    and command is not :awaited_post(_, _, _) | :awaited_move(_, _, _, _)
 }
 
 spec fn Command.item_id(self) -> ItemId {
   match self {
     :submit(id, _, _, _) | :submit_if_complete(id, _, _, _) => id
     :end_wait(id, _) | :discard(id, _) => id
-    :post(addendum, _, _) => addendum.id
-    :move(_, to, _, _) => to
+    :post(addendum, _, _) | :awaited_post(addendum, _, _) => addendum.id
+    :move(_, to, _, _) | :awaited_move(_, to, _, _) => to
   }
 }
 
@@ -84,11 +89,13 @@ spec fn refusal_of(book: Book, command: Command) -> Refusal? {
     :submit_if_complete(id, base, expected, now) => {
       if book.holds_all(id, base, expected, now) { none } else { :incomplete }
     }
-    :post(addendum, ending, _) => book.refusal_of(addendum, ending)
+    :post(addendum, ending, _) | :awaited_post(addendum, ending, _) =>
+      book.refusal_of(addendum, ending)
     :end_wait(id, _) => if book.items.has(id) { none } else { :unknown_item }
     :discard(id, _) if book.items.has(id) => :exists
     :discard(id, _) => if book.held.under(id).size == 0 { :unknown_item } else { none }
-    :move(from, to, ending, _) => book.refusal_of_move(from, to, ending)
+    :move(from, to, ending, _) | :awaited_move(from, to, ending, _) =>
+      book.refusal_of_move(from, to, ending)
   }
 }
 
@@ -117,12 +124,15 @@ fn execute(edit book: Book, command: Command) -> Answer {
 
   claim if succeeds and command is :discard(id, now) { book.has_discarded(old book, id, now) }
 
-  claim if succeeds and command is :move(from, to, ending, now) {
+  claim if succeeds
+      and command is :move(from, to, ending, now) | :awaited_move(from, to, ending, now) {
     book.has_moved(old book, from, to, ending, now)
       and result.released == (old book).held.under(from).map(held => held.addendum.sequence)
   }
 
-  claim if succeeds and command is not :post(_, _, _) | :move(_, _, _, _) {
+  claim if succeeds
+      and command is not :post(_, _, _) | :awaited_post(_, _, _)
+      and command is not :move(_, _, _, _) | :awaited_move(_, _, _, _) {
     result.released == (old book).held.under(command.item_id()).map(held => held.addendum.sequence)
   }
 
@@ -130,7 +140,8 @@ fn execute(edit book: Book, command: Command) -> Answer {
     book.items[id].is_ended_from((old book).items[id], ending) and book.late == old book.late
   }
 
-  claim if succeeds and command is :post(addendum, ending, now) {
+  claim if succeeds
+      and command is :post(addendum, ending, now) | :awaited_post(addendum, ending, now) {
     receipt = (old book).receipt_for(addendum, ending)
     result.receipt == receipt and match receipt {
       :applied => book.has_applied(old book, addendum)
@@ -140,7 +151,7 @@ fn execute(edit book: Book, command: Command) -> Answer {
     }
   }
 
-  claim if command is :move(from, to, _, _) {
+  claim if command is :move(from, to, _, _) | :awaited_move(from, to, _, _) {
     book.keeps_items_but(old book, from, to)
   } else {
     book.keeps_other_items(old book, command.item_id())
@@ -167,7 +178,7 @@ fn execute(edit book: Book, command: Command) -> Answer {
       book.submit_if_complete(id, base, expected, now)
       Answer { status: book.status(id), released }
     }
-    :post(addendum, ending, now) => {
+    :post(addendum, ending, now) | :awaited_post(addendum, ending, now) => {
       receipt = book.post(addendum, ending, now)
       Answer { status: book.status(addendum.id), receipt }
     }
@@ -180,7 +191,7 @@ fn execute(edit book: Book, command: Command) -> Answer {
       book.discard(id, now)
       Answer { status: none, released }
     }
-    :move(from, to, ending, now) => {
+    :move(from, to, ending, now) | :awaited_move(from, to, ending, now) => {
       released = book.held.sequences_under(from)
       newly_held = book.move(from, to, ending, now)
       Answer { status: book.status(to), released, newly_held }
@@ -279,9 +290,14 @@ pub fn submit_if_complete(id: ItemId, base: Cents, expected: Count) -> Submitted
   save_submission(:submit_if_complete(id, base, expected, Clock.now()))
 }
 
-pub fn post(addendum: Addendum, ending: Ending?) -> (Receipt, Status?) {
+pub fn post(addendum: Addendum, ending: Ending?, is_awaited: Bool) -> (Receipt, Status?) {
   claim before save(command) {
-    last Clock.now returned now and command == :post(addendum, ending, now)
+    last Clock.now returned now
+      and if is_awaited {
+        command == :awaited_post(addendum, ending, now)
+      } else {
+        command == :post(addendum, ending, now)
+      }
   }
 
   claim if succeeds {
@@ -290,7 +306,9 @@ pub fn post(addendum: Addendum, ending: Ending?) -> (Receipt, Status?) {
     save failed _
   }
 
-  answer = save(:post(addendum, ending, Clock.now()))
+  at = Clock.now()
+  answer =
+    save(if is_awaited { :awaited_post(addendum, ending, at) } else { :post(addendum, ending, at) })
   (answer.receipt else panic("a post has a receipt"), answer.status)
 }
 
@@ -312,14 +330,20 @@ pub fn discard(id: ItemId) -> List<Sequence> {
   save(:discard(id, Clock.now())).released
 }
 
-pub fn move(from: ItemId, to: ItemId, ending: Ending?) -> Answer {
+pub fn move(from: ItemId, to: ItemId, ending: Ending?, is_awaited: Bool) -> Answer {
   claim before save(command) {
-    last Clock.now returned now and command == :move(from, to, ending, now)
+    last Clock.now returned now
+      and if is_awaited {
+        command == :awaited_move(from, to, ending, now)
+      } else {
+        command == :move(from, to, ending, now)
+      }
   }
 
   claim if succeeds { last save returned result } else { save failed _ }
 
-  save(:move(from, to, ending, Clock.now()))
+  at = Clock.now()
+  save(if is_awaited { :awaited_move(from, to, ending, at) } else { :move(from, to, ending, at) })
 }
 
 pub fn status(id: ItemId) -> Status {

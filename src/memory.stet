@@ -9,7 +9,8 @@ import ./waits { Waits }
 // of the limit, so with this figure they fill about a third of it at most.
 pub const per_connection = 128 << 10
 
-// This is kept free for each waiting clerk, since it can still send 64 KB behind its wait.
+// This is kept free for each waiting clerk, since it can still send 64 KB behind its wait, and its
+// item can still take `waits.max_spare_addenda`.
 const per_wait = 88 << 10
 
 // So is this, once. It covers the program's code, and the runtime's own margin for a large

@@ -13,6 +13,8 @@ import ./item { Ending, ItemId }
 pub shared port Waits = Desk {
   is_full,
   places_taken,
+  spare_addenda,
+  use_spare_addendum,
   begin,
   socket,
   ending,
@@ -27,6 +29,9 @@ pub shared port Waits = Desk {
   finish,
 }
 
+// How many addenda a waiting item may take while memory is short.
+const max_spare_addenda = 100
+
 // What leaves a submitter with nothing to wait for.
 pub type News = cleared(Status) | submit_failed
 
@@ -35,6 +40,7 @@ type Wait {
   socket: net.ConnId? = none,  // the submitter's, unless the wait is left from before a restart
   ending: Ending? = none,
   news: News? = none,
+  spare_addenda: Size = max_spare_addenda,
 }
 
 fn Wait.ending_at(self, now: MonotonicTime) -> Ending? {
@@ -111,6 +117,18 @@ pub fn Ticket.finish(take self) {
 fn Desk.is_full(self) -> Bool { @places.size >= @max_places }
 
 fn Desk.places_taken(self) -> Size { @places.size }
+
+// This is none unless the item's clerk is waiting for addenda.
+fn Desk.spare_addenda(self, id: ItemId) -> Size? {
+  if @places.has(id) { @waits.get(id)?.spare_addenda } else { none }
+}
+
+fn Desk.use_spare_addendum(edit self, id: ItemId) {
+  claim @keeps_other_waits(old self, id)
+
+  edit wait = @waits.get(id) else return
+  if wait.spare_addenda > 0 { wait.spare_addenda -= 1 }  // Several feeds may share the last.
+}
 
 pub type Admission =
   | admitted(Ticket)
