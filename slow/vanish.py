@@ -17,6 +17,7 @@ from harness import Client, fresh_server
 SO_ATTACH_FILTER = 26
 DROP_ALL = ctypes.create_string_buffer(struct.pack("HBBI", 0x06, 0, 0, 0))
 HOUR = 3_600_000
+LARGE_BATCH = "\nSTATUS a1" * 100_000
 
 
 def vanish(clerk):
@@ -55,6 +56,23 @@ def check_missed_timeout(name):
     expect_hang_up(feed, f"{name}2", deadline)
 
 
+def check_no_reply_due(name, **requests):
+    clerk, feed = submit_two(name, **requests)
+    since = time.monotonic()
+    vanish(clerk)
+    expect_hang_up(feed, f"{name}1", since)
+
+
+def check_backed_up(name):
+    """The clerk has left more unread than its own system holds, and then vanishes."""
+    clerk, feed = submit_two(name, between="ADD\n" * 12_000)
+    assert feed.ask(f"ADD {name}1 1 5") == "APPLIED"
+    feed.await_status(f"{name}2", f"WAITING {name}2 100 0/1")
+    since = time.monotonic()
+    vanish(clerk)
+    expect_hang_up(feed, f"{name}2", since)
+
+
 def check_quiet_clerk(name, behind=""):
     clerk, feed = submit_two(name, behind=behind)
     assert feed.ask(f"ADD {name}1 1 5") == "APPLIED"
@@ -66,7 +84,14 @@ def check_quiet_clerk(name, behind=""):
 CHECKS = [
     lambda: check_missed_clearing("a"),
     lambda: check_missed_timeout("timed"),
+    lambda: check_missed_clearing("later", delay=90),
+    lambda: check_missed_clearing("chatty", between="STATUS a1\n" * 500),
+    lambda: check_missed_clearing("large", behind=LARGE_BATCH),
+    lambda: check_no_reply_due("lone"),
+    lambda: check_no_reply_due("lone-large", behind=LARGE_BATCH),
+    lambda: check_backed_up("deaf"),
     lambda: check_quiet_clerk("b"),
+    lambda: check_quiet_clerk("quiet-large", behind=LARGE_BATCH),
 ]
 
 with fresh_server(), ThreadPoolExecutor(len(CHECKS)) as pool:

@@ -1,6 +1,7 @@
 // Handles one connection: it reads each request, carries it out, and sends the reply.
 import error
 import net
+import sockets { Sockets }
 import tasks
 import server/listener
 import ./clearing { Submitter }
@@ -26,6 +27,14 @@ pub const options: listener.Options = listener.Options {
 }
 
 pub fn handle_connection(edit connection: listener.Connection) {
+  // No request is read until the system has been told when to give up on a client that doesn't
+  // answer. That's within README.md's 200 seconds, with some to spare for the system's timers.
+  claim before converse {
+    any Sockets.set_option(_, option, value) returned _ {
+      option == :user_timeout and value is :time(limit) and 100s <= limit <= 190s
+    }
+  }
+
   var submitter = Submitter.new()
   converse(edit connection, edit submitter) catch reason {
     if reason is :aborted and hang_ups.has_arrived(connection.socket) {
