@@ -20,7 +20,7 @@
 ## Other rules that a user would notice
 - A wait is counted from when the server reads the `SUBMIT`, on a clock that a change of the date doesn't move. An addendum whose turn comes at the deadline or after it is late.
 - An addendum counts from its turn, and not from when it arrives. A feed's addenda are saved one at a time, at some 1,000 to 10,000 a second by the disk, so one that arrived in time behind thousands of others can be late. A busy feed should use several connections.
-- A hang-up counts from when it reaches the server. Closing just the sending side is a hang-up too, though that submitter is still told how its item cleared. A submitter whose machine or network just vanishes counts as waiting for another 100 to 200 seconds.
+- A hang-up counts from when it reaches the server. Closing just the sending side is a hang-up too, though that submitter is still told how its item cleared.
 - A hang-up travels behind the requests that were sent ahead of it. The server reads 64 KB of those at once, and 4 MB once a wait has lasted 50 ms, unless memory is short. Behind more than that, a hang-up may go unseen, and the item can still get the full grade.
 - In those first 50 ms, a hang-up behind more than 64 KB goes unseen too. So if a clerk sends 20,000 submissions and hangs up, and the feed answers each sooner than that, most get the full grade.
 - The requests that reached the server before their sender hung up are all carried out. Each such submission that expects addenda clears downgraded, and can't be sent again.

@@ -49,6 +49,11 @@ An item's name is 1 to 64 printable ASCII characters. It may expect up to 10,000
 
 A request that gets any error but `unsure` has changed nothing.
 
+## Clerks who vanish
+A clerk whose machine or network vanishes counts as having hung up about three minutes later. That's within 200 seconds of when it vanished, or of the first reply that it missed, if that's later. A clerk who is only quiet goes on waiting, even if it leaves replies unread.
+
+But once a client has left so much unread that its own system takes no more, usually over 64 KB, it's treated as gone too. Unless it reads some within three minutes, its connection is reset, and an item that it's waiting for clears as `downgraded hangup`.
+
 ## Addenda that come first
     feed>      ADD po-2 1 100
     feed<      HELD

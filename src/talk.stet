@@ -13,6 +13,10 @@ import ./refusal { Refusal }
 
 const max_line_size = 256
 
+// Keepalive finds a client that has vanished, but not while a reply is on its way to that client.
+// The system would go on sending it for a quarter of an hour.
+const max_unanswered = 180s
+
 pub const options: listener.Options = listener.Options {
   idle_timeout: 1h,  // A feed may be quiet for many minutes between addenda.
   request_read_timeout: 30s,
@@ -35,6 +39,8 @@ pub fn handle_connection(edit connection: listener.Connection) {
     }
   }
 
+  // This only fails on a Unix socket, which has no network to lose, or on one that has closed.
+  _ = Sockets.set_option(connection.socket, :user_timeout, :time(max_unanswered))
   var submitter = Submitter.new()
   converse(edit connection, edit submitter) catch reason {
     if reason is :aborted and hang_ups.has_arrived(connection.socket) {
