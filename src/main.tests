@@ -180,6 +180,26 @@ test "requests behind a submission wait their turn, and replies ahead of it don'
   })
 }
 
+test "a clerk hears of its clearing at once, though 15,000 addenda are behind it" {
+  set_time_limit(120s)
+  with_server(() => {
+    set_disk_fault(:slow(1ms))
+    behind = List.filled_by(15_000, i => "ADD n{i} 1 5\n").join("")
+    if each(true, false) {
+      expect send("clerk", "SUBMIT x 100 1 600000\n{behind}") == ""
+      expect write_bytes("feed", "ADD x 1 5\n", 50ms).bytes() == "APPLIED\n"
+      expect write_bytes("clerk", "", 300ms).bytes().starts_with("CLEARED x 105 1/1 full\n")
+    } else {
+      expect write_bytes("clerk", "SUBMIT x 100 1 500\n{behind}", 900ms)
+        .bytes()
+        .starts_with("CLEARED x 100 0/1 downgraded timeout\n")
+    }
+
+    wait(2m)
+    expect send("operator", "LIST HELD 14999\n").ends_with("END 1\n")
+  })
+}
+
 test "a shutdown tells a waiting submitter how its item cleared" {
   with_server(() => {
     expect send("clerk", "SUBMIT po-1 1000 2 60000\n") == ""
