@@ -200,6 +200,41 @@ test "a clerk hears of its clearing at once, though 15,000 addenda are behind it
   })
 }
 
+// Each way for a SUBMIT to be answered, and what another connection sends to bring that about.
+table Outcome | submission: Str         | trigger: Str     | reply: Str {
+  added       | "SUBMIT x 1 1 60000"    | "ADD x 1 5\n"    | "CLEARED x 6 1/1 full"
+  moved       | "SUBMIT x 1 1 60000"    | "MOVE early x\n" | "CLEARED x 6 1/1 full"
+  timed_out   | "SUBMIT x 1 1 100"      | ""               | "CLEARED x 1 0/1 downgraded timeout"
+  no_wait     | "SUBMIT x 1 1 0"        | ""               | "CLEARED x 1 0/1 downgraded timeout"
+  no_addenda  | "SUBMIT x 1 0 60000"    | ""               | "CLEARED x 1 0/0 full"
+  all_held    | "SUBMIT early 1 1 1000" | ""               | "CLEARED early 6 1/1 full"
+  used_name   | "SUBMIT used 1 1 1000"  | ""               | "ERR exists"
+  busy_name   | "SUBMIT busy 1 1 1000"  | ""               | "ERR busy"
+  malformed   | "SUBMIT x one 1 1000"   | ""               | "ERR bad_amount"
+}
+
+test "however a submission ends, its reply doesn't wait for the requests behind it" {
+  outcome = each(Outcome.all)
+  behind = each("ADD n 1 5\n", "ADD used 1 5\n", "ADD n 1 5\nMOVE n m\nDISCARD m\nLIST HELD\n")
+  with_server(() => {
+    expect send("other", "ADD early 1 5\nSUBMIT used 1 0 0\nSUBMIT busy 1 1 60000\n")
+      == "HELD\nCLEARED used 1 0/0 full\n"
+
+    // The requests behind it take at least two seconds.
+    set_disk_fault(:slow(20ms))
+    requests = "{outcome.submission}\n{behind.repeat(100)}"
+    (heard, _) = tasks.all(
+      () => write_bytes("clerk", requests, 500ms).bytes().utf8_lossy(),
+      () => {
+        wait(100ms)
+        _ = send("feed", outcome.trigger)
+      },
+    )
+
+    expect heard.starts_with("{outcome.reply}\n")
+  })
+}
+
 test "a shutdown tells a waiting submitter how its item cleared" {
   with_server(() => {
     expect send("clerk", "SUBMIT po-1 1000 2 60000\n") == ""
