@@ -10,7 +10,7 @@
 4. A sequence number counts once for an item, however often it's sent.
 5. An addendum that comes, or is moved, after its item has cleared is listed as late.
 6. Whatever the server has told a client is still true after a crash or a power cut.
-7. A clerk who is still connected is told promptly, and once, that the item has cleared. A `SUBMIT` has one reply, so a clerk who got `ERR unsure` has to ask with `STATUS`.
+7. A clerk who is still connected is told promptly, and once, that the item has cleared, whatever it sent afterward. A `SUBMIT` has one reply, so a clerk who got `ERR unsure` has to ask with `STATUS`.
 8. However many clerks try to wait, their waits alone never keep a feed or an operator from connecting.
 9. A submission that's turned away has changed nothing, and no clerk who is already waiting pays for it. Within README.md's limits, a clerk who has been let in to wait is never downgraded, cut off or denied its addenda because of clerks who came later.
 10. An addendum that got `HELD` is never lost or counted twice. At every moment, and after any crash, it's in exactly one place: still held, in its item's total, or on the late list. A move changes which item is its own. If that item is still to clear and already has its number and amount, the two are one addendum.
@@ -25,7 +25,7 @@
 - In those first 50 ms, a hang-up behind more than 64 KB goes unseen too. So if a clerk sends 20,000 submissions and hangs up, and the feed answers each sooner than that, most get the full grade.
 - The requests that reached the server before their sender hung up are all carried out. Each such submission that expects addenda clears downgraded, and can't be sent again.
 - A restart counts as a disconnect, so every waiting item clears downgraded, with the addenda that it had.
-- A connection's requests are carried out one at a time, so those behind a `SUBMIT` wait for it. To wait for several items at once, use a connection for each.
+- A connection's requests are carried out one at a time, so those behind a `SUBMIT` wait for it. Its reply doesn't wait for them, even if it's an error, but other replies may be held back and sent together. To wait for several items at once, use a connection for each.
 - A waiting clerk's place is free as soon as the wait ends, for any reason, even if the clearing isn't yet on disk. A submission that's refused keeps none.
 - When no place is free, or there's no memory for a new clerk, a `SUBMIT` that would have to wait gets `ERR server_full` even if its name is in use. A clerk whose hang-up has already reached the server needs no place, so its items clear downgraded.
 - A clerk who is turned away holds a connection for as long as it's still sending, up to 8 seconds. So a rush of clerks with large batches can fill the rest for a moment, and a feed that gets `ERR server_full` should try again.

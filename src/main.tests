@@ -185,18 +185,24 @@ test "a clerk hears of its clearing at once, though 15,000 addenda are behind it
   with_server(() => {
     set_disk_fault(:slow(1ms))
     behind = List.filled_by(15_000, i => "ADD n{i} 1 5\n").join("")
-    if each(true, false) {
+    is_fed = each(true, false)
+    if is_fed {
       expect send("clerk", "SUBMIT x 100 1 600000\n{behind}") == ""
       expect write_bytes("feed", "ADD x 1 5\n", 50ms).bytes() == "APPLIED\n"
-      expect write_bytes("clerk", "", 300ms).bytes().starts_with("CLEARED x 105 1/1 full\n")
-    } else {
-      expect write_bytes("clerk", "SUBMIT x 100 1 500\n{behind}", 900ms)
-        .bytes()
-        .starts_with("CLEARED x 100 0/1 downgraded timeout\n")
     }
 
-    wait(2m)
-    expect send("operator", "LIST HELD 14999\n").ends_with("END 1\n")
+    first = if is_fed {
+      write_bytes("clerk", "", 300ms)
+    } else {
+      write_bytes("clerk", "SUBMIT x 100 1 500\n{behind}", 900ms)
+    }
+
+    outcome = if is_fed { "105 1/1 full" } else { "100 0/1 downgraded timeout" }
+    expect first.bytes() == "CLEARED x {outcome}\n"
+
+    held = "HELD\n".repeat(15_000)
+    expect write_bytes_until("clerk", "", 2m, reply => reply.bytes().size >= held.size).bytes()
+      == held
   })
 }
 

@@ -73,6 +73,9 @@ pub fn parse(line: [u8]) -> Request {
   }
 }
 
+// This is true even if the rest of the line is malformed.
+pub fn is_submission(line: [u8]) -> Bool { line.words().first() is some(word) and word == "SUBMIT" }
+
 fn parse_move(from: ItemId, to: ItemId) -> Request {
   if from == to { fail Refusal.bad_arguments }
   :move(from, to)

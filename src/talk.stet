@@ -73,7 +73,9 @@ fn converse(edit connection: listener.Connection, edit submitter: Submitter) {
       }
     }
 
-    if memory.is_short() { connection.flush() }  // Replies that are held back take memory too.
+    // The listener holds a reply back while more requests have arrived. A clerk mustn't wait for
+    // those, and what's held back takes memory.
+    if protocol.is_submission(line) or memory.is_short() { connection.flush() }
   }
 }
 
