@@ -80,6 +80,24 @@ test "a line that isn't a command closes the connection, but a bad argument does
   })
 }
 
+test "a command with a byte that isn't UTF-8 gets its own error, and keeps its connection" {
+  with_server(() => {
+    for (line, reply) in [
+      ("ADD café 1 5", "ERR bad_item"),
+      ("STATUS café", "ERR bad_item"),
+      ("MOVE a café", "ERR bad_item"),
+      ("ADD a 1 £5", "ERR bad_amount"),
+      ("ADD café", "ERR bad_arguments"),
+      ("ADD next 1 5", "HELD"),
+      ("é a", "ERR unknown_command"),
+    ] {
+      latin1 = "{line}\n".char_list().map(char => u8(Int(char)))
+      heard = write_bytes("feed", latin1, 1s)
+      expect heard.bytes() == "{reply}\n" and heard.is_closed() == (line == "é a")
+    }
+  })
+}
+
 test "a line may have 256 bytes, and no more" {
   with_server(() => {
     expect send("a", "STATUS po-1".pad_end(256) + "\n") == "ERR unknown_item\n"
