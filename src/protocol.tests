@@ -44,3 +44,30 @@ test "a move has two names, which differ" {
   bad = each("x".repeat(65), "café")
   expect parse(each("MOVE {bad} a", "MOVE a {bad}", "MOVE {bad} {bad}")) fails :bad_item
 }
+
+// A good request, and the error for each of its words.
+const requests: List<(Text, List<Refusal>)> = [
+  ("SUBMIT a 1 1 1", [:unknown_command, :bad_item, :bad_amount, :bad_count, :bad_wait]),
+  ("ADD a 1 1", [:unknown_command, :bad_item, :bad_sequence, :bad_amount]),
+  ("STATUS a", [:unknown_command, :bad_item]),
+  ("DISCARD a", [:unknown_command, :bad_item]),
+  ("MOVE a b", [:unknown_command, :bad_item, :bad_item]),
+  ("LIST HELD 1", [:unknown_command, :bad_arguments, :bad_skip]),
+]
+
+type HighByte = u8 where it >= 0x80
+
+test "whatever bytes spoil a word, the error is that word's" (
+  first: HighByte,
+  others: List<u8>,
+  is_ahead: Bool,
+) {
+  stray = others.filter(byte => not byte.is_space()) + [first]
+  for (request, refusals) in requests {
+    for at, refusal in refusals {
+      var words = request.words().map(word => copy word.bytes)
+      words[at] = if is_ahead { concat([stray, words[at]]) } else { concat([words[at], stray]) }
+      expect parse(words.join(" ")) fails refusal
+    }
+  }
+}
