@@ -47,7 +47,7 @@ An item's name is 1 to 64 printable ASCII characters. It may expect up to 10,000
 | `unsure` | The request may have taken effect. Send an `ADD` again, follow a `SUBMIT` with `STATUS`, and a `DISCARD` or a `MOVE` with `LIST HELD` |
 | `unknown_command`, `line_too_long`, `server_full` | The server then closes the connection. A line may have 256 bytes |
 
-A request that gets any error but `unsure` has changed nothing.
+A request that gets any error but `unsure` has changed nothing. A line whose first word is a command gets the error for its malformed part, whatever its bytes. Any other line, even a blank one, gets `unknown_command`.
 
 ## Clerks who vanish
 A clerk whose machine or network vanishes counts as having hung up about three minutes later. That's within 200 seconds of when it vanished, or of the first reply that it missed, if that's later. A clerk who is only quiet goes on waiting, even if it leaves replies unread.

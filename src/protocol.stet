@@ -46,7 +46,8 @@ pub fn parse(line: [u8]) -> Request {
     if from == to { fails :bad_arguments } else { succeeds and result == :move(from, to) }
   }
 
-  text = line.utf8() else fail Refusal.unknown_command
+  // A byte that isn't UTF-8 becomes a character that no word may have, so it spoils only its own.
+  text = line.utf8_lossy()
   match text.words().list() {
     ["SUBMIT", id, base, expected, wait] => :submit(Submission {
       id: parse_id(id),
