@@ -1,7 +1,7 @@
 # Notes
 
 ## Open questions about the spec
-- What should `MOVE` do with an addendum that `to` already holds, with the same number and amount? The ticket has each keep its time and its place, but a number counts once (rule 4), so only one can stay. It's treated as a repeated `ADD`: the one that `to` had stays as it was, even if it's the newer, and the copy is counted in `MOVED` but listed nowhere.
+- Is a clerk still "let in" between two submissions of a batch? It's taken to be let in for one wait at a time. So once it has been told of one clearing, its next `SUBMIT` gets `ERR server_full` if a later clerk has just taken the last place, or `ERR unavailable` if memory is short. Nothing is recorded for that submission.
 
 ## Rules that must always hold
 1. An item clears exactly once, and its grade and total never change afterward.
@@ -38,6 +38,7 @@
 - An accepted submission takes all that's held under its name, in the order that it first arrived, and sets aside any that it doesn't expect or that would overflow its total. If it then has every addendum, it hasn't had to wait: it needs no place, and is carried out even while the server is stopping.
 - Held addenda are in the order that the server took them in, even if the date was set back meanwhile. A move doesn't change that order, so a submission takes a name's own addenda and those that were moved to it by when each first arrived.
 - A `MOVE` to an item that has cleared, or whose wait is over, succeeds and lists every addendum as late, with the time of the move. So are those that are left once a move has given an item its last addendum, whatever their numbers. A move can't be undone once an item has taken it.
+- A copy that a `MOVE` merges with one that `to` already holds is listed nowhere, even if it's the older.
 - A `MOVE` is judged by its words first, then by `from`, and then by `to`. So a bad name gets `ERR bad_item` even if it's given twice, and a good one given twice gets `ERR bad_arguments` even if it has been submitted.
 - A `LIST HELD` that's being sent during a move shows each addendum that stays held once, but may show some under the old name and the rest under the new.
 - A waiting item takes the sequence numbers 1 to `expected`, in any order, and refuses any other, so a stray addendum can't stand in for a missing one.

@@ -141,17 +141,20 @@ A wait with up to 64 KB of requests behind it is safe from later clerks. One wit
 - An item's wait begins before the item is saved, unless its held addenda clear it at once.
 - Every addendum and every move is checked against its item's wait, and an item is downgraded only once the server has found that wait to be over.
 - The places are three quarters of the number of connections, rounded down, and no more are ever taken. A clerk keeps its place until the server notes that its wait is over, and no longer.
-- A submission that doesn't clear at once needs a place exactly when it expects addenda, its wait isn't 0 and no hang-up has been seen. It's denied one only when none is free. Its item then isn't saved, and no other wait is touched.
+- A submission that doesn't clear at once needs a place exactly when it expects addenda, its wait isn't 0 and no hang-up has been seen. It's denied one only when none is free or the server finds no memory for it, and never gets one without that check. Its item then isn't saved, and no other wait is touched.
+- A `MOVE` or an `ADD` is marked to go ahead when memory is short exactly when the server finds that its item is still waiting and, for an `ADD`, has some of its 100 left. Finding and counting those is only tested.
 
 **Requests and replies** (src/protocol.stet, src/talk.stet and the rest of src/engine.stet).
 - A `SUBMIT`, `ADD` or `MOVE` that's well formed and within the limits above is read with the names and numbers that were sent. A `MOVE` is one change to the records.
-- Such a `SUBMIT` or `ADD` fails only if the records refuse it, or saving it or the connection fails. A `SUBMIT` may also fail because the server is stopping, no place is free or another clerk is waiting for that name.
+- Such a `SUBMIT` or `ADD` fails only if the records refuse it, memory is short, or saving it or the connection fails. A `SUBMIT` may also fail because the server is stopping, no place is free or another clerk is waiting for that name.
 - A successful `SUBMIT` is answered with the clearing that it saved or that ended its wait, and a `STATUS` with the status that the records gave. The line for a status, a late arrival or a held addendum shows its own numbers and grade or kind.
 - The reply to a successful `ADD`, `DISCARD` or `MOVE` is made from the records' own answer. That it puts that answer in the right words is only tested.
 
 The proofs cover what the `state_machine` library is sent and the functions that it runs, but not the call that sets it up. They cover each step of a wait by itself, and not the order in which different connections take those steps.
 
 ## What's only tested
+- Noticing a clerk who has vanished. That each connection asks the system for a limit on unanswered replies, before it reads a request, is proved.
+- Sending a `SUBMIT`'s reply ahead of the requests behind it.
 - Noticing a timeout, a hang-up or a shutdown, and ending a wait early for no other reason. Also working out a deadline, waking the submitter, and keeping a wait until its clearing is on disk.
 - Telling a clerk, within five seconds, of a clearing whose last addendum or move got `ERR unsure`.
 - That the places are worked out from the server's real number of connections. Also letting feeds and operators in past a crowd of clerks, from any address, closing a clerk who is turned away, and closing no quiet feed.
@@ -162,9 +165,9 @@ The proofs cover what the `state_machine` library is sent and the functions that
 - Sending the right error, including the choice between `ERR unavailable`, which says that nothing changed, and `ERR unsure`.
 - That a move stays whole through races, crashes and power cuts, and that no `STATUS` shows half of one.
 - Saving the records, held addenda included, bringing them back after a restart or a crash, and opening an older build's.
-- What happens when memory is short. That only submissions, addenda and moves are marked to be refused then is proved.
+- Judging when memory is short, and that what's kept for waiting clerks is enough. Those figures come from measuring the built server. That only submissions, addenda and moves are marked to be refused then is proved.
 
-The tests compare both the records and the whole server with a plain model, and run the server with scripted peers, races, crashes, power cuts and a full, failing or slow disk. test/run.py and test/held.py run the built server on real sockets at its largest sizes, test/upgrade.py starts it on older builds' data, test/crowd.py fills it with clerks, and test/memory.py and test/batches.py fill its memory.
+The tests compare both the records and the whole server with a plain model, and run the server with scripted peers, races, crashes, power cuts and a full, failing or slow disk. test/run.py and test/held.py run the built server on real sockets at its largest sizes, test/upgrade.py starts it on older builds' data, test/crowd.py fills it with clerks, and the other scripts there fill its memory, with records, batches and drawn crowds. slow/vanish.py makes clerks' networks vanish. It takes five minutes, so it's run by hand.
 
 ## What's checked at run time
 An item's total and grade are checked against its addenda whenever it's read from a snapshot, and the server won't start from a snapshot that has an item twice, or an addendum that couldn't have been held.
