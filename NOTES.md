@@ -1,8 +1,5 @@
 # Notes
 
-## Open questions about the spec
-- Is a clerk still "let in" between two submissions of a batch? It's taken to be let in for one wait at a time. So once it has been told of one clearing, its next `SUBMIT` gets `ERR server_full` if a later clerk has just taken the last place, or `ERR unavailable` if memory is short. Nothing is recorded for that submission.
-
 ## Rules that must always hold
 1. An item clears exactly once, and its grade and total never change afterward.
 2. An item gets the full grade only if every addendum that it expected was either held when it was submitted, or came or was moved to it while its submitter was still waiting. If they all were, it gets it. One that was set aside or refused doesn't count.
@@ -26,6 +23,7 @@
 - The requests that reached the server before their sender hung up are all carried out. Each such submission that expects addenda clears downgraded, and can't be sent again.
 - A restart counts as a disconnect, so every waiting item clears downgraded, with the addenda that it had.
 - A connection's requests are carried out one at a time, so those behind a `SUBMIT` wait for it. Its reply doesn't wait for them, even if it's an error, but other replies may be held back and sent together. To wait for several items at once, use a connection for each.
+- A clerk is let in for one wait at a time. So once it has been told of one clearing, its next `SUBMIT` gets `ERR server_full` if a later clerk has just taken the last place, or `ERR unavailable` if memory is short. Nothing is recorded for that submission.
 - A waiting clerk's place is free as soon as the wait ends, for any reason, even if the clearing isn't yet on disk. A submission that's refused keeps none.
 - When no place is free, or there's no memory for a new clerk, a `SUBMIT` that would have to wait gets `ERR server_full` even if its name is in use. A clerk whose hang-up has already reached the server needs no place, so its items clear downgraded.
 - A clerk who is turned away holds a connection for as long as it's still sending, up to 8 seconds. So a rush of clerks with large batches can fill the rest for a moment, and a feed that gets `ERR server_full` should try again.
