@@ -98,6 +98,44 @@ test "a command with a byte that isn't UTF-8 gets its own error, and keeps its c
   })
 }
 
+test "words may have any spaces or tabs around them, and a line may end in CR LF" {
+  with_server(() => {
+    lines = ["  ADD\tpo-1   1 250 ", "SUBMIT po-1 1000 1 0", "status po-1", "ADD po-2 1 5"]
+    heard = write_bytes("a", lines.map(line => "{line}\r\n").join(""), 1s)
+    expect heard.bytes() == "HELD\nCLEARED po-1 1250 1/1 full\nERR unknown_command\n"
+    expect heard.is_closed()
+    expect send("operator", "LIST HELD\n") == "END 0\n"
+  })
+}
+
+test "any number may have leading zeros, but only an amount may have a sign" {
+  with_server(() => {
+    expect send("feed", "ADD n 01 +007\nADD n 1 7\nADD n 2 -0\nADD n +3 1\n")
+      == "HELD\nHELD\nHELD\nERR bad_sequence\n"
+    expect send("operator", "LIST HELD\n").lines().map(line => line.cut_text(" 2027-").0)
+      == ["HELD n 1 7", "HELD n 2 0", "END 2"]
+    expect send("clerk", "SUBMIT n +100 02 00\n") == "CLEARED n 107 2/2 full\n"
+  })
+}
+
+test "a line with several faults gets the error for its number of words, or its first bad word" {
+  with_server(() => {
+    for (line, reply) in [
+      ("SUBMIT café x x", "ERR bad_arguments"),
+      ("SUBMIT café x x x", "ERR bad_item"),
+      ("SUBMIT a x x x", "ERR bad_amount"),
+      ("SUBMIT a 1 x x", "ERR bad_count"),
+      ("ADD a x x", "ERR bad_sequence"),
+      ("SUBMIT a 1 0 0", "CLEARED a 1 0/0 full"),
+      ("SUBMIT a 1 0 x", "ERR bad_wait"),
+      ("ADD a 1 x", "ERR bad_amount"),
+      ("LIST LATE", "END 0"),
+    ] {
+      expect send("a", "{line}\n") == "{reply}\n"
+    }
+  })
+}
+
 test "a line may have 256 bytes, and no more" {
   with_server(() => {
     expect send("a", "STATUS po-1".pad_end(256) + "\n") == "ERR unknown_item\n"

@@ -123,6 +123,32 @@ test "a batch is carried out though its sender has gone, and can't be sent the r
   expect heard_by("feed") == ["LATE"] + cleared + ["END 4"]
 }
 
+test "the lines that a clerk left behind are read by the same rules as any others" {
+  requests = concat([
+    "SUBMIT a 100 1 600000\r\n",
+    "ADD caf",
+    [0xe9],
+    " 1 5\r\n",
+    "ADD b 1 7".pad_end(256),
+    "\r\nSUBMIT b 200 2 600000\r\n",
+  ])
+  play([
+    peer("clerk", 100, "", [
+      Step { action: :send(requests) },
+      Step { after_ms: 200, action: :reset },
+    ]),
+    peer("operator", 200, "STATUS a\n", [send(500, "LIST CLEARED\nLIST HELD\n")]),
+  ])
+
+  expect heard_by("operator") == [
+    "WAITING a 100 0/1",
+    "CLEARED a 100 0/1 downgraded hangup",
+    "CLEARED b 207 1/2 downgraded hangup",
+    "END 2",
+    "END 0",
+  ]
+}
+
 test "a clerk who has hung up needs no place, so its batch is carried out when none is free" {
   names = ["po-1", "po-2", "po-3"]
   requests = names.map(name => "SUBMIT {name} 1000 1 60000\n").join("")

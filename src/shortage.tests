@@ -39,6 +39,21 @@ test "a clerk who has waited keeps its connection when its next submission doesn
   })
 }
 
+test "short memory refuses even a repeat, but a discard works and a move gets its own error" {
+  with_server(() => {
+    expect send("feed", "ADD typo 1 7\nADD typo 3 9\nADD junk 1 1\n") == "HELD\n".repeat(3)
+    expect send("clerk", "SUBMIT w 100 2 600000\n") == ""
+    runtime.simulate_memory_shortage(true)
+    expect send("feed", "ADD junk 1 1\nSUBMIT junk 5 1 0\n") == "ERR unavailable\n".repeat(2)
+    expect send("operator", "MOVE typo w\nSTATUS w\nDISCARD junk\n")
+      == "ERR bad_sequence\nWAITING w 100 0/2\nDISCARDED 1\n"
+    expect send("operator", "LIST LATE\n").lines().map(line => line.cut_text(" 2027-").0)
+      == ["LATE junk 1 1 discarded", "END 1"]
+    expect send("operator", "LIST HELD\n").lines().map(line => line.cut_text(" 2027-").0)
+      == ["HELD typo 1 7", "HELD typo 3 9", "END 2"]
+  })
+}
+
 // Sends an addendum of one cent for each number, all at once, and returns the replies.
 fn post(feed: Str, id: Str, numbers: [Int]) -> List<Text> {
   if numbers.is_empty() { return [] }
