@@ -81,3 +81,25 @@ try:
 finally:
     server.kill()
     server.wait()
+
+# This build had commands of its own for a waiting item's addenda, and `w` got one of each.
+WITH_AWAITED_COMMANDS = {
+    "state_machine.0": b"\n" + b"-" * 62 + b"\n",
+    "state_machine.1": b"\n" * 46 + bytes.fromhex(
+        "32353939343336373634202332203230320a0a3235333939373537313020302052c2deac417785030d2d9604"
+        "a9f2a972d264010502071870186403c139f7c07001c1facf840000503bad42684b02c0278b1e41b704418064"
+        "0683d85d64632bd3446a756e6b0101c10fa083b416ad42684b011ea3b6044180640683d85d64632bd3446b65"
+        "70740901c104fa030a0a323138343231333439362031200a"
+    ),
+}
+
+lay_out(WITH_AWAITED_COMMANDS)
+server = start()
+try:
+    operator = Client()
+    assert operator.list("CLEARED") == ["CLEARED w 112 2/3 downgraded interrupted"]
+    assert operator.list("HELD") == ["HELD kept 1 9 2027-01-07T19:57:49.683363Z"]
+    assert operator.list("LATE") == ["LATE junk 1 1 discarded 2027-01-07T19:57:49.683521Z"]
+finally:
+    server.kill()
+    server.wait()
