@@ -120,7 +120,7 @@ Those items had short names and no addenda. No record is ever removed, so raise 
 A wait with up to 64 KB of requests behind it is safe from later clerks. One with more may be `interrupted` when memory is nearly used up. Its clerk is told so, and then gets `ERR server_full`.
 
 ## What's proved
-**The records.** These rules are about the records in memory, for a request that has reached them (src/item.stet, src/holds.stet, src/intake.stet, src/delivery.stet, src/book.stet and `execute` in src/engine.stet).
+**The records.** These rules are about the records in memory, for a request that has reached them (src/item.stet, src/holds.stet, src/intake.stet, src/delivery.stet, src/book.stet and src/commands.stet).
 - Once an item has cleared, its grade, total and addenda never change, and it's on the list of cleared items exactly once. That list and the late list only grow at the end.
 - An item has the full grade exactly when every addendum that it expected was applied.
 - A total is exactly the base amount plus the applied addenda.
@@ -144,7 +144,7 @@ A wait with up to 64 KB of requests behind it is safe from later clerks. One wit
 - A submission that doesn't clear at once needs a place exactly when it expects addenda, its wait isn't 0 and no hang-up has been seen. It's denied one only when none is free or the server finds no memory for it, and never gets one without that check. Its item then isn't saved, and no other wait is touched.
 - A `MOVE` or an `ADD` is marked to go ahead when memory is short exactly when the server finds that its item is still waiting and, for an `ADD`, has some of its 100 left. Finding and counting those is only tested.
 
-**Requests and replies** (src/protocol.stet, src/talk.stet and the rest of src/engine.stet).
+**Requests and replies** (src/protocol.stet, src/talk.stet and src/engine.stet).
 - A `SUBMIT`, `ADD` or `MOVE` that's well formed and within the limits above is read with the names and numbers that were sent. A `MOVE` is one change to the records.
 - Such a `SUBMIT` or `ADD` fails only if the records refuse it, memory is short, or saving it or the connection fails. A `SUBMIT` may also fail because the server is stopping, no place is free or another clerk is waiting for that name.
 - A successful `SUBMIT` is answered with the clearing that it saved or that ended its wait, and a `STATUS` with the status that the records gave. The line for a status, a late arrival or a held addendum shows its own numbers and grade or kind.
