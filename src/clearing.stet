@@ -5,6 +5,7 @@ import tasks
 import server/listener
 import server/waiters
 import ./book { Addendum, Status }
+import ./commands { WaitState }
 import ./engine
 import ./hang_ups
 import ./item { Ending, ItemId, Receipt }
@@ -12,7 +13,7 @@ import ./memory
 import ./protocol { Submission }
 import ./refusal { Refusal }
 import ./tally { Tally }
-import ./waits { News, Waits }
+import ./waits { News, Route, Waits }
 
 // What a connection's waits have found out. Its next submissions may already have arrived.
 pub type Submitter {
@@ -249,11 +250,9 @@ fn save_ending(id: ItemId) -> Status {
 }
 
 pub fn post(addendum: Addendum) -> Receipt {
-  // The book is always told whether the item's wait is over, and the feed gets the book's receipt.
-  claim before engine.post(posted, ending, _) {
-    posted == addendum
-      and notice_hang_up(addendum.id) returned _
-      and last Waits.ending(addendum.id) returned ending
+  // The book is always told how the item's wait stands, and the feed gets the book's receipt.
+  claim before engine.post(posted, state) {
+    posted == addendum and last check_wait(addendum.id, :posted) returned state
   }
 
   claim if succeeds {
@@ -264,30 +263,24 @@ pub fn post(addendum: Addendum) -> Receipt {
 
   claim engine.post.calls.size == 1
 
-  // Short memory refuses an addendum unless its item is waiting, and has some of its own room left.
-  claim before engine.post(_, ending, is_awaited) {
-    last Waits.spare_addenda(addendum.id) returned spare
-      and is_awaited == (ending is none and spare is some(count) and count > 0)
-  }
-
   // Nothing is held before it's in the tally.
   claim before engine.post { Tally.add(addendum.id, addendum.sequence) called }
 
   // The item's submitter is told as soon as the book says that it has cleared.
   claim after engine.post returned (_, some(after_post)) { announce(after_post) called }
 
-  notice_hang_up(addendum.id)
+  wait = check_wait(addendum.id, :posted)
+
+  // The engine doesn't look at memory for an awaited addendum, so it's counted here.
+  is_spare = wait is :awaited and memory.is_short()
   Tally.add(addendum.id, addendum.sequence)
-  ending = Waits.ending(addendum.id)
-  is_awaited = Waits.spare_addenda(addendum.id) is some(spare) and spare > 0 and ending is none
-  is_short = memory.is_short()
-  (receipt, status) = engine.post(addendum, ending, is_awaited) catch e {
+  (receipt, status) = engine.post(addendum, wait) catch e {
     may_be_held = e is error.Error(failure) and not failure.had_no_effect()
     if not may_be_held { Tally.remove(addendum.id, [addendum.sequence]) }
     fail e
   }
 
-  if is_short and receipt is :applied { Waits.use_spare_addendum(addendum.id) }
+  if is_spare and receipt is :applied { Waits.use_spare_addendum(addendum.id) }
   if receipt is not :held { Tally.remove(addendum.id, [addendum.sequence]) }
   if status is some(known) { announce(known) }
   receipt
@@ -308,11 +301,9 @@ pub fn discard(id: ItemId) -> Size {
 
 // Returns how many addenda were held under `from`.
 pub fn move(from: ItemId, to: ItemId) -> Size {
-  // As for a post, the book is told whether the wait is over, and the submitter if it has cleared.
-  claim before engine.move(moved_from, moved_to, ending, _) {
-    (moved_from, moved_to) == (from, to)
-      and notice_hang_up(to) returned _
-      and last Waits.ending(to) returned ending
+  // As for a post, the book is told how the wait stands, and the submitter if it has cleared.
+  claim before engine.move(moved_from, moved_to, state) {
+    (moved_from, moved_to) == (from, to) and last check_wait(to, :moved) returned state
   }
 
   claim after engine.move returned answer {
@@ -327,19 +318,11 @@ pub fn move(from: ItemId, to: ItemId) -> Size {
     engine.move failed _
   }
 
-  // A move to a waiting item has no limit, since its addenda take more memory while they're held.
-  claim before engine.move(_, _, ending, is_awaited) {
-    last Waits.spare_addenda(to) returned spare
-      and is_awaited == (ending is none and spare is not none)
-  }
-
   claim before engine.move { Tally.begin_move(to) called }
 
-  notice_hang_up(to)
+  wait = check_wait(to, :moved)
   Tally.begin_move(to)
-  ending = Waits.ending(to)
-  is_awaited = Waits.spare_addenda(to) is not none and ending is none
-  moved = engine.move(from, to, ending, is_awaited) catch e {
+  moved = engine.move(from, to, wait) catch e {
     may_be_moved = e is error.Error(failure) and not failure.had_no_effect()
     if not may_be_moved { Tally.end_move(to, []) }
     fail e
@@ -356,6 +339,14 @@ pub fn tally_held() {
   engine.each_held_page(0, page => {
     for held in page { Tally.add(held.addendum.id, held.addendum.sequence) }
   })
+}
+
+fn check_wait(id: ItemId, route: Route) -> WaitState {
+  claim before Waits.state { notice_hang_up(id) returned _ }
+  claim last Waits.state(id, route) returned result
+
+  notice_hang_up(id)
+  Waits.state(id, route)
 }
 
 // A hang-up counts from the moment that it arrives, even if the submitter's task hasn't run since.

@@ -4,16 +4,25 @@ import ./book { Addendum, Book, Status }
 import ./item { Cents, Count, Ending, ItemId, Receipt, Sequence }
 import ./refusal { Refusal }
 
+// How an item's wait stood when an addendum or a move had its turn.
+pub type WaitState =
+  | over(Ending)  // The book may not have heard that yet.
+  | awaited       // Its clerk is waiting, and this may use the memory that's kept for it.
+  | ordinary      // There's no such wait, or the item has used up what was kept for it.
+
+pub fn WaitState.ending(self) -> Ending? {
+  claim every reason: Ending { (result == reason) == (self == :over(reason)) }
+
+  if self is :over(reason) { reason } else { none }
+}
+
 pub type Command =
   | submit(id: ItemId, base: Cents, expected: Count, now: Moment)
-  | post(addendum: Addendum, ending: Ending?, now: Moment)
+  | post(addendum: Addendum, wait: WaitState, now: Moment)
   | end_wait(id: ItemId, ending: Ending)
   | discard(id: ItemId, now: Moment)
   | submit_if_complete(id: ItemId, base: Cents, expected: Count, now: Moment)
-  | move(from: ItemId, to: ItemId, ending: Ending?, now: Moment)
-  // These do as `post` and `move` do, but may use the memory that's kept for a waiting item.
-  | awaited_post(addendum: Addendum, ending: Ending?, now: Moment)
-  | awaited_move(from: ItemId, to: ItemId, ending: Ending?, now: Moment)
+  | move(from: ItemId, to: ItemId, wait: WaitState, now: Moment)
 
 pub Command is Bytes
 
@@ -28,8 +37,8 @@ spec fn Command.item_id(self) -> ItemId {
   match self {
     :submit(id, _, _, _) | :submit_if_complete(id, _, _, _) => id
     :end_wait(id, _) | :discard(id, _) => id
-    :post(addendum, _, _) | :awaited_post(addendum, _, _) => addendum.id
-    :move(_, to, _, _) | :awaited_move(_, to, _, _) => to
+    :post(addendum, _, _) => addendum.id
+    :move(_, to, _, _) => to
   }
 }
 
@@ -41,13 +50,11 @@ spec fn refusal_of(book: Book, command: Command) -> Refusal? {
     :submit_if_complete(id, base, expected, now) => {
       if book.holds_all(id, base, expected, now) { none } else { :incomplete }
     }
-    :post(addendum, ending, _) | :awaited_post(addendum, ending, _) =>
-      book.refusal_of(addendum, ending)
+    :post(addendum, wait, _) => book.refusal_of(addendum, wait.ending())
     :end_wait(id, _) => if book.items.has(id) { none } else { :unknown_item }
     :discard(id, _) if book.items.has(id) => :exists
     :discard(id, _) => if book.held.under(id).size == 0 { :unknown_item } else { none }
-    :move(from, to, ending, _) | :awaited_move(from, to, ending, _) =>
-      book.refusal_of_move(from, to, ending)
+    :move(from, to, wait, _) => book.refusal_of_move(from, to, wait.ending())
   }
 }
 
@@ -76,15 +83,12 @@ pub fn execute(edit book: Book, command: Command) -> Answer {
 
   claim if succeeds and command is :discard(id, now) { book.has_discarded(old book, id, now) }
 
-  claim if succeeds
-      and command is :move(from, to, ending, now) | :awaited_move(from, to, ending, now) {
-    book.has_moved(old book, from, to, ending, now)
+  claim if succeeds and command is :move(from, to, wait, now) {
+    book.has_moved(old book, from, to, wait.ending(), now)
       and result.released == (old book).held.under(from).map(held => held.addendum.sequence)
   }
 
-  claim if succeeds
-      and command is not :post(_, _, _) | :awaited_post(_, _, _)
-      and command is not :move(_, _, _, _) | :awaited_move(_, _, _, _) {
+  claim if succeeds and command is not :post(_, _, _) | :move(_, _, _, _) {
     result.released == (old book).held.under(command.item_id()).map(held => held.addendum.sequence)
   }
 
@@ -92,18 +96,17 @@ pub fn execute(edit book: Book, command: Command) -> Answer {
     book.items[id].is_ended_from((old book).items[id], ending) and book.late == old book.late
   }
 
-  claim if succeeds
-      and command is :post(addendum, ending, now) | :awaited_post(addendum, ending, now) {
-    receipt = (old book).receipt_for(addendum, ending)
+  claim if succeeds and command is :post(addendum, wait, now) {
+    receipt = (old book).receipt_for(addendum, wait.ending())
     result.receipt == receipt and match receipt {
       :applied => book.has_applied(old book, addendum)
       :duplicate | :held_again => identical(book, old book)
       :held => book.has_held(old book, addendum, now)
-      :late => book.has_logged(old book, addendum, ending, now)
+      :late => book.has_logged(old book, addendum, wait.ending(), now)
     }
   }
 
-  claim if command is :move(from, to, _, _) | :awaited_move(from, to, _, _) {
+  claim if command is :move(from, to, _, _) {
     book.keeps_items_but(old book, from, to)
   } else {
     book.keeps_other_items(old book, command.item_id())
@@ -130,8 +133,8 @@ pub fn execute(edit book: Book, command: Command) -> Answer {
       book.submit_if_complete(id, base, expected, now)
       Answer { status: book.status(id), released }
     }
-    :post(addendum, ending, now) | :awaited_post(addendum, ending, now) => {
-      receipt = book.post(addendum, ending, now)
+    :post(addendum, wait, now) => {
+      receipt = book.post(addendum, wait.ending(), now)
       Answer { status: book.status(addendum.id), receipt }
     }
     :end_wait(id, ending) => {
@@ -143,9 +146,9 @@ pub fn execute(edit book: Book, command: Command) -> Answer {
       book.discard(id, now)
       Answer { status: none, released }
     }
-    :move(from, to, ending, now) | :awaited_move(from, to, ending, now) => {
+    :move(from, to, wait, now) => {
       released = book.held.sequences_under(from)
-      newly_held = book.move(from, to, ending, now)
+      newly_held = book.move(from, to, wait.ending(), now)
       Answer { status: book.status(to), released, newly_held }
     }
   }

@@ -2,7 +2,7 @@
 import error
 import server/state_machine
 import ./book { Addendum, Book, LateArrival, Status }
-import ./commands { Answer, Command }
+import ./commands { Answer, Command, WaitState }
 import ./holds { Held }
 import ./item { Cents, Count, Ending, ItemId, Receipt, Sequence }
 import ./memory
@@ -46,10 +46,9 @@ pub fn run(folder: Path, serve: concurrent fn() fails error.Error) {
 fn may_grow(command: Command) -> Bool {
   claim result
     == (command is :submit(_, _, _, _) | :submit_if_complete(_, _, _, _)
-      or command is :post(_, _, _) | :move(_, _, _, _))
+      or (command is :post(_, wait, _) | :move(_, _, wait, _) and wait != :awaited))
 
-  command is not :end_wait(_, _) | :discard(_, _)
-    and command is not :awaited_post(_, _, _) | :awaited_move(_, _, _, _)
+  command is not :end_wait(_, _) | :discard(_, _) | :post(_, :awaited, _) | :move(_, _, :awaited, _)
 }
 
 fn look_up(book: Book, query: Query) -> Found {
@@ -143,14 +142,9 @@ pub fn submit_if_complete(id: ItemId, base: Cents, expected: Count) -> Submitted
   save_submission(:submit_if_complete(id, base, expected, Clock.now()))
 }
 
-pub fn post(addendum: Addendum, ending: Ending?, is_awaited: Bool) -> (Receipt, Status?) {
+pub fn post(addendum: Addendum, wait: WaitState) -> (Receipt, Status?) {
   claim before save(command) {
-    last Clock.now returned now
-      and if is_awaited {
-        command == :awaited_post(addendum, ending, now)
-      } else {
-        command == :post(addendum, ending, now)
-      }
+    last Clock.now returned now and command == :post(addendum, wait, now)
   }
 
   claim if succeeds {
@@ -159,9 +153,7 @@ pub fn post(addendum: Addendum, ending: Ending?, is_awaited: Bool) -> (Receipt, 
     save failed _
   }
 
-  at = Clock.now()
-  answer =
-    save(if is_awaited { :awaited_post(addendum, ending, at) } else { :post(addendum, ending, at) })
+  answer = save(:post(addendum, wait, Clock.now()))
   (answer.receipt else panic("a post has a receipt"), answer.status)
 }
 
@@ -183,20 +175,14 @@ pub fn discard(id: ItemId) -> List<Sequence> {
   save(:discard(id, Clock.now())).released
 }
 
-pub fn move(from: ItemId, to: ItemId, ending: Ending?, is_awaited: Bool) -> Answer {
+pub fn move(from: ItemId, to: ItemId, wait: WaitState) -> Answer {
   claim before save(command) {
-    last Clock.now returned now
-      and if is_awaited {
-        command == :awaited_move(from, to, ending, now)
-      } else {
-        command == :move(from, to, ending, now)
-      }
+    last Clock.now returned now and command == :move(from, to, wait, now)
   }
 
   claim if succeeds { last save returned result } else { save failed _ }
 
-  at = Clock.now()
-  save(if is_awaited { :awaited_move(from, to, ending, at) } else { :move(from, to, ending, at) })
+  save(:move(from, to, wait, Clock.now()))
 }
 
 pub fn status(id: ItemId) -> Status {

@@ -8,12 +8,13 @@ must only panic explicitly
 import net
 import server/waiters
 import ./book { Status }
+import ./commands { WaitState }
 import ./item { Ending, ItemId }
 
 pub shared port Waits = Desk {
   is_full,
   places_taken,
-  spare_addenda,
+  state,
   use_spare_addendum,
   begin,
   socket,
@@ -118,9 +119,20 @@ fn Desk.is_full(self) -> Bool { @places.size >= @max_places }
 
 fn Desk.places_taken(self) -> Size { @places.size }
 
-// This is none unless the item's clerk is waiting for addenda.
-fn Desk.spare_addenda(self, id: ItemId) -> Size? {
-  if @places.has(id) { @waits.get(id)?.spare_addenda } else { none }
+// How addenda come to an item: one from a feed, or all that were held under another name.
+pub type Route = posted | moved
+
+// A move has no limit, since its addenda take more memory while they're held than afterward.
+fn Desk.state(self, id: ItemId, route: Route) -> WaitState {
+  claim last Desk.ending(_, id) returned found and result.ending() == found
+  claim (result == :awaited)
+    == (result.ending() is none
+      and @places.has(id)
+      and (route == :moved or @waits[id].spare_addenda > 0))
+
+  if @ending(id) is some(ending) { return :over(ending) }
+  if not @places.has(id) { return :ordinary }
+  if route is :moved or @waits[id].spare_addenda > 0 { :awaited } else { :ordinary }
 }
 
 fn Desk.use_spare_addendum(edit self, id: ItemId) {
