@@ -119,17 +119,12 @@ fn clear_at_once(submission: Submission) -> Status? {
     (item_id, sent_base, sent_expected) == (submission.id, submission.base, submission.expected)
   }
 
-  claim if succeeds and result is some(status) {
-    any engine.submit_if_complete returned answer { answer.status == status }
-  }
-
+  claim if succeeds and result is some(status) { engine.submit_if_complete returned status }
   claim if fails { engine.submit_if_complete failed _ }
 
   Submission { id, base, expected, .. } = submission
   if expected == 0 or not Tally.may_hold_all(id, expected) { return none }
-  submitted = engine.submit_if_complete(id, base, expected) catch Refusal(_) { return none }
-  Tally.remove(id, submitted.released)
-  submitted.status
+  engine.submit_if_complete(id, base, expected) catch Refusal(_) { return none }
 }
 
 // A wait soon finds a hang-up by itself, so this only looks if the submitter would be turned away.
@@ -148,7 +143,7 @@ type Saving = saved | refused(Refusal) | failed(error.Error)
 
 // This returns its failures, since failing would cancel the wait on the connection.
 fn save(submission: Submission) -> Saving {
-  submitted = engine.submit(submission.id, submission.base, submission.expected) catch e {
+  status = engine.submit(submission.id, submission.base, submission.expected) catch e {
     Waits.tell(submission.id, :submit_failed)
     return match e {
       Refusal(refusal) => :refused(refusal)
@@ -156,8 +151,7 @@ fn save(submission: Submission) -> Saving {
     }
   }
 
-  Tally.remove(submission.id, submitted.released)
-  announce(submitted.status)
+  announce(status)
   :saved
 }
 
@@ -263,9 +257,6 @@ pub fn post(addendum: Addendum) -> Receipt {
 
   claim engine.post.calls.size == 1
 
-  // Nothing is held before it's in the tally.
-  claim before engine.post { Tally.add(addendum.id, addendum.sequence) called }
-
   // The item's submitter is told as soon as the book says that it has cleared.
   claim after engine.post returned (_, some(after_post)) { announce(after_post) called }
 
@@ -273,30 +264,10 @@ pub fn post(addendum: Addendum) -> Receipt {
 
   // The engine doesn't look at memory for an awaited addendum, so it's counted here.
   is_spare = wait is :awaited and memory.is_short()
-  Tally.add(addendum.id, addendum.sequence)
-  (receipt, status) = engine.post(addendum, wait) catch e {
-    may_be_held = e is error.Error(failure) and not failure.had_no_effect()
-    if not may_be_held { Tally.remove(addendum.id, [addendum.sequence]) }
-    fail e
-  }
-
+  (receipt, status) = engine.post(addendum, wait)
   if is_spare and receipt is :applied { Waits.use_spare_addendum(addendum.id) }
-  if receipt is not :held { Tally.remove(addendum.id, [addendum.sequence]) }
   if status is some(known) { announce(known) }
   receipt
-}
-
-// Returns how many addenda were set aside.
-pub fn discard(id: ItemId) -> Size {
-  claim if succeeds {
-    any engine.discard(named) returned sequences { named == id and result == sequences.size }
-  } else {
-    engine.discard failed _
-  }
-
-  released = engine.discard(id)
-  Tally.remove(id, released)
-  released.size
 }
 
 // Returns how many addenda were held under `from`.
@@ -318,27 +289,9 @@ pub fn move(from: ItemId, to: ItemId) -> Size {
     engine.move failed _
   }
 
-  claim before engine.move { Tally.begin_move(to) called }
-
-  wait = check_wait(to, :moved)
-  Tally.begin_move(to)
-  moved = engine.move(from, to, wait) catch e {
-    may_be_moved = e is error.Error(failure) and not failure.had_no_effect()
-    if not may_be_moved { Tally.end_move(to, []) }
-    fail e
-  }
-
-  Tally.end_move(to, moved.newly_held)
-  Tally.remove(from, moved.released)
+  moved = engine.move(from, to, check_wait(to, :moved))
   if moved.status is some(known) { announce(known) }
   moved.released.size
-}
-
-// Call this once, before any client is served.
-pub fn tally_held() {
-  engine.each_held_page(0, page => {
-    for held in page { Tally.add(held.addendum.id, held.addendum.sequence) }
-  })
 }
 
 fn check_wait(id: ItemId, route: Route) -> WaitState {

@@ -4,9 +4,10 @@ import server/state_machine
 import ./book { Addendum, Book, LateArrival, Status }
 import ./commands { Answer, Command, WaitState }
 import ./holds { Held }
-import ./item { Cents, Count, Ending, ItemId, Receipt, Sequence }
+import ./item { Cents, Count, Ending, ItemId, Receipt }
 import ./memory
 import ./refusal { Refusal }
+import ./tally
 
 // Lists are read a page at a time, so that a long one doesn't hold up the commands.
 pub const page_size = 200
@@ -75,7 +76,8 @@ fn look_up(book: Book, query: Query) -> Found {
 }
 
 // The functions below pass on just what they're given and told. Their one refusal is of a record
-// that would take the memory that's kept for waiting clerks.
+// that would take the memory that's kept for waiting clerks. Every change goes through this one,
+// which keeps the tally in step with the book.
 fn save(command: Command) -> Answer {
   claim if may_grow(command) and memory.is_short returned true {
     fails and state_machine.execute never called
@@ -87,8 +89,19 @@ fn save(command: Command) -> Answer {
     succeeds and sent == command and result == answer
   }
 
+  // Nothing is held before it's in the tally.
+  claim before state_machine.execute { tally.begin(command) returned _ }
+
   if may_grow(command) and memory.is_short() { fail error.unavailable("memory is short") }
-  state_machine.execute(Engine, command)
+  tally.begin(command)
+  answer = state_machine.execute(Engine, command) catch e {
+    is_unsure = e is error.Error(failure) and not failure.had_no_effect()
+    if not is_unsure { tally.cancel(command) }
+    fail e
+  }
+
+  tally.confirm(command, answer)
+  answer
 }
 
 fn ask(query: Query) -> Found {
@@ -103,26 +116,14 @@ fn ask(query: Query) -> Found {
   state_machine.look_up(Engine, query)
 }
 
-pub data Submitted { status: Status, released: List<Sequence> }
-
-fn save_submission(command: Command) -> Submitted {
+fn save_submission(command: Command) -> Status {
   claim before save(sent) { sent == command }
-  claim if succeeds {
-    last save returned answer
-      and answer.status == result.status
-      and answer.released == result.released
-  } else {
-    save failed _
-  }
+  claim if succeeds { last save returned answer and answer.status == result } else { save failed _ }
 
-  answer = save(command)
-  Submitted {
-    status: answer.status else panic("the item was submitted"),
-    released: answer.released,
-  }
+  save(command).status else panic("the item was submitted")
 }
 
-pub fn submit(id: ItemId, base: Cents, expected: Count) -> Submitted {
+pub fn submit(id: ItemId, base: Cents, expected: Count) -> Status {
   claim before save_submission(command) {
     last Clock.now returned now and command == :submit(id, base, expected, now)
   }
@@ -132,7 +133,7 @@ pub fn submit(id: ItemId, base: Cents, expected: Count) -> Submitted {
   save_submission(:submit(id, base, expected, Clock.now()))
 }
 
-pub fn submit_if_complete(id: ItemId, base: Cents, expected: Count) -> Submitted {
+pub fn submit_if_complete(id: ItemId, base: Cents, expected: Count) -> Status {
   claim before save_submission(command) {
     last Clock.now returned now and command == :submit_if_complete(id, base, expected, now)
   }
@@ -164,15 +165,16 @@ pub fn end_wait(id: ItemId, ending: Ending) -> Status {
   save(:end_wait(id, ending)).status else panic("an unknown item's wait can't be ended")
 }
 
-pub fn discard(id: ItemId) -> List<Sequence> {
+// Returns how many addenda were set aside.
+pub fn discard(id: ItemId) -> Size {
   claim before save(command) { last Clock.now returned now and command == :discard(id, now) }
   claim if succeeds {
-    last save returned answer and result == answer.released
+    last save returned answer and result == answer.released.size
   } else {
     save failed _
   }
 
-  save(:discard(id, Clock.now())).released
+  save(:discard(id, Clock.now())).released.size
 }
 
 pub fn move(from: ItemId, to: ItemId, wait: WaitState) -> Answer {

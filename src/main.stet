@@ -28,7 +28,7 @@ claim never uses state_machine.execute except [
 claim never uses state_machine.call_all except [state_machine.execute, state_machine.look_up]
 claim never uses engine.submit except [clearing.Submitter.submit_and_wait]
 claim never uses engine.submit_if_complete except [clearing.clear_at_once]
-claim never uses engine.discard except [clearing.discard]
+claim never uses engine.discard except [talk.respond]
 claim never uses engine.move except [clearing.move]
 claim never uses engine.post except [clearing.post]
 claim never uses engine.end_wait except [clearing.save_ending]
@@ -43,7 +43,7 @@ fn serve(address: net.Address, folder: Path, limits: listener.Options) {
     engine.run(folder, () => {
       with Waits = Desk.new(engine.waiting_ids(), limits.effective_max_connections()),
           Tally = Counts.new() {
-        clearing.tally_held()
+        engine.each_held_page(0, page => tally.count_held(page))
         clearing.sweep()  // so that the first client already finds those items cleared
         listen(address, limits)
       }

@@ -122,7 +122,7 @@ fn respond(edit connection: listener.Connection, edit submitter: Submitter, line
   }
 
   claim if succeeds and protocol.parse(line) returns :discard(id) {
-    any clearing.discard(named) returned count {
+    any engine.discard(named) returned count {
       named == id and was_only_reply(protocol.discarded_line(count))
     }
   }
@@ -157,7 +157,7 @@ fn respond(edit connection: listener.Connection, edit submitter: Submitter, line
     }
     :post(addendum) => connection.send(protocol.receipt_line(clearing.post(addendum)))
     :status(id) => connection.send(protocol.status_line(engine.status(id)))
-    :discard(id) => connection.send(protocol.discarded_line(clearing.discard(id)))
+    :discard(id) => connection.send(protocol.discarded_line(engine.discard(id)))
     :move(from, to) => connection.send(protocol.moved_line(clearing.move(from, to)))
     :list_cleared(skip) => {
       send_list(edit connection, skip, at => engine.cleared_page(at).map(protocol.status_line))

@@ -8,9 +8,44 @@
 // A move's numbers aren't known until it's answered, so until then its new name may have them all.
 must only panic explicitly
 
+import ./commands { Answer, Command }
+import ./holds { Held }
 import ./item { Count, ItemId, Sequence }
 
 pub shared port Tally = Counts { add, remove, begin_move, end_move, may_hold_all }
+
+// Call this with all that the book holds, before any client is served.
+pub fn count_held(page: [Held]) {
+  for held in page { Tally.add(held.addendum.id, held.addendum.sequence) }
+}
+
+// Call this before a command is sent to the book, and `confirm` or `cancel` if its fate is known.
+pub fn begin(command: Command) {
+  claim if command is :post(addendum, _, _) { Tally.add(addendum.id, addendum.sequence) called }
+  claim if command is :move(_, to, _, _) { Tally.begin_move(to) called }
+
+  if command is :post(addendum, _, _) { Tally.add(addendum.id, addendum.sequence) }
+  if command is :move(_, to, _, _) { Tally.begin_move(to) }
+}
+
+// The command has changed nothing.
+pub fn cancel(command: Command) {
+  if command is :post(addendum, _, _) { Tally.remove(addendum.id, [addendum.sequence]) }
+  if command is :move(_, to, _, _) { Tally.end_move(to, []) }
+}
+
+pub fn confirm(command: Command, answer: Answer) {
+  match command {
+    :post(_, _, _) => if answer.receipt != :held { cancel(command) }
+    :move(from, to, _, _) => {
+      Tally.end_move(to, answer.newly_held)
+      Tally.remove(from, answer.released)
+    }
+    :submit(id, _, _, _) | :submit_if_complete(id, _, _, _) | :discard(id, _) =>
+      Tally.remove(id, answer.released)
+    :end_wait(_, _) => {}
+  }
+}
 
 pub type Counts {
   counts: Map<(ItemId, Sequence), Int> = Map(),
