@@ -136,7 +136,7 @@ A wait with up to 64 KB of requests behind it is safe from later clerks. One wit
 - A status has the item's own total, grade and counts. Lists are read a page at a time, and each page has just the rows that were asked for, in order.
 - No change or lookup in the records can panic.
 
-**Waits** (src/waits.stet, src/clearing.stet and src/main.stet). A *place* is room for one waiting clerk.
+**Waits** (src/waits.stet, src/submitter.stet, src/posting.stet, src/clearing.stet and src/main.stet). A *place* is room for one waiting clerk.
 - A wait is over from the moment of its deadline. Once the server has noted why a wait ended, that reason never changes.
 - An item's wait begins before the item is saved, unless its held addenda clear it at once.
 - Every addendum and every move is checked against its item's wait, and an item is downgraded only once the server has found that wait to be over.

@@ -9,8 +9,11 @@ import system
 import tasks
 import server/listener
 import server/state_machine
+import ./background
 import ./clearing
 import ./engine { Engine }
+import ./posting
+import ./submitter
 import ./talk
 import ./tally { Counts, Tally }
 import ./waits { Desk, Waits }
@@ -26,11 +29,11 @@ claim never uses state_machine.execute except [
 ]
 
 claim never uses state_machine.call_all except [state_machine.execute, state_machine.look_up]
-claim never uses engine.submit except [clearing.Submitter.submit_and_wait]
-claim never uses engine.submit_if_complete except [clearing.clear_at_once]
+claim never uses engine.submit except [submitter.Submitter.submit_and_wait]
+claim never uses engine.submit_if_complete except [submitter.clear_at_once]
 claim never uses engine.discard except [talk.respond]
-claim never uses engine.move except [clearing.move]
-claim never uses engine.post except [clearing.post]
+claim never uses engine.move except [posting.move]
+claim never uses engine.post except [posting.post]
 claim never uses engine.end_wait except [clearing.save_ending]
 
 data Options is cli.Cli {
@@ -44,7 +47,7 @@ fn serve(address: net.Address, folder: Path, limits: listener.Options) {
       with Waits = Desk.new(engine.waiting_ids(), limits.effective_max_connections()),
           Tally = Counts.new() {
         engine.each_held_page(0, page => tally.count_held(page))
-        clearing.sweep()  // so that the first client already finds those items cleared
+        background.sweep()  // so that the first client already finds those items cleared
         listen(address, limits)
       }
     })
@@ -59,7 +62,7 @@ fn listen(address: net.Address, limits: listener.Options) {
     port => Console.line("listening on {address.line_with_port(port)}"),
     connection => talk.handle_connection(edit connection),
     talk.send_goodbye,
-    background: clearing.keep_catching_up,
+    background: background.keep_catching_up,
   )
   if not has_listened { tasks.quit(1) }
 }

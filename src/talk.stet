@@ -4,12 +4,14 @@ import net
 import sockets { Sockets }
 import tasks
 import server/listener
-import ./clearing { Submitter }
+import ./clearing
 import ./engine
 import ./hang_ups
 import ./memory
+import ./posting
 import ./protocol
 import ./refusal { Refusal }
+import ./submitter { Submitter }
 
 const max_line_size = 256
 
@@ -110,7 +112,7 @@ fn respond(edit connection: listener.Connection, edit submitter: Submitter, line
   }
 
   claim if succeeds and protocol.parse(line) returns :post(addendum) {
-    any clearing.post(posted) returned receipt {
+    any posting.post(posted) returned receipt {
       posted == addendum and was_only_reply(protocol.receipt_line(receipt))
     }
   }
@@ -128,7 +130,7 @@ fn respond(edit connection: listener.Connection, edit submitter: Submitter, line
   }
 
   claim if succeeds and protocol.parse(line) returns :move(from, to) {
-    any clearing.move(moved_from, moved_to) returned count {
+    any posting.move(moved_from, moved_to) returned count {
       (moved_from, moved_to) == (from, to) and was_only_reply(protocol.moved_line(count))
     }
   }
@@ -141,8 +143,8 @@ fn respond(edit connection: listener.Connection, edit submitter: Submitter, line
   }
 
   claim if protocol.parse(line) returns :post(addendum) {
-    clearing.post(addendum) called
-      and (succeeds or clearing.post failed _ or listener.Connection.send failed _)
+    posting.post(addendum) called
+      and (succeeds or posting.post failed _ or listener.Connection.send failed _)
   }
 
   match protocol.parse(line) {
@@ -155,10 +157,10 @@ fn respond(edit connection: listener.Connection, edit submitter: Submitter, line
       status = submitter.submit_and_wait(edit connection, submission)
       connection.send(protocol.status_line(status))
     }
-    :post(addendum) => connection.send(protocol.receipt_line(clearing.post(addendum)))
+    :post(addendum) => connection.send(protocol.receipt_line(posting.post(addendum)))
     :status(id) => connection.send(protocol.status_line(engine.status(id)))
     :discard(id) => connection.send(protocol.discarded_line(engine.discard(id)))
-    :move(from, to) => connection.send(protocol.moved_line(clearing.move(from, to)))
+    :move(from, to) => connection.send(protocol.moved_line(posting.move(from, to)))
     :list_cleared(skip) => {
       send_list(edit connection, skip, at => engine.cleared_page(at).map(protocol.status_line))
     }

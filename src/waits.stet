@@ -106,7 +106,7 @@ pub fn Desk.new(left_waiting: [ItemId], max_connections: Size) -> Desk {
 }
 
 // A connection holds this for as long as it waits for an item. If it fails or is stopped before it
-// calls `finish`, the wait is left for `clearing.sweep`.
+// calls `finish`, the wait is left for `background.sweep`.
 pub unique type Ticket { id: ItemId } cleanup Waits.abandon(id)
 
 // Call this once the book is known not to be waiting on this ticket's behalf.
