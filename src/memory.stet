@@ -26,11 +26,11 @@ pub table Need | lasting_percent: Int | total_percent: Int {
   record       | 66                   | 76
 }
 
-pub fn is_short() -> Bool { not has_room(:record, Waits.places_taken()) }
+pub fn is_short() -> Bool { not is_enough_for(:record, Waits.places_taken()) }
 
 // `waits` is the number of clerks that would then be waiting. With none, there's nobody to keep
 // memory for, and the engine's own limit applies.
-pub fn has_room(need: Need, waits: Size) -> Bool {
+pub fn is_enough_for(need: Need, waits: Size) -> Bool {
   if waits == 0 { return true }
   limit = runtime.read(:memory_limit) else return true
   lasting = runtime.read(:memory_long_lived) else return true

@@ -1,5 +1,6 @@
 // A clerk's side of clearing: it's let in, its item is saved, and it waits until that clears.
 import error
+import net
 import tasks
 import server/listener
 import ./book { Status }
@@ -12,7 +13,7 @@ import ./protocol { Submission }
 import ./read_ahead
 import ./refusal { Refusal }
 import ./tally { Tally }
-import ./waits { News, Waits }
+import ./waits { News, Ticket, Waits }
 
 // What a connection's waits have found out. Its next submissions may already have arrived.
 pub type Submitter {
@@ -47,7 +48,7 @@ pub fn Submitter.submit_and_wait(
 
   // Nobody takes a place unless there's memory for the wait.
   claim before Waits.begin(_, _, _, asks_for_place) {
-    not asks_for_place or last Submitter.has_room returned true
+    not asks_for_place or last Submitter.has_memory_to_wait returned true
   }
 
   // The submitter is told what the engine said, either to this task or to the one that woke it.
@@ -57,7 +58,7 @@ pub fn Submitter.submit_and_wait(
       or Waits.news(submission.id) returned some(:cleared(result))
   } else {
     listener.is_draining returned true
-      or Submitter.has_room returned false
+      or Submitter.has_memory_to_wait returned false
       or Waits.begin(submission.id) returned :busy
       or Waits.begin(submission.id) returned :full
       or clear_at_once failed _
@@ -68,32 +69,14 @@ pub fn Submitter.submit_and_wait(
   // An item whose addenda are all held has no need to wait, so that's tried before anything else.
   claim before Waits.begin { clear_at_once(submission) returned none }
 
-  id = submission.id
   deadline = Clock.monotonic() + submission.wait
   if clear_at_once(submission) is some(cleared) { return cleared }
-
-  // A downgrade is final, so a server that's stopping takes on no item that it would have to wait
-  // for.
-  would_wait = submission.expected > 0 and not @has_hung_up
-  if would_wait and listener.is_draining() { fail error.unavailable("the server is stopping") }
-
-  needs_place = would_wait and submission.wait > 0s and @is_staying(connection)
-  if needs_place and not @has_room() {
-    if @has_waited { fail error.unavailable("memory is short") }
-    fail listener.EndReason.full
-  }
-
-  ticket = match Waits.begin(id, deadline, connection.socket, needs_place) {
-    :admitted(granted) => granted
-    :full => fail listener.EndReason.full
-    :busy => fail Refusal.busy
-  }
-
-  if needs_place { @has_waited = true }
+  (ticket, has_place) = @admit(connection.socket, submission, deadline)
 
   // The wait starts before the item is on disk, so that a slow disk can't hide a hang-up.
+  id = submission.id
   (news, saving) =
-    tasks.all(() => @wait(edit connection, id, deadline, needs_place), () => save(submission))
+    tasks.all(() => @wait(edit connection, id, deadline, has_place), () => save(submission))
   match saving {
     :saved => {}
     :refused(refusal) => {
@@ -111,6 +94,46 @@ pub fn Submitter.submit_and_wait(
   status
 }
 
+// Begins the item's wait and says whether it has a place, or refuses it before anything is saved.
+fn Submitter.admit(
+  edit self,
+  socket: net.ConnId,
+  submission: Submission,
+  deadline: MonotonicTime,
+) -> (Ticket, Bool) {
+  // A downgrade is final, so a server that's stopping takes on no item that it would have to wait
+  // for.
+  would_wait = submission.expected > 0 and not @has_hung_up
+  if would_wait and listener.is_draining() { fail error.unavailable("the server is stopping") }
+
+  // A wait soon finds a hang-up by itself, so this only looks if the clerk would be turned away.
+  wants_place = would_wait and submission.wait > 0s
+  if wants_place and not (Waits.has_free_place() and @has_memory_to_wait()) {
+    @has_hung_up = hang_ups.has_arrived(socket)
+  }
+
+  needs_place = wants_place and not @has_hung_up
+  if needs_place and not @has_memory_to_wait() {
+    if @has_waited { fail error.unavailable("memory is short") }
+    fail listener.EndReason.full
+  }
+
+  ticket = match Waits.begin(submission.id, deadline, socket, needs_place) {
+    :admitted(granted) => granted
+    :full => fail listener.EndReason.full
+    :busy => fail Refusal.busy
+  }
+
+  if needs_place { @has_waited = true }
+  (ticket, needs_place)
+}
+
+// A crowd that has filled the memory for new clerks doesn't stop one who is partway through a
+// batch.
+fn Submitter.has_memory_to_wait(self) -> Bool {
+  memory.is_enough_for(if @has_waited { :record } else { :new_clerk }, Waits.places_taken() + 1)
+}
+
 // If the addenda that are held give the item its full grade, this submits it, with no wait and no
 // place. Otherwise it changes nothing. The book decides, since a discard may get there first.
 fn clear_at_once(submission: Submission) -> Status? {
@@ -124,18 +147,6 @@ fn clear_at_once(submission: Submission) -> Status? {
   Submission { id, base, expected, .. } = submission
   if expected == 0 or not Tally.may_hold_all(id, expected) { return none }
   engine.submit_if_complete(id, base, expected) catch Refusal(_) { return none }
-}
-
-// A wait soon finds a hang-up by itself, so this only looks if the submitter would be turned away.
-fn Submitter.is_staying(edit self, connection: listener.Connection) -> Bool {
-  is_crowded = Waits.is_full() or not @has_room()
-  if is_crowded and hang_ups.has_arrived(connection.socket) { @has_hung_up = true }
-  not @has_hung_up
-}
-
-// A crowd that has filled the room for new clerks doesn't stop one who is partway through a batch.
-fn Submitter.has_room(self) -> Bool {
-  memory.has_room(if @has_waited { :record } else { :new_clerk }, Waits.places_taken() + 1)
 }
 
 type Saving = saved | refused(Refusal) | failed(error.Error)

@@ -12,7 +12,7 @@ import ./commands { WaitState }
 import ./item { Ending, ItemId }
 
 pub shared port Waits = Desk {
-  is_full,
+  has_free_place,
   places_taken,
   state,
   use_spare_addendum,
@@ -115,7 +115,7 @@ pub fn Ticket.finish(take self) {
   @cancel_cleanup()
 }
 
-fn Desk.is_full(self) -> Bool { @places.size >= @max_places }
+fn Desk.has_free_place(self) -> Bool { @places.size < @max_places }
 
 fn Desk.places_taken(self) -> Size { @places.size }
 
@@ -169,7 +169,7 @@ fn Desk.begin(
 
   claim @keeps_other_waits(old self, id)
 
-  if needs_place and @is_full() { return :full }
+  if needs_place and not @has_free_place() { return :full }
   if @waits.has(id) { return :busy }
   @waits[id] = Wait { deadline, socket }
   if needs_place { @places.add(id) }
