@@ -1,6 +1,7 @@
 // Reads requests and words replies. README.md describes the protocol.
 must only panic explicitly
 
+import error
 import ./book { Addendum, LateArrival, Status }
 import ./holds { Held }
 import ./item { Cents, Count, ItemId, Receipt, Sequence }
@@ -154,3 +155,12 @@ pub fn discarded_line(count: Size) -> Text { "DISCARDED {count}\n" }
 pub fn moved_line(count: Size) -> Text { "MOVED {count}\n" }
 
 pub fn refusal_line(refusal: Refusal) -> Text { "ERR {refusal.name}\n" }
+
+pub fn failure_line(failure: error.Error) -> Text {
+  if failure.had_no_effect() { "ERR unavailable\n" } else { "ERR unsure\n" }
+}
+
+pub fn end_line(count: Size) -> Text { "END {count}\n" }
+
+pub const server_full_line = "ERR server_full\n"
+pub const too_long_line = "ERR line_too_long\n"

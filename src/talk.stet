@@ -66,11 +66,7 @@ fn converse(edit connection: listener.Connection, edit submitter: Submitter) {
           return
         }
         Refusal(refusal) => connection.send(protocol.refusal_line(refusal))
-        error.Error(failure) => {
-          connection.send(
-            if failure.had_no_effect() { "ERR unavailable\n" } else { "ERR unsure\n" }
-          )
-        }
+        error.Error(failure) => connection.send(protocol.failure_line(failure))
         listener.EndReason(reason) => fail reason
       }
     }
@@ -182,7 +178,7 @@ fn send_list(
     lines = lines_from(skip + sent)
     connection.send(lines.join(""))
     sent += lines.size
-    if lines.size < engine.page_size { return connection.send("END {sent}\n") }
+    if lines.size < engine.page_size { return connection.send(protocol.end_line(sent)) }
   }
 }
 
@@ -193,18 +189,18 @@ fn send_held(edit connection: listener.Connection, skip: Size) {
     sent += page.size
   })
 
-  connection.send("END {sent}\n")
+  connection.send(protocol.end_line(sent))
 }
 
 // The listener calls this whenever a connection ends, unless handle_connection returned normally.
 pub fn send_goodbye(socket: net.Conn, reason: listener.EndReason) {
   match reason {
-    :full => _ = Net.write(socket, "ERR server_full\n")
+    :full => _ = Net.write(socket, protocol.server_full_line)
     // The runtime may stop a wait that has read a large batch before that wait can end by itself.
     :stopped(:memory) => if clearing.clear_abandoned(socket.id()) is some(status) {
-      _ = Net.write(socket, "{protocol.status_line(status)}ERR server_full\n")
+      _ = Net.write(socket, protocol.status_line(status) + protocol.server_full_line)
     }
-    :too_long => _ = Net.write(socket, "ERR line_too_long\n")
+    :too_long => _ = Net.write(socket, protocol.too_long_line)
     :draining | :idle | :stopped(_) | :closed | :aborted => {}
   }
 }
