@@ -13,9 +13,36 @@ pub fn has_arrived(socket: net.ConnId) -> Bool {
   answer is :closed
 }
 
-// Adds the next piece of what the client sent before it hung up, which the listener or the system
-// still holds. Only the last piece is short. Returns false if there's no more.
-pub fn read_more(edit connection: listener.Connection, edit input: List<u8>) -> Bool {
+// What a client sent before it hung up, which the listener or the system still holds.
+pub type Leftovers {
+  input: List<u8> = [],
+  start: Size = 0,  // of the next line
+}
+
+pub fn Leftovers.new() -> Leftovers { Leftovers {} }
+
+// Stands in for the listener's `read_line`, which has failed for good. It returns none where that
+// would fail, at a line that's too long or cut short.
+pub fn Leftovers.read_line(
+  edit self,
+  edit connection: listener.Connection,
+  max_bytes: Size,
+) -> List<u8>? {
+  if not @input[@start..].has('\n') {
+    @input.remove_range(0, @start)
+    @start = 0
+    read_more(edit connection, edit @input)
+  }
+
+  size = try @input[@start..].find('\n')
+  raw_line = @input[@start..][..size]
+  line = raw_line.strip_suffix("\r") else raw_line
+  @start += size + 1
+  if line.size > max_bytes { none } else { copy line }
+}
+
+// Only the last piece is short, so this completes any line that isn't too long or cut short.
+fn read_more(edit connection: listener.Connection, edit input: List<u8>) {
   start = input.size
   input.extend(connection.buffered().first_items(read_size))
   connection.skip(read_size)
@@ -23,6 +50,4 @@ pub fn read_more(edit connection: listener.Connection, edit input: List<u8>) -> 
     :ok(count) = Net.read_some(connection.socket, edit input, read_size) else break
     if count == 0 { break }
   }
-
-  input.size > start
 }

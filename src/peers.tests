@@ -303,6 +303,19 @@ test "a client that's cut off for not reading hasn't hung up, so its later items
   expect heard_by("operator") == ["ERR unknown_item"]
 }
 
+test "a client that's cut off once it has hung up has the rest carried out, with no wait for errors" {
+  stop_reading = Step { action: :limit_reads(0, 1000) }
+  requests = "ADD\n".repeat(10_000) + "SUBMIT\nSUBMIT po-1 1000 1 60000\n"
+  steps = [stop_reading, send(0, requests), Step { action: :shutdown }]
+  peers = [
+    peer("clerk", 100, "SUBMIT po-0 1 0 0\n", steps),
+    peer("operator", 30_000, "STATUS po-1\n", [send(60_000, "STATUS po-1\n")]),
+  ]
+
+  _ = with_peers(99s, [], peers, note_lines, () => main.main())
+  expect heard_by("operator") == ["ERR unknown_item", "CLEARED po-1 1000 0/1 downgraded hangup"]
+}
+
 fn without_time(line: Text) -> Text {
   if line.starts_with("END ") { line } else { line.cut_last(' ').0 }
 }

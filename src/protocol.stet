@@ -7,6 +7,8 @@ import ./holds { Held }
 import ./item { Cents, Count, ItemId, Receipt, Sequence }
 import ./refusal { Refusal }
 
+pub const max_line_size = 256  // without its LF or CR LF
+
 const max_wait = 24h
 
 pub data Submission { id: ItemId, base: Cents, expected: Count, wait: Duration }
@@ -20,6 +22,7 @@ pub type Request =
   | list_cleared(skip: Size)
   | list_late(skip: Size)
   | list_held(skip: Size)
+  | malformed(refusal: Refusal, is_submission: Bool)
 
 pub fn parse(line: [u8]) -> Request {
   // A submission or an addendum that's within README.md's limits is accepted, with the numbers that
@@ -31,25 +34,30 @@ pub fn parse(line: [u8]) -> Request {
       and wait_word.parse_digits(10) is some(ms)
       and expected <= 10_000
       and ms <= 86_400_000 {
-    succeeds and result == :submit(Submission { id, base, expected, wait: Duration.from_ms(ms) })
+    result == :submit(Submission { id, base, expected, wait: Duration.from_ms(ms) })
   }
 
   claim if line.utf8()?.words().list() is some(["ADD", name, sequence_word, cents_word])
       and ItemId.of(name) is some(id)
       and sequence_word.parse_digits(10) is some(sequence)
       and cents_word.to_int() is some(cents) {
-    succeeds and result == :post(Addendum { id, sequence, cents })
+    result == :post(Addendum { id, sequence, cents })
   }
 
   claim if line.utf8()?.words().list() is some(["MOVE", from_name, to_name])
       and ItemId.of(from_name) is some(from)
       and ItemId.of(to_name) is some(to) {
-    if from == to { fails :bad_arguments } else { succeeds and result == :move(from, to) }
+    result == if from == to { :malformed(:bad_arguments, false) } else { :move(from, to) }
   }
 
   // A byte that isn't UTF-8 becomes a character that no word may have, so it spoils only its own.
   text = line.utf8_lossy()
-  match text.words().list() {
+  words = text.words().list()
+  parse_words(words) catch refusal { :malformed(refusal, words is ["SUBMIT", ..]) }
+}
+
+fn parse_words(words: [Str]) -> Request {
+  match words {
     ["SUBMIT", id, base, expected, wait] => :submit(Submission {
       id: parse_id(id),
       base: parse_cents(base),
@@ -74,9 +82,6 @@ pub fn parse(line: [u8]) -> Request {
     else => fail Refusal.unknown_command
   }
 }
-
-// This is true even if the rest of the line is malformed.
-pub fn is_submission(line: [u8]) -> Bool { line.words().first() is some(word) and word == "SUBMIT" }
 
 fn parse_move(from: ItemId, to: ItemId) -> Request {
   if from == to { fail Refusal.bad_arguments }

@@ -9,11 +9,9 @@ import ./engine
 import ./hang_ups
 import ./memory
 import ./posting
-import ./protocol
+import ./protocol { Request }
 import ./refusal { Refusal }
 import ./submitter { Submitter }
-
-const max_line_size = 256
 
 // Keepalive finds a client that has vanished, but not while a reply is on its way to that client.
 // The system would go on sending it for a quarter of an hour.
@@ -57,99 +55,110 @@ fn converse(edit connection: listener.Connection, edit submitter: Submitter) {
   loop {
     connection.mark_idle()  // A shutdown doesn't wait for a connection that is between requests.
     if submitter.is_out_of_memory { fail listener.EndReason.full }
-    line = connection.read_line(max_line_size)
-    respond(edit connection, edit submitter, line) catch e {
-      match e {
-        // The client may be speaking another protocol, so its later lines mustn't run as commands.
-        Refusal(:unknown_command) => {
-          connection.send(protocol.refusal_line(:unknown_command)) catch _ {}
-          return
-        }
-        Refusal(refusal) => connection.send(protocol.refusal_line(refusal))
-        error.Error(failure) => connection.send(protocol.failure_line(failure))
-        listener.EndReason(reason) => fail reason
-      }
-    }
-
-    // The listener holds a reply back while more requests have arrived. A clerk mustn't wait for
-    // those, and what's held back takes memory.
-    if protocol.is_submission(line) or memory.is_short() { connection.flush() }
+    line = connection.read_line(protocol.max_line_size)
+    if answer(edit connection, edit submitter, line) is :close { return }
   }
 }
 
 // Once a reply can't be sent, the listener reads no more lines. But what becomes of a request
 // mustn't depend on whether its sender stayed for the replies.
 fn carry_out_rest(edit connection: listener.Connection, edit submitter: Submitter) {
-  var input = List<u8>()
-  while hang_ups.read_more(edit connection, edit input) {
-    end = input.find_last('\n') else return
-    for raw_line in input[..end].split('\n') {
-      line = raw_line.strip_suffix("\r") else raw_line
-      if line.size > max_line_size or not tasks.yield_now() { return }
-      respond(edit connection, edit submitter, line) catch e {
-        if e is Refusal(:unknown_command) { return }
-      }
-    }
-
-    input.remove_range(0, end + 1)
+  var rest = hang_ups.Leftovers.new()
+  while rest.read_line(edit connection, protocol.max_line_size) is some(line) {
+    if not tasks.yield_now() { return }
+    next = answer(edit connection, edit submitter, line) catch _ { continue }
+    if next is :close { return }
   }
+}
+
+type Next = read_on | close
+
+// Carries out one line, and sends its reply or its error.
+fn answer(edit connection: listener.Connection, edit submitter: Submitter, line: [u8]) -> Next {
+  // A line is carried out once, as it was read, unless it's a submission whose connection failed.
+  claim before respond(_, _, sent) { sent == protocol.parse(line) }
+  claim respond.calls.size <= 1
+  claim respond called
+    or protocol.parse(line) is :malformed(:unknown_command, _)
+    or (protocol.parse(line) is :submit(_) and listener.Connection.flush failed _)
+
+  request = protocol.parse(line)
+
+  // The client may be speaking another protocol, so its later lines mustn't run as commands.
+  if request is :malformed(:unknown_command, _) {
+    connection.send(protocol.refusal_line(:unknown_command)) catch _ {}
+    return :close
+  }
+
+  // The listener holds a reply back while more requests have arrived. Earlier replies mustn't be
+  // held for the whole of a wait.
+  if request is :submit(_) {
+    connection.flush() catch reason {
+      if not hang_ups.has_arrived(connection.socket) { fail reason }
+    }
+  }
+
+  respond(edit connection, edit submitter, request) catch e {
+    match e {
+      Refusal(refusal) => connection.send(protocol.refusal_line(refusal))
+      error.Error(failure) => connection.send(protocol.failure_line(failure))
+      listener.EndReason(reason) => fail reason
+    }
+  }
+
+  // Nor may a clerk's own reply wait for the requests behind it, and what's held takes memory.
+  if request is :submit(_) | :malformed(_, true) or memory.is_short() { connection.flush() }
+  :read_on
 }
 
 spec fn was_only_reply(line: Text) -> Bool {
   listener.Connection.send.calls.size == 1 and listener.Connection.send(_, line.bytes) called
 }
 
-fn respond(edit connection: listener.Connection, edit submitter: Submitter, line: [u8]) {
+fn respond(edit connection: listener.Connection, edit submitter: Submitter, request: Request) {
   // A request about one item is carried out as it was read, and its reply is that call's answer.
-  claim if succeeds and protocol.parse(line) returns :submit(submission) {
+  claim if succeeds and request is :submit(submission) {
     any Submitter.submit_and_wait(_, _, submitted) returned status {
       submitted == submission and was_only_reply(protocol.status_line(status))
     }
   }
 
-  claim if succeeds and protocol.parse(line) returns :post(addendum) {
+  claim if succeeds and request is :post(addendum) {
     any posting.post(posted) returned receipt {
       posted == addendum and was_only_reply(protocol.receipt_line(receipt))
     }
   }
 
-  claim if succeeds and protocol.parse(line) returns :status(id) {
+  claim if succeeds and request is :status(id) {
     any engine.status(asked) returned status {
       asked == id and was_only_reply(protocol.status_line(status))
     }
   }
 
-  claim if succeeds and protocol.parse(line) returns :discard(id) {
+  claim if succeeds and request is :discard(id) {
     any engine.discard(named) returned count {
       named == id and was_only_reply(protocol.discarded_line(count))
     }
   }
 
-  claim if succeeds and protocol.parse(line) returns :move(from, to) {
+  claim if succeeds and request is :move(from, to) {
     any posting.move(moved_from, moved_to) returned count {
       (moved_from, moved_to) == (from, to) and was_only_reply(protocol.moved_line(count))
     }
   }
 
   // Nothing here refuses a submission or an addendum that could be read.
-  claim if fails and protocol.parse(line) returns :submit(_) {
-    Submitter.submit_and_wait failed _
-      or listener.Connection.flush failed _
-      or listener.Connection.send failed _
+  claim if fails and request is :submit(_) {
+    Submitter.submit_and_wait failed _ or listener.Connection.send failed _
   }
 
-  claim if protocol.parse(line) returns :post(addendum) {
+  claim if request is :post(addendum) {
     posting.post(addendum) called
       and (succeeds or posting.post failed _ or listener.Connection.send failed _)
   }
 
-  match protocol.parse(line) {
+  match request {
     :submit(submission) => {
-      // Earlier replies mustn't be held back for the whole wait.
-      connection.flush() catch reason {
-        if not hang_ups.has_arrived(connection.socket) { fail reason }
-      }
-
       status = submitter.submit_and_wait(edit connection, submission)
       connection.send(protocol.status_line(status))
     }
@@ -164,6 +173,7 @@ fn respond(edit connection: listener.Connection, edit submitter: Submitter, line
       send_list(edit connection, skip, at => engine.late_page(at).map(protocol.late_line))
     }
     :list_held(skip) => send_held(edit connection, skip)
+    :malformed(refusal, _) => fail refusal
   }
 }
 
