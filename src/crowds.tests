@@ -1,9 +1,7 @@
 // Crowds a server that has room for only a few connections.
 import tasks
-import server/listener
-import server/scenarios { close, kill, set_disk_fault, start, wait, write_bytes }
-import ./main
-import ./talk
+import server/scenarios { close, set_disk_fault, wait, write_bytes }
+import ./scenes { receive, restart, send, with_server }
 
 with scenarios
 
@@ -17,21 +15,8 @@ table Room | connections: Int | places: Size {
   eight    | 8                | 6
 }
 
-fn with_server(room: Room, scenario: fn()) {
-  limits = listener.Options { ..talk.options, max_connections: room.connections }
-  scenarios.run(
-    () => {
-      main.run(limits) catch _ { return 1 }
-      0
-    },
-    settings: ["--listen", "127.0.0.1:8090"],
-    scenario,
-  )
-}
-
-fn send(connection: Str, text: Str) -> Text {
-  write_bytes(connection, text, 200ms).bytes().utf8_lossy()
-}
+// A clerk who has heard nothing for this long is waiting. It's well short of the shortest wait.
+const brief = 200ms
 
 fn leave(connection: Str) {
   close(connection)
@@ -40,7 +25,7 @@ fn leave(connection: Str) {
 
 // Asks on a new connection, as a feed or an operator who has just arrived.
 fn visit(request: Str) -> Text {
-  reply = write_bytes("visitor", request, 1m).bytes().utf8_lossy()
+  reply = send("visitor", request, 1m)
   leave("visitor")
   reply
 }
@@ -87,7 +72,7 @@ fn Crowd.try_to_wait(edit self, time: Duration = 24h) -> Bool {
     return false
   }
 
-  expect send(id, requests) == ""
+  expect send(id, requests, brief) == ""
   @waiting.push(id)
   true
 }
@@ -99,15 +84,14 @@ fn Crowd.stop_waiting(edit self, exit: Exit) {
   match exit {
     :last_addendum => {
       expect visit("ADD {id} 1 250\n") == "APPLIED\n"
-      expect send(id, "") == "CLEARED {id} 1250 1/1 full\n"
+      expect receive(id, brief) == "CLEARED {id} 1250 1/1 full\n"
     }
     :hang_up => {}
-    :timeout =>
-      expect write_bytes(id, "", 2s).bytes() == "CLEARED {id} 1000 0/1 downgraded timeout\n"
+    :timeout => expect receive(id, 2s) == "CLEARED {id} 1000 0/1 downgraded timeout\n"
     :hang_up_on_full_disk => set_disk_fault(:full)
     :timeout_on_full_disk => {
       set_disk_fault(:full)
-      expect write_bytes(id, "", 1m).bytes() == "ERR unsure\n"
+      expect receive(id, 1m) == "ERR unsure\n"
     }
   }
 
@@ -167,7 +151,7 @@ test "whatever clerks do, just three quarters can wait, and a feed gets in for e
   starts_full: Bool,
   actions: Actions,
 ) {
-  with_server(room, () => {
+  with_server(room.connections, () => {
     expect visit("SUBMIT used 1 0 0\n") == "CLEARED used 1 0/0 full\n"
     var crowd = Crowd { places: room.places }
     while starts_full and crowd.try_to_wait() {}
@@ -179,7 +163,7 @@ test "whatever clerks do, just three quarters can wait, and a feed gets in for e
 }
 
 test "a submission that a full disk refuses keeps no place, nor does one that's unsure" {
-  with_server(:two, () => {
+  with_server(max_connections: 2, () => {
     var crowd = Crowd { places: 1 }
     crowd.act(:submit_to_full_disk)
     crowd.act(:submit_to_failing_disk)
@@ -188,10 +172,10 @@ test "a submission that a full disk refuses keeps no place, nor does one that's 
 }
 
 test "of clerks that try for the last places at once, just enough get one" {
-  with_server(:eight, () => {
+  with_server(max_connections: 8, () => {
     replies = simulate(
       only: [],
-      () => tasks.map_index(8, i => send("clerk-{i}", "SUBMIT po-{i} 1000 1 60000\n")),
+      () => tasks.map_index(8, i => send("clerk-{i}", "SUBMIT po-{i} 1000 1 60000\n", brief)),
     )
     expect replies.sorted() == List<Text>.filled(6, "") + List<Text>.filled(2, "ERR server_full\n")
     for i, reply in replies {
@@ -201,46 +185,46 @@ test "of clerks that try for the last places at once, just enough get one" {
 }
 
 test "a place is free as soon as its wait ends, while a slow disk is still saving that" {
-  with_server(:three, () => {
-    expect send("a", "SUBMIT po-1 1000 1 60000\n") == ""
-    expect send("b", "SUBMIT po-2 1000 1 1000\n") == ""
+  with_server(max_connections: 3, () => {
+    expect send("a", "SUBMIT po-1 1000 1 60000\n", brief) == ""
+    expect send("b", "SUBMIT po-2 1000 1 1000\n", brief) == ""
     set_disk_fault(:slow(3s))
     wait(1s)
-    expect send("c", "SUBMIT po-3 1000 1 60000\n") == ""
+    expect send("c", "SUBMIT po-3 1000 1 60000\n", brief) == ""
     set_disk_fault(:ok)
-    expect write_bytes("b", "", 10s).bytes() == "CLEARED po-2 1000 0/1 downgraded timeout\n"
-    expect write_bytes("b", "STATUS po-3\n", 10s).bytes() == "WAITING po-3 1000 0/1\n"
+    expect receive("b", 10s) == "CLEARED po-2 1000 0/1 downgraded timeout\n"
+    expect send("b", "STATUS po-3\n", 10s) == "WAITING po-3 1000 0/1\n"
   })
 }
 
 test "a clerk who is turned away first gets the replies to its earlier requests" {
-  with_server(:two, () => {
-    expect send("a", "SUBMIT po-1 1000 1 60000\n") == ""
-    expect send("b", "SUBMIT po-2 5 0 0\nSTATUS po-1\nSUBMIT po-3 1 1 60000\nADD po-1 1 250\n")
-      == "CLEARED po-2 5 0/0 full\nWAITING po-1 1000 0/1\nERR server_full\n"
+  with_server(max_connections: 2, () => {
+    expect send("a", "SUBMIT po-1 1000 1 60000\n", brief) == ""
+    expect send(
+      "b",
+      "SUBMIT po-2 5 0 0\nSTATUS po-1\nSUBMIT po-3 1 1 60000\nADD po-1 1 250\n",
+      brief,
+    ) == "CLEARED po-2 5 0/0 full\nWAITING po-1 1000 0/1\nERR server_full\n"
     expect visit("STATUS po-1\n") == "WAITING po-1 1000 0/1\n"
   })
 }
 
 test "a feed that has yet to send anything isn't closed to make room for a clerk" {
-  with_server(:two, () => {
-    expect send("clerk", "SUBMIT po-1 1000 1 600000\n") == ""
-    expect send("feed", "") == ""
+  with_server(max_connections: 2, () => {
+    expect send("clerk", "SUBMIT po-1 1000 1 600000\n", brief) == ""
+    expect receive("feed", brief) == ""
     wait(1m)
     expect_turned_away("latecomer", "SUBMIT po-2 1000 1 600000\n")
-    expect send("feed", "ADD po-1 1 250\n") == "APPLIED\n"
+    expect send("feed", "ADD po-1 1 250\n", brief) == "APPLIED\n"
   })
 }
 
 test "with no place free, an item's addenda stay held until they're all there, and it then clears" {
-  with_server(:two, () => {
+  with_server(max_connections: 2, () => {
     expect visit("ADD po-5 1 11\n") == "HELD\n"
-    if each(true, false) {
-      kill()
-      start([])
-    }
+    if each(true, false) { restart(:kill) }
 
-    expect send("waiter", "SUBMIT po-1 1000 1 600000\n") == ""
+    expect send("waiter", "SUBMIT po-1 1000 1 600000\n", brief) == ""
     expect_turned_away("early", "SUBMIT po-5 400 2 600000\n")
     held = visit("LIST HELD\n")
     expect held.starts_with("HELD po-5 1 11 ") and held.ends_with("Z\nEND 1\n")
@@ -252,7 +236,7 @@ test "with no place free, an item's addenda stay held until they're all there, a
 }
 
 test "an item that an overflow leaves short is turned away, with nothing set aside" {
-  with_server(:one, () => {
+  with_server(max_connections: 1, () => {
     expect visit("ADD big 1 10\n") == "HELD\n"
     expect_turned_away("clerk", "SUBMIT big 9223372036854775800 1 600000\n")
     expect visit("STATUS big\nLIST LATE\n") == "ERR unknown_item\nEND 0\n"
@@ -261,7 +245,7 @@ test "an item that an overflow leaves short is turned away, with nothing set asi
 }
 
 test "an addendum that was unsure but held spares its item the need for a place" {
-  with_server(:one, () => {
+  with_server(max_connections: 1, () => {
     set_disk_fault(:error)
     expect visit("ADD po-1 1 250\n") == "ERR unsure\n"
     set_disk_fault(:ok)
@@ -271,18 +255,18 @@ test "an addendum that was unsure but held spares its item the need for a place"
 }
 
 test "an item whose addenda are all held takes no place, even while a slow disk saves it" {
-  with_server(:two, () => {
+  with_server(max_connections: 2, () => {
     expect visit("ADD po-1 1 250\n") == "HELD\n"
     set_disk_fault(:slow(3s))
-    expect send("a", "SUBMIT po-1 1000 1 60000\n") == ""
-    expect send("b", "SUBMIT po-2 1000 1 60000\n") == ""
-    expect write_bytes("a", "", 10s).bytes() == "CLEARED po-1 1250 1/1 full\n"
-    expect write_bytes("a", "STATUS po-2\n", 10s).bytes() == "WAITING po-2 1000 0/1\n"
+    expect send("a", "SUBMIT po-1 1000 1 60000\n", brief) == ""
+    expect send("b", "SUBMIT po-2 1000 1 60000\n", brief) == ""
+    expect receive("a", 10s) == "CLEARED po-1 1250 1/1 full\n"
+    expect send("a", "STATUS po-2\n", 10s) == "WAITING po-2 1000 0/1\n"
   })
 }
 
 test "a clerk whose item lacks an addendum is turned away at once, however slow the disk is" {
-  with_server(:two, () => {
+  with_server(max_connections: 2, () => {
     _ = visit(
       each(
         "ADD po-1 1 5\n",
@@ -291,21 +275,21 @@ test "a clerk whose item lacks an addendum is turned away at once, however slow 
       )
     )
     set_disk_fault(:slow(3s))
-    expect send("waiter", "SUBMIT po-0 1000 1 60000\n") == ""
+    expect send("waiter", "SUBMIT po-0 1000 1 60000\n", brief) == ""
     expect_turned_away("clerk", "SUBMIT po-1 1000 2 60000\n")
   })
 }
 
 test "with no place free, a discard that races a submission leaves no clerk waiting" {
-  with_server(:five, () => {
+  with_server(max_connections: 5, () => {
     var crowd = Crowd { places: 3 }
     while crowd.try_to_wait() {}
     expect visit("ADD raced 1 250\n") == "HELD\n"
     replies = simulate(
       only: [],
       () => tasks.all(
-        () => send("operator", "DISCARD raced\n"),
-        () => send("clerk", "SUBMIT raced 1000 1 60000\n"),
+        () => send("operator", "DISCARD raced\n", brief),
+        () => send("clerk", "SUBMIT raced 1000 1 60000\n", brief),
       ),
     )
     expect replies == ("DISCARDED 1\n", "ERR server_full\n")
@@ -314,19 +298,19 @@ test "with no place free, a discard that races a submission leaves no clerk wait
 }
 
 test "a submission that's queued behind a discard is turned away, though its addenda were held" {
-  with_server(:five, () => {
+  with_server(max_connections: 5, () => {
     var crowd = Crowd { places: 3 }
     while crowd.try_to_wait() {}
     expect visit("ADD raced 1 250\n") == "HELD\n"
     set_disk_fault(:slow(3s))
-    expect send("operator", "DISCARD raced\n") == ""
-    expect write_bytes("clerk", "SUBMIT raced 1000 1 60000\n", 20s).bytes() == "ERR server_full\n"
-    expect send("operator", "STATUS raced\n") == "DISCARDED 1\nERR unknown_item\n"
+    expect send("operator", "DISCARD raced\n", brief) == ""
+    expect send("clerk", "SUBMIT raced 1000 1 60000\n", 20s) == "ERR server_full\n"
+    expect send("operator", "STATUS raced\n", brief) == "DISCARDED 1\nERR unknown_item\n"
   })
 }
 
 test "an item that a move has completed needs no place, even if the move was unsure" {
-  with_server(:one, () => {
+  with_server(max_connections: 1, () => {
     expect visit("ADD p0-1 1 250\nADD po-1 2 -75\n") == "HELD\nHELD\n"
     if each(true, false) {
       expect visit("MOVE p0-1 po-1\n") == "MOVED 1\n"
@@ -344,19 +328,18 @@ test "an item that a move has completed needs no place, even if the move was uns
 }
 
 test "a submission that's queued behind the move that completes it needs no place" {
-  with_server(:five, () => {
+  with_server(max_connections: 5, () => {
     var crowd = Crowd { places: 3 }
     while crowd.try_to_wait() {}
     expect visit("ADD typo 1 250\n") == "HELD\n"
     set_disk_fault(:slow(3s))
-    expect send("operator", "MOVE typo right\n") == ""
-    expect write_bytes("clerk", "SUBMIT right 1000 1 60000\n", 20s).bytes()
-      == "CLEARED right 1250 1/1 full\n"
+    expect send("operator", "MOVE typo right\n", brief) == ""
+    expect send("clerk", "SUBMIT right 1000 1 60000\n", 20s) == "CLEARED right 1250 1/1 full\n"
   })
 }
 
 test "once a move is answered, a clerk whose item lacks an addendum is again turned away at once" {
-  with_server(:two, () => {
+  with_server(max_connections: 2, () => {
     _ = visit(
       "ADD po-1 2 5\n" + each(
         "MOVE nothing po-1\n",
@@ -368,7 +351,7 @@ test "once a move is answered, a clerk whose item lacks an addendum is again tur
     )
     wait(1s)
     set_disk_fault(:slow(3s))
-    expect send("waiter", "SUBMIT po-0 1000 1 60000\n") == ""
+    expect send("waiter", "SUBMIT po-0 1000 1 60000\n", brief) == ""
     expect_turned_away("clerk", "SUBMIT po-1 1000 2 60000\n")
   })
 }

@@ -1,43 +1,10 @@
 // Sends the whole server addenda ahead of their items.
 import tasks
-import server/scenarios {
-  close, kill, move_clock, power_loss, send_sigterm, start, wait, write_bytes, write_bytes_until,
-}
+import server/scenarios { move_clock, wait, write_bytes_until }
 import ./engine
-import ./main
+import ./scenes { Stop, expect_held, list, receive, restart, send, with_server, without_time }
 
 with scenarios
-
-pub fn with_server(scenario: fn()) {
-  scenarios.run(main.main, settings: ["--listen", "127.0.0.1:8090"], scenario)
-}
-
-pub fn send(connection: Str, text: Str) -> Text {
-  write_bytes(connection, text, 1s).bytes().utf8_lossy()
-}
-
-pub fn expect_held(addenda: [Str]) {
-  for addendum in addenda { expect send("feed", "ADD {addendum}\n") == "HELD\n" }
-}
-
-// Returns a list's lines, without their times.
-pub fn list(name: Str) -> List<Text> {
-  send("operator", "LIST {name}\n").lines().map(line => line.cut_text(" 2027-").0)
-}
-
-pub fn restart(stop: Str) {
-  match stop {
-    "kill" => kill()
-    "power loss" => power_loss()
-    else => send_sigterm()
-  }
-
-  start([])
-  for connection in ["feed", "operator"] {
-    _ = send(connection, "")  // Only an open connection can be closed.
-    close(connection)
-  }
-}
 
 test "an item whose addenda were all held clears at full grade, with no wait" {
   with_server(() => {
@@ -58,7 +25,7 @@ test "held addenda that the item doesn't expect are set aside, and it waits for 
     expect send("operator", "STATUS po-2\n") == "WAITING po-2 600 1/2\n"
     expect list("LATE") == ["LATE po-2 4 40 unexpected", "LATE po-2 3 30 unexpected", "END 2"]
     expect send("feed", "ADD po-2 1 100\nADD po-2 2 7\n") == "DUPLICATE\nAPPLIED\n"
-    expect send("clerk", "") == "CLEARED po-2 607 2/2 full\n"
+    expect receive("clerk") == "CLEARED po-2 607 2/2 full\n"
   })
 }
 
@@ -69,7 +36,7 @@ test "a held addendum that would overflow at its turn is set aside, and can be s
     expect send("operator", "STATUS big\n") == "WAITING big 9223372036854775780 1/2\n"
     expect list("LATE") == ["LATE big 2 10 overflow", "END 1"]
     expect send("feed", "ADD big 2 10\n") == "APPLIED\n"
-    expect send("clerk", "") == "CLEARED big 9223372036854775790 2/2 full\n"
+    expect receive("clerk") == "CLEARED big 9223372036854775790 2/2 full\n"
   })
 }
 
@@ -81,7 +48,7 @@ test "a discard sets aside all that's held under a name, which is then free" {
     expect send("operator", "DISCARD p0-4\nDISCARD p0-4\nDISCARD po-1\n")
       == "DISCARDED 2\nERR unknown_item\nERR exists\n"
 
-    restart(each("kill", "sigterm"))
+    restart(each(:kill, :sigterm))
     expect list("LATE") == ["LATE p0-4 2 9 discarded", "LATE p0-4 1 8 discarded", "END 2"]
     expect send("operator", "LIST LATE\n").count(" 2027-03-01T11:00:") == 2
     expect list("HELD") == ["HELD other 1 1", "END 1"]
@@ -93,7 +60,7 @@ test "a discard sets aside all that's held under a name, which is then free" {
 test "a held addendum outlasts a restart and a day, and is set aside at the submission's time" {
   with_server(() => {
     expect_held(["po-1 2 20", "po-1 3 300"])
-    restart(each("kill", "power loss", "sigterm"))
+    restart(each(Stop.all))
     wait(24h)
     expect send("clerk", "SUBMIT po-1 1000 2 0\n") == "CLEARED po-1 1020 1/2 downgraded timeout\n"
     expect send("clerk", "LIST LATE\n").starts_with("LATE po-1 3 300 unexpected 2027-03-02T09:0")
@@ -107,7 +74,7 @@ test "a crash keeps what was taken in, and what's still held has its order and i
     expect send("clerk", "SUBMIT po-6 200 2 600000\n") == ""
     expect send("operator", "STATUS po-6\n") == "WAITING po-6 222 1/2\n"
 
-    restart(each("kill", "power loss", "sigterm"))
+    restart(each(Stop.all))
     expect send("operator", "STATUS po-6\n") == "CLEARED po-6 222 1/2 downgraded interrupted\n"
     expect list("HELD") == ["HELD po-5 1 11", "HELD po-7 1 33", "END 2"]
     expect send("operator", "LIST HELD\n") == "{before[0]}{before[2]}END 2\n"
@@ -155,7 +122,7 @@ test "what stays held is listed once, though others are taken while the list is 
   with_server(() => {
     count = 10 * engine.page_size
     lines = hold_many(count)
-    start_of_list = write_bytes("operator", "LIST HELD\n", 0s).bytes().utf8_lossy()
+    start_of_list = send("operator", "LIST HELD\n", 0s)
 
     // Each page loses its first row to a submission, and its last to a discard.
     var taken = List<Size>(), requests = ""
@@ -167,8 +134,8 @@ test "what stays held is listed once, though others are taken while the list is 
 
     expect send("clerk", requests).count("1/1 full\nDISCARDED 1\n") == 10
 
-    whole = start_of_list + send("operator", "")
-    listed = whole.lines().map(line => copy line.cut_text(" 2027-").0)
+    whole = start_of_list + receive("operator")
+    listed = whole.lines().map(line => without_time(line))
     expect listed.last() == "END {listed.size - 1}" and listed[..listed.size - 1].is_sorted()
     expect listed.has(lines[0]) and not listed.has(lines[count - 1])  // so it did pause midway
     for i, line in lines {
@@ -183,8 +150,8 @@ test "a server that's stopping still clears an item whose addenda are all held, 
     expect_held(["po-2 1 20", "po-3 1 30"])
     expect send("clerk", "SUBMIT po-1 1 1 60000\nSUBMIT po-2 2 1 60000\nSUBMIT po-3 3 2 60000\n")
       == ""
-    restart("sigterm")
-    expect send("clerk", "").lines() == [
+    restart(:sigterm)
+    expect receive("clerk").lines() == [
       "CLEARED po-1 1 0/1 downgraded interrupted",
       "CLEARED po-2 22 1/1 full",
       "ERR unavailable",
@@ -253,7 +220,7 @@ test "whatever fails, an addendum that was held is in exactly one place after a 
     replies = simulate(() => race(early, 60_000))
     wait(2m)
     _ = send("other", "SUBMIT po-2 1 0 0\n")  // This write builds on whatever a failed sync left.
-    restart("power loss")
+    restart(:power_loss)
     expect_each_in_one_place(replies)
   })
 }

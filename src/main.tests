@@ -2,28 +2,14 @@
 // a race can be repeated.
 import tasks
 import server/scenarios {
-  becomes_true, checkpoint, close, kill, move_clock, power_loss, send_sigterm, set_disk_fault,
-  start, wait, write_bytes, write_bytes_until,
+  becomes_true, checkpoint, close, kill, move_clock, send_sigterm, set_disk_fault, start, wait,
+  write_bytes, write_bytes_until,
 }
+import ./engine
 import ./model { Small }
+import ./scenes { list, receive, restart, send, with_server }
 
 with scenarios
-
-fn with_server(scenario: fn()) {
-  scenarios.run(main, settings: ["--listen", "127.0.0.1:8090"], scenario)
-}
-
-// Sends text on the named connection, which stays open, and returns what arrives within a second.
-fn send(connection: Str, text: Str) -> Text {
-  write_bytes(connection, text, 1s).bytes().utf8_lossy()
-}
-
-fn receive(connection: Str) -> Text { send(connection, "") }
-
-// Returns the lines of LIST LATE, without their times.
-fn late_arrivals(skip: Size = 0) -> List<Text> {
-  send("operator", "LIST LATE {skip}\n").lines().map(line => line.cut_text(" 2027-").0)
-}
 
 test "an item that expects no addenda clears at once" {
   with_server(() => {
@@ -46,8 +32,8 @@ test "a wait lasts as long as was asked, to within 50 ms, however long that is" 
     time = each(2s, 10m, 24h)
     expect send("clerk", "SUBMIT po-1 1000 1 {time.ms()}\n") == ""  // This takes a second.
     wait(time - 1100ms)
-    expect write_bytes("clerk", "", 50ms).bytes() == ""
-    expect write_bytes("clerk", "", 100ms).bytes() == "CLEARED po-1 1000 0/1 downgraded timeout\n"
+    expect receive("clerk", 50ms) == ""
+    expect receive("clerk", 100ms) == "CLEARED po-1 1000 0/1 downgraded timeout\n"
   })
 }
 
@@ -62,8 +48,7 @@ test "an item can't be submitted twice, even after a restart" {
   with_server(() => {
     expect send("a", "SUBMIT po-1 1 0 0\nSUBMIT po-1 2 0 0\n")
       == "CLEARED po-1 1 0/0 full\nERR exists\n"
-    if each(true, false) { kill() } else { send_sigterm() }
-    start([])
+    restart(each(:kill, :sigterm))
     expect send("b", "SUBMIT po-1 2 0 0\n") == "ERR exists\n"
   })
 }
@@ -112,8 +97,7 @@ test "any number may have leading zeros, but only an amount may have a sign" {
   with_server(() => {
     expect send("feed", "ADD n 01 +007\nADD n 1 7\nADD n 2 -0\nADD n +3 1\n")
       == "HELD\nHELD\nHELD\nERR bad_sequence\n"
-    expect send("operator", "LIST HELD\n").lines().map(line => line.cut_text(" 2027-").0)
-      == ["HELD n 1 7", "HELD n 2 0", "END 2"]
+    expect list("HELD") == ["HELD n 1 7", "HELD n 2 0", "END 2"]
     expect send("clerk", "SUBMIT n +100 02 00\n") == "CLEARED n 107 2/2 full\n"
   })
 }
@@ -203,7 +187,7 @@ test "the last addendum wakes its own submitter, however long it has waited" {
     expect send("b", "SUBMIT po-2 500 1 86400000\n") == ""
     wait(23h)
     expect send("feed", "ADD po-1 2 -75\nADD po-1 1 250\n") == "APPLIED\nAPPLIED\n"
-    expect write_bytes("a", "", 10ms).bytes() == "CLEARED po-1 1175 2/2 full\n"
+    expect receive("a", 10ms) == "CLEARED po-1 1175 2/2 full\n"
     expect receive("b") == ""
   })
 }
@@ -244,7 +228,7 @@ test "a clerk hears of its clearing at once, though 15,000 addenda are behind it
     is_fed = each(true, false)
     if is_fed {
       expect send("clerk", "SUBMIT x 100 1 600000\n{behind}") == ""
-      expect write_bytes("feed", "ADD x 1 5\n", 50ms).bytes() == "APPLIED\n"
+      expect send("feed", "ADD x 1 5\n", 50ms) == "APPLIED\n"
     }
 
     first = if is_fed {
@@ -286,7 +270,7 @@ test "however a submission ends, its reply doesn't wait for the requests behind 
     set_disk_fault(:slow(20ms))
     requests = "{outcome.submission}\n{behind.repeat(100)}"
     (heard, _) = tasks.all(
-      () => write_bytes("clerk", requests, 500ms).bytes().utf8_lossy(),
+      () => send("clerk", requests, 500ms),
       () => {
         wait(100ms)
         _ = send("feed", outcome.trigger)
@@ -344,8 +328,7 @@ test "a stop only downgrades an item whose wait had begun" (counts: Expectations
     _ = send("clerk", requests)
     waiting = if is_busy { none } else { counts.find_where(count => count > 0) }
     set_disk_fault(:ok)
-    if each(true, false) { kill() } else { send_sigterm() }
-    start([])
+    restart(each(:kill, :sigterm))
 
     downgraded =
       send("operator", "LIST CLEARED\n").lines().filter(line => line.contains("downgraded"))
@@ -394,12 +377,10 @@ test "operators see items in the order they cleared, and late arrivals, after a 
     expect send("feed", "ADD po-1 2 40\nADD po-1 1 250\nADD po-2 1 -21\nADD po-2 9 1\n")
       == "LATE\n".repeat(4)
 
-    close("operator")
-    if each(true, false) { kill() } else { send_sigterm() }
-    start([])
+    restart(each(:kill, :sigterm))
     expect send("operator", "LIST CLEARED\n")
       == "CLEARED po-2 480 1/1 full\nCLEARED po-1 1250 1/2 downgraded hangup\nEND 2\n"
-    expect late_arrivals() == [
+    expect list("LATE") == [
       "LATE po-1 2 40 unapplied",
       "LATE po-1 1 250 repeat",
       "LATE po-2 1 -21 unapplied",
@@ -442,7 +423,7 @@ test "a late list of several pages comes whole too" {
 
     lines = List.filled_by(count, i => "LATE po-1 {i} 5 unapplied")
     for skip in [0, 1, count] {
-      expect late_arrivals(skip) == lines[skip..] + ["END {count - skip}"]
+      expect list("LATE {skip}") == lines[skip..] + ["END {count - skip}"]
     }
   })
 }
@@ -451,8 +432,7 @@ test "a crash clears a waiting item with the addenda that it had" {
   with_server(() => {
     expect send("clerk", "SUBMIT po-1 1000 2 60000\n") == ""
     expect send("feed", "ADD po-1 1 250\n") == "APPLIED\n"
-    if each(true, false) { kill() } else { power_loss() }
-    start([])
+    restart(each(:kill, :power_loss))
     expect send("after", "STATUS po-1\nADD po-1 2 40\n")
       == "CLEARED po-1 1250 1/2 downgraded interrupted\nLATE\n"
   })
@@ -484,8 +464,8 @@ test "a deadline counts even while the submission is still being saved" {
   with_server(() => {
     set_disk_fault(:slow(3s))
     expect send("clerk", "SUBMIT po-1 1000 1 500\n") == ""
-    expect write_bytes("feed", "ADD po-1 1 250\n", 20s).bytes() == "LATE\n"
-    expect write_bytes("clerk", "", 20s).bytes() == "CLEARED po-1 1000 0/1 downgraded timeout\n"
+    expect send("feed", "ADD po-1 1 250\n", 20s) == "LATE\n"
+    expect receive("clerk", 20s) == "CLEARED po-1 1000 0/1 downgraded timeout\n"
   })
 }
 
@@ -495,9 +475,8 @@ test "a hang-up counts even while the submission is still being saved" {
     expect send("clerk", "SUBMIT po-1 1000 1 60000\n") == ""
     close("clerk")
     wait(10ms)
-    expect write_bytes("feed", "ADD po-1 1 250\n", 20s).bytes() == "LATE\n"
-    expect write_bytes("feed", "STATUS po-1\n", 20s).bytes()
-      == "CLEARED po-1 1000 0/1 downgraded hangup\n"
+    expect send("feed", "ADD po-1 1 250\n", 20s) == "LATE\n"
+    expect send("feed", "STATUS po-1\n", 20s) == "CLEARED po-1 1000 0/1 downgraded hangup\n"
   })
 }
 
@@ -509,10 +488,10 @@ test "a last addendum that's in time earns the full grade, though the wait ends 
     hangs_up = each(true, false)
     if hangs_up { close("clerk") }
 
-    expect write_bytes("feed", "", 20s).bytes() == "APPLIED\n"
+    expect receive("feed", 20s) == "APPLIED\n"
     cleared = "CLEARED po-1 1250 1/1 full\n"
-    if not hangs_up { expect write_bytes("clerk", "", 20s).bytes() == cleared }
-    expect write_bytes("feed", "STATUS po-1\n", 20s).bytes() == cleared
+    if not hangs_up { expect receive("clerk", 20s) == cleared }
+    expect send("feed", "STATUS po-1\n", 20s) == cleared
   })
 }
 
@@ -536,7 +515,7 @@ test "a submitter hears of the full grade, though the feed was unsure of the las
   with_server(() => {
     expect send("clerk", "SUBMIT po-1 1000 1 600000\n") == ""
     set_disk_fault(:error)
-    expect write_bytes("feed", "ADD po-1 1 250\n", 1m).bytes() == "ERR unsure\n"
+    expect send("feed", "ADD po-1 1 250\n", 1m) == "ERR unsure\n"
     set_disk_fault(:ok)
     wait(1m)
 
@@ -548,7 +527,7 @@ test "a submitter hears of the full grade, though the feed was unsure of the las
 // The addendum is saved all the same, once the disk has recovered.
 fn post_unsure(request: Str) {
   set_disk_fault(:error)
-  expect write_bytes("feed", request, 1m).bytes() == "ERR unsure\n"
+  expect send("feed", request, 1m) == "ERR unsure\n"
   set_disk_fault(:ok)
 }
 
@@ -556,8 +535,8 @@ test "a submitter hears promptly of an unsure last addendum, though nobody sends
   with_server(() => {
     expect send("clerk", "SUBMIT po-1 1000 1 86400000\n") == ""
     post_unsure("ADD po-1 1 250\n")
-    expect write_bytes("clerk", "", 5s).bytes() == "CLEARED po-1 1250 1/1 full\n"
-    expect late_arrivals() == ["END 0"]
+    expect receive("clerk", 5s) == "CLEARED po-1 1250 1/1 full\n"
+    expect list("LATE") == ["END 0"]
   })
 }
 
@@ -578,7 +557,7 @@ test "a wait goes on after an unsure addendum that wasn't the last" {
 test "a submission that was unsure but saved clears, and can't be upgraded" {
   with_server(() => {
     set_disk_fault(:error)
-    expect write_bytes("clerk", "SUBMIT po-1 1000 1 600000\n", 1m).bytes() == "ERR unsure\n"
+    expect send("clerk", "SUBMIT po-1 1000 1 600000\n", 1m) == "ERR unsure\n"
     set_disk_fault(:ok)
     wait(1m)
     expect send("clerk", "STATUS po-1\nADD po-1 1 250\nSUBMIT po-1 1000 1 0\n")
@@ -589,7 +568,7 @@ test "a submission that was unsure but saved clears, and can't be upgraded" {
 test "a submission that the disk refused can be sent again" {
   with_server(() => {
     set_disk_fault(:full)
-    expect write_bytes("clerk", "SUBMIT po-1 1000 0 0\n", 1m).bytes() == "ERR unavailable\n"
+    expect send("clerk", "SUBMIT po-1 1000 0 0\n", 1m) == "ERR unavailable\n"
     set_disk_fault(:ok)
     wait(1m)
     expect send("clerk", "SUBMIT po-1 1000 0 0\n") == "CLEARED po-1 1000 0/0 full\n"
@@ -627,8 +606,7 @@ test "whatever fails, what the clients were told is still true after a power cut
 
     wait(2m)
     _ = send("other", "SUBMIT po-2 1 0 0\n")  // This write builds on whatever a failed sync left.
-    power_loss()
-    start([])
+    restart(:power_loss)
 
     status = send("operator", "STATUS po-1\n")
     outcome = status.trim().cut_text(" downgraded ").0.trim_prefix("CLEARED po-1 ")
@@ -636,7 +614,7 @@ test "whatever fails, what the clients were told is still true after a power cut
     expect send("operator", "LIST CLEARED\n").count(status) == 1
     if told.starts_with("CLEARED") { expect status == told }
 
-    late = late_arrivals()
+    late = list("LATE")
     for (reply, sequence, cents, alone) in [
       (first, 1, 10, "1010 1/2"),
       (second, 2, 200, "1200 1/2"),

@@ -1,7 +1,7 @@
 // Has an operator move held addenda from a mistyped name, on the whole server.
 import tasks
-import server/scenarios { close, set_disk_fault, wait, write_bytes }
-import ./early { expect_held, list, restart, send, with_server }
+import server/scenarios { close, set_disk_fault, wait }
+import ./scenes { Stop, expect_held, list, receive, restart, send, with_server }
 
 with scenarios
 
@@ -29,8 +29,8 @@ test "a waiting item gets moved addenda at once, and its clerk hears when the la
     expect_held(["p0-2 2 20"])
     expect operate("MOVE p0-2 po-2\nSTATUS po-2") == "MOVED 1\nWAITING po-2 620 2/3\n"
     expect_held(["p0-2 3 3"])
-    expect write_bytes("operator", "MOVE p0-2 po-2\n", 20ms).bytes() == "MOVED 1\n"
-    expect write_bytes("clerk", "", 10ms).bytes() == "CLEARED po-2 623 3/3 full\n"
+    expect send("operator", "MOVE p0-2 po-2\n", 20ms) == "MOVED 1\n"
+    expect receive("clerk", 10ms) == "CLEARED po-2 623 3/3 full\n"
     expect list("HELD") == ["HELD other 1 9", "END 1"]
   })
 }
@@ -74,7 +74,7 @@ test "a move outlasts a restart, and leaves the old name free" {
     expect_held(["other 1 9", "p0-3 1 10", "p0-3 7 70"])
     before = operate("LIST HELD")
     expect operate("MOVE other po-5") == "MOVED 1\n"
-    restart(each("kill", "power loss", "sigterm"))
+    restart(each(Stop.all))
     expect list("HELD") == ["HELD po-5 1 9", "HELD p0-3 1 10", "HELD p0-3 7 70", "END 3"]
     expect operate("LIST HELD") == before.replace("other", "po-5")
     expect send("clerk", "SUBMIT other 50 1 0\nSUBMIT po-5 50 1 0\n")
@@ -115,9 +115,8 @@ test "a move can't upgrade an item whose wait is over, though its clearing isn't
     expect send("clerk", "SUBMIT po-1 1000 1 {wait_ms}\n") == ""
     if ending == "hangup" { close("clerk") }
     wait(10ms)
-    expect write_bytes("operator", "MOVE p0-1 po-1\n", 20s).bytes() == "MOVED 1\n"
-    expect write_bytes("operator", "STATUS po-1\n", 20s).bytes()
-      == "CLEARED po-1 1000 0/1 downgraded {ending}\n"
+    expect send("operator", "MOVE p0-1 po-1\n", 20s) == "MOVED 1\n"
+    expect send("operator", "STATUS po-1\n", 20s) == "CLEARED po-1 1000 0/1 downgraded {ending}\n"
     expect list("LATE") == ["LATE po-1 1 250 unapplied", "END 1"]
   })
 }
@@ -127,9 +126,9 @@ test "a clerk hears promptly of the full grade, though the operator was unsure o
     expect_held(["p0-1 1 250"])
     expect send("clerk", "SUBMIT po-1 1000 1 86400000\n") == ""
     set_disk_fault(:error)
-    expect write_bytes("operator", "MOVE p0-1 po-1\n", 1m).bytes() == "ERR unsure\n"
+    expect send("operator", "MOVE p0-1 po-1\n", 1m) == "ERR unsure\n"
     set_disk_fault(:ok)
-    expect write_bytes("clerk", "", 5s).bytes() == "CLEARED po-1 1250 1/1 full\n"
+    expect receive("clerk", 5s) == "CLEARED po-1 1250 1/1 full\n"
     expect operate("MOVE p0-1 po-1") == "ERR unknown_item\n"
   })
 }
@@ -203,7 +202,7 @@ test "whatever fails, a move is whole or undone after a power cut, and nobody sa
     raced = simulate(() => race(3, rival))
     wait(2m)
     _ = send("other", "SUBMIT other 1 0 0\n")  // This write builds on whatever a failed sync left.
-    restart("power loss")
+    restart(:power_loss)
     expect_whole(raced)
   })
 }

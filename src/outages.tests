@@ -1,7 +1,7 @@
 // Draws outages of the disk, and checks that clerks keep up with what operators are told.
 import tasks
-import server/scenarios { DiskFault, becomes_true, close, set_disk_fault, wait, write_bytes }
-import ./main
+import server/scenarios { DiskFault, becomes_true, close, set_disk_fault, wait }
+import ./scenes { receive, send, with_server }
 
 with scenarios
 
@@ -23,10 +23,7 @@ type Expected = Int where 1 <= it <= 2
 type Items = List<Expected> where 1 <= it.size <= 3
 
 const wait_time = 10m
-
-fn send(connection: Str, text: Str, timeout: Duration = 100ms) -> Text {
-  write_bytes(connection, text, timeout).bytes().utf8_lossy()
-}
+const brief = 100ms  // shorter than any outage
 
 // Returns what STATUS says, as soon as it says anything about the item.
 fn first_status(i: Size) -> Text {
@@ -45,14 +42,14 @@ test "a clerk is told once, within five seconds of STATUS, and otherwise waits t
   length: Length,
   do_feeds_leave: Bool,
 ) {
-  scenarios.run(main.main, settings: ["--listen", "127.0.0.1:8090"], () => {
+  with_server(() => {
     for i, expected in items {
-      expect send("clerk-{i}", "SUBMIT po-{i} 1000 {expected} {wait_time.ms()}\n") == ""
+      expect send("clerk-{i}", "SUBMIT po-{i} 1000 {expected} {wait_time.ms()}\n", brief) == ""
     }
 
     set_disk_fault(fault.disk, optional: true)
     for i in 0..items.size {
-      _ = send("feed-{i}", "ADD po-{i} 1 250\n")
+      _ = send("feed-{i}", "ADD po-{i} 1 250\n", brief)
       if do_feeds_leave { close("feed-{i}") }
     }
 
@@ -61,7 +58,7 @@ test "a clerk is told once, within five seconds of STATUS, and otherwise waits t
 
     statuses = tasks.map_index(items.size, i => {
       status = first_status(i)
-      expect send("clerk-{i}", "", 5s) == if status.starts_with("CLEARED ") { status } else { "" }
+      expect receive("clerk-{i}", 5s) == if status.starts_with("CLEARED ") { status } else { "" }
       status
     })
 
@@ -69,9 +66,9 @@ test "a clerk is told once, within five seconds of STATUS, and otherwise waits t
     for i, status in statuses {
       rest =
         status.trim().strip_prefix("WAITING ").map(facts => "CLEARED {facts} downgraded timeout\n")
-      expect send("clerk-{i}", "") == (rest else "")
+      expect receive("clerk-{i}", brief) == (rest else "")
     }
 
-    expect send("auditor", "LIST LATE\n") == "END 0\n"
+    expect send("auditor", "LIST LATE\n", brief) == "END 0\n"
   })
 }

@@ -6,6 +6,7 @@ import test_peers { Client, Step, send, with_peers }
 import server/listener
 import ./main
 import ./model { Model, Name, Small, line_for }
+import ./scenes { without_time }
 import ./talk
 
 const port = 8090
@@ -288,7 +289,7 @@ test "however a client leaves, each of its whole requests is carried out once, a
   expect heard_by("operator") == cleared + ["END {cleared.size}"]
 
   late = model.late.map(((addendum, kind)) => "LATE {addendum.id} {addendum.sequence} 5 {kind}")
-  expect heard_by("auditor").map(without_time) == late + ["END {late.size}"]
+  expect heard_by("auditor").map(line => without_time(line)) == late + ["END {late.size}"]
 }
 
 test "a client that's cut off for not reading hasn't hung up, so its later items stay unsubmitted" {
@@ -314,10 +315,6 @@ test "a client that's cut off once it has hung up has the rest carried out, with
 
   _ = with_peers(99s, [], peers, note_lines, () => main.main())
   expect heard_by("operator") == ["ERR unknown_item", "CLEARED po-1 1000 0/1 downgraded hangup"]
-}
-
-fn without_time(line: Text) -> Text {
-  if line.starts_with("END ") { line } else { line.cut_last(' ').0 }
 }
 
 fn clearings() -> List<Text> {

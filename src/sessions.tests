@@ -1,14 +1,10 @@
 // Plays generated sessions against the whole server, and compares all that it says with the model.
-import server/scenarios {
-  close, kill, power_loss, send_sigterm, start, wait, write_bytes, write_bytes_until,
-}
+import server/scenarios { close, start, wait, write_bytes_until }
 import ./item { Cents, Ending }
-import ./main
 import ./model { Amount, Model, Name, Small, line_for }
+import ./scenes { Stop, list, receive, send, stop, with_server }
 
 with scenarios
-
-type Stop = kill | power_loss | sigterm
 
 type Action =
   | submit(Name, Amount, Small)
@@ -21,16 +17,13 @@ type Action =
 
 type Actions = List<Action> where it.size <= 12
 
-// This is longer than all the other actions of a session take together.
+// A wait is longer than all the other actions of a session take together, since each is brief.
 const wait_time = 5m
-
-fn send(connection: Str, text: Str) -> Text {
-  write_bytes(connection, text, 200ms).bytes().utf8_lossy()
-}
+const brief = 200ms
 
 // The empty write opens the connection if it isn't open, since only an open one can be closed.
 fn disconnect(connection: Str) {
-  expect send(connection, "") == ""
+  expect receive(connection, brief) == ""
   close(connection)
 }
 
@@ -48,11 +41,12 @@ fn Session.end_waits(edit self, ending: Ending) {
 fn Session.submit(edit self, name: Name, base: Cents, expected: Small) {
   request = "SUBMIT {name.name} {base} {expected} {wait_time.ms()}\n"
   if @model.take_step(:submit(name, base, expected)) == "exists" {
-    expect send("rival", request) == if @waiting.has(name) { "ERR busy\n" } else { "ERR exists\n" }
+    expect send("rival", request, brief)
+      == if @waiting.has(name) { "ERR busy\n" } else { "ERR exists\n" }
   } else if @model.items.last() is some(item) and item.grade() is not none {
-    expect send(name.name, request) == line_for(item)
+    expect send(name.name, request, brief) == line_for(item)
   } else {
-    expect send(name.name, request) == ""
+    expect send(name.name, request, brief) == ""
     @waiting.push(name)
   }
 }
@@ -74,28 +68,21 @@ fn Session.add(edit self, name: Name, addenda: [(Small, Amount)]) {
 fn Session.discard(edit self, name: Name) {
   count = @model.held.count(addendum => addendum.id == name.name)
   answer = @model.take_step(:discard(name))
-  expect send("operator", "DISCARD {name.name}\n")
+  expect send("operator", "DISCARD {name.name}\n", brief)
     == if answer == "ok" { "DISCARDED {count}\n" } else { "ERR {answer}\n" }
 }
 
 fn Session.move(edit self, from: Name, to: Name) {
   count = @model.held.count(addendum => addendum.id == from.name)
   answer = @model.take_step(:move(from, to, none))
-  expect send("operator", "MOVE {from.name} {to.name}\n")
+  expect send("operator", "MOVE {from.name} {to.name}\n", brief)
     == if answer == "ok" { "MOVED {count}\n" } else { "ERR {answer}\n" }
 }
 
-fn Session.restart(edit self, stop: Stop) {
+fn Session.restart(edit self, how: Stop) {
   @end_waits(:interrupted)
-  match stop {
-    :kill => kill()
-    :power_loss => power_loss()
-    :sigterm => {
-      send_sigterm()
-      @check_submitters()
-    }
-  }
-
+  stop(how)
+  if how is :sigterm { @check_submitters() }
   @waiting.clear()
   start([])
   for connection in ["a", "b", "rival", "feed", "operator"] { disconnect(connection) }
@@ -117,7 +104,7 @@ fn Session.act(edit self, action: Action) {
       wait(wait_time)
       @end_waits(:timeout)
     }
-    :restart(stop) => @restart(stop)
+    :restart(how) => @restart(how)
   }
 }
 
@@ -126,13 +113,13 @@ fn Session.check_submitters(edit self) {
   for item in @model.items {
     if not @waiting.has(item.name) { continue }
     has_cleared = item.grade() is not none
-    expect send(item.name.name, "") == if has_cleared { line_for(item) } else { "" }
+    expect receive(item.name.name, brief) == if has_cleared { line_for(item) } else { "" }
     if has_cleared { @waiting.retain(name => name != item.name) }
   }
 }
 
-fn list(name: Str) -> List<Text> {
-  var lines = send("operator", "LIST {name}\n").lines().map(line => "{line}\n")
+fn clearings() -> List<Text> {
+  var lines = send("operator", "LIST CLEARED\n", brief).lines().map(line => "{line}\n")
   end = lines.pop()
   expect end == "END {lines.size}\n"
   lines
@@ -141,12 +128,12 @@ fn list(name: Str) -> List<Text> {
 fn Session.check_operator(edit self) {
   for name in Name.all {
     item = @model.items.first_where(each => each.name == name)
-    expect send("operator", "STATUS {name.name}\n")
+    expect send("operator", "STATUS {name.name}\n", brief)
       == (item.map(line_for) else "ERR unknown_item\n")
   }
 
   // Items that clear at the same moment may be listed in either order, but then keep their places.
-  cleared = list("CLEARED")
+  cleared = clearings()
   expect cleared.starts_with(@listed)
   expect cleared.sorted()
     == @model.items.filter(item => item.grade() is not none).map(line_for).sorted()
@@ -156,14 +143,14 @@ fn Session.check_operator(edit self) {
     "LATE {addendum.id} {addendum.sequence} {addendum.cents} {kind}"
   })
 
-  expect list("LATE").map(line => copy line.cut_last(' ').0) == late
+  expect list("LATE", brief) == late + ["END {late.size}"]
 
   held = @model.held.map(addendum => "HELD {addendum.id} {addendum.sequence} {addendum.cents}")
-  expect list("HELD").map(line => copy line.cut_last(' ').0) == held
+  expect list("HELD", brief) == held + ["END {held.size}"]
 }
 
 fn play(actions: [Action]) {
-  scenarios.run(main.main, settings: ["--listen", "127.0.0.1:8090"], () => {
+  with_server(() => {
     var session = Session {}
     for action in actions {
       session.act(action)

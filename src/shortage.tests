@@ -2,17 +2,9 @@
 import runtime
 import tasks
 import server/scenarios { wait, write_bytes, write_bytes_until }
-import ./main
+import ./scenes { list, receive, send, with_server }
 
 with scenarios
-
-fn with_server(scenario: fn()) {
-  scenarios.run(main.main, settings: ["--listen", "127.0.0.1:8090"], scenario)
-}
-
-fn send(connection: Str, text: Str) -> Text {
-  write_bytes(connection, text, 1s).bytes().utf8_lossy()
-}
 
 test "a clerk who doesn't fit is turned away with nothing recorded, and can come back" {
   with_server(() => {
@@ -34,7 +26,7 @@ test "a clerk who has waited keeps its connection when its next submission doesn
     expect send("clerk", "SUBMIT po-1 1000 1 3000\nSUBMIT po-2 1000 1 3000\nSTATUS po-2\n") == ""
     runtime.simulate_memory_shortage(true)
     wait(3s)
-    expect send("clerk", "")
+    expect receive("clerk")
       == "CLEARED po-1 1000 0/1 downgraded timeout\nERR unavailable\nERR unknown_item\n"
   })
 }
@@ -47,10 +39,8 @@ test "short memory refuses even a repeat, but a discard works and a move gets it
     expect send("feed", "ADD junk 1 1\nSUBMIT junk 5 1 0\n") == "ERR unavailable\n".repeat(2)
     expect send("operator", "MOVE typo w\nSTATUS w\nDISCARD junk\n")
       == "ERR bad_sequence\nWAITING w 100 0/2\nDISCARDED 1\n"
-    expect send("operator", "LIST LATE\n").lines().map(line => line.cut_text(" 2027-").0)
-      == ["LATE junk 1 1 discarded", "END 1"]
-    expect send("operator", "LIST HELD\n").lines().map(line => line.cut_text(" 2027-").0)
-      == ["HELD typo 1 7", "HELD typo 3 9", "END 2"]
+    expect list("LATE") == ["LATE junk 1 1 discarded", "END 1"]
+    expect list("HELD") == ["HELD typo 1 7", "HELD typo 3 9", "END 2"]
   })
 }
 
@@ -105,7 +95,7 @@ test "while memory is short, each waiting item gets its addenda, and nothing els
       expect_each("APPLIED", id, plan.early.count, plan.sent.count)
       expect send("feed-{id}", "MOVE typo-{i} {id}\n") == "MOVED {plan.moved.count + 1}\n"
       total = plan.expected()
-      expect send("clerk-{i}", "") == "CLEARED {id} {total} {total}/{total} full\n"
+      expect receive("clerk-{i}") == "CLEARED {id} {total} {total}/{total} full\n"
     })
 
     others = "SUBMIT new 1 0 0\nADD new 1 1\nADD po-0 1 1\nMOVE stray new\nMOVE stray done\n"
@@ -127,6 +117,6 @@ test "short memory allows a waiting item 100 addenda, which no other item can us
 
     runtime.simulate_memory_shortage(false)
     expect_each("APPLIED", "a", 100, 1)
-    expect send("clerk-a", "") == "CLEARED a 101 101/101 full\n"
+    expect receive("clerk-a") == "CLEARED a 101 101/101 full\n"
   })
 }
