@@ -8,7 +8,7 @@ import itertools
 import select
 import time
 
-from harness import Client, add_records, fresh_server, is_let_in, start
+from harness import Client, add_records, fresh_server, is_let_in
 
 LIMIT = "16M"
 
@@ -24,14 +24,10 @@ def expect_interrupted(clerk, number, server):
     assert (reply := clerk.read()) == f"CLEARED {number}-0 1 0/1 downgraded interrupted", reply
     assert (reply := clerk.read()) == "ERR server_full", reply
 
-    server.terminate()
-    assert server.wait(60) == 0
-    server = start()
-    try:
-        cleared = Client().list("CLEARED")
-    finally:
-        server.kill()
-        server.wait()
+    server.stop()
+    del server.variables["STET_MEMORY"]
+    server.start()
+    cleared = Client().list("CLEARED")
     assert all(line.split()[1].endswith("-0") for line in cleared), "a queued item was downgraded"
 
 

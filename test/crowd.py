@@ -1,8 +1,6 @@
 #!/usr/bin/env python3
 """Crowds the built server with waiting clerks, under a real limit on its files or its memory."""
 import itertools
-import os
-import signal
 
 from harness import Client, allow_many_clients, fresh_server
 
@@ -77,14 +75,12 @@ def check_rush(server, held):
         assert operator.ask(f"ADD po-{n} {sequence} 5") == "HELD"
     operator.close()
 
-    server.send_signal(signal.SIGSTOP)
-    os.waitpid(server.pid, os.WUNTRACED)
-    clerks = [Client() for _ in range(800)]
-    for n, clerk in enumerate(clerks):
-        clerk.send(f"SUBMIT po-{n} 1000 1 600000")
-    feed = Client()
-    feed.send("ADD first 1 250")
-    server.send_signal(signal.SIGCONT)
+    with server.paused():
+        clerks = [Client() for _ in range(800)]
+        for n, clerk in enumerate(clerks):
+            clerk.send(f"SUBMIT po-{n} 1000 1 600000")
+        feed = Client()
+        feed.send("ADD first 1 250")
     assert (reply := feed.read()) == "APPLIED", reply
     assert first.read() == "CLEARED first 1250 1/1 full"
 

@@ -5,9 +5,11 @@ The test runner starts each script in an empty folder, and sets PROGRAM and PORT
 import contextlib
 import itertools
 import os
+import pathlib
 import resource
 import select
 import shutil
+import signal
 import socket
 import subprocess
 import time
@@ -15,20 +17,65 @@ import time
 PROGRAM, PORT = os.environ["PROGRAM"], int(os.environ["PORT"])
 
 
-def command(port):
-    return [PROGRAM, "--listen", f"127.0.0.1:{port}", "--data", "records"]
+class Server:
+    """The built program. Unless `folder` is None, it's given that for its data."""
+
+    def __init__(self, folder="records", max_files=None, **variables):
+        self.options = ["--listen", f"127.0.0.1:{PORT}"] + (["--data", folder] if folder else [])
+        self.max_files, self.variables, self.process = max_files, variables, None
+
+    def start(self):
+        def limit_files():
+            if self.max_files:
+                resource.setrlimit(resource.RLIMIT_NOFILE, (self.max_files, self.max_files))
+
+        self.process = subprocess.Popen(
+            [PROGRAM, *self.options],
+            stdout=subprocess.PIPE,
+            env=os.environ | self.variables,
+            preexec_fn=limit_files,
+        )
+        assert self.process.stdout.readline().startswith(b"listening")
+
+    def stop(self):
+        self.process.terminate()
+        assert self.process.wait(60) == 0
+
+    def kill(self):
+        self.process.kill()
+        assert self.process.wait(60) == -signal.SIGKILL
+
+    @contextlib.contextmanager
+    def paused(self):
+        """Holds the server up, as a long snapshot would."""
+        self.process.send_signal(signal.SIGSTOP)
+        os.waitpid(self.process.pid, os.WUNTRACED)
+        yield
+        self.process.send_signal(signal.SIGCONT)
 
 
-def start(max_files=None, **variables):
-    def limit_files():
-        if max_files:
-            resource.setrlimit(resource.RLIMIT_NOFILE, (max_files, max_files))
+@contextlib.contextmanager
+def fresh_server(files=None, **settings):
+    """Starts a server with no data, or with just these files, and leaves nothing behind."""
+    if files:
+        os.mkdir("records", 0o700)
+        for name, contents in files.items():
+            pathlib.Path("records", name).write_bytes(contents)
 
-    process = subprocess.Popen(
-        command(PORT), stdout=subprocess.PIPE, env=os.environ | variables, preexec_fn=limit_files
-    )
-    assert process.stdout.readline().startswith(b"listening")
-    return process
+    server = Server(**settings)
+    try:
+        server.start()
+        yield server
+    finally:
+        if server.process:
+            server.process.kill()
+            server.process.wait()
+        shutil.rmtree("records", ignore_errors=True)
+
+
+def exit_code(*options):
+    """Runs the program with options that it shouldn't start with."""
+    return subprocess.run([PROGRAM, *options], timeout=60).returncode
 
 
 class Client:
@@ -77,15 +124,20 @@ class Client:
         self.socket.close()
 
 
-@contextlib.contextmanager
-def fresh_server(**limit):
-    server = start(**limit)
-    try:
-        yield server
-    finally:
-        server.kill()
-        server.wait()
-        shutil.rmtree("records")
+def without_times(lines):
+    return [line.rpartition(" ")[0] for line in lines]
+
+
+def all_lists():
+    return {name: Client().list(name) for name in ("HELD", "LATE", "CLEARED")}
+
+
+def restart_and_compare(server, lists):
+    """After a kill the server reads its log, and after a SIGTERM its snapshot."""
+    for end in (server.kill, server.stop):
+        end()
+        server.start()
+        assert all_lists() == lists
 
 
 def allow_many_clients():

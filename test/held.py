@@ -1,10 +1,8 @@
 #!/usr/bin/env python3
 """Has the built server hold as many addenda as it may, under many names and few, and move them."""
-import shutil
-import subprocess
 import time
 
-from harness import Client, start
+from harness import Client, all_lists, fresh_server, restart_and_compare, without_times
 
 MAX_HELD, MAX_ADDENDA = 50_000, 10_000
 FEEDS = 100  # Their addenda share a sync.
@@ -19,25 +17,10 @@ def hold(addenda):
         feed.close()
 
 
-def without_times(lines):
-    return [line.rpartition(" ")[0] for line in lines]
-
-
-def restart_and_compare():
-    """After a kill the server reads its log, and after a SIGTERM its snapshot."""
-    global server
-    lists = {name: Client().list(name) for name in ("HELD", "LATE", "CLEARED")}
-    for stop, exit_code in [(subprocess.Popen.kill, -9), (subprocess.Popen.terminate, 0)]:
-        stop(server)
-        assert server.wait(60) == exit_code
-        server = start()
-        assert lists == {name: Client().list(name) for name in lists}
-
-
-def check_many_names():
+def check_many_names(server):
     addenda = [f"n-{n} 1 5" for n in range(1, MAX_HELD + 1)]
     hold(addenda)
-    restart_and_compare()
+    restart_and_compare(server, all_lists())
 
     feed, clerk = Client(), Client()
     held = feed.list("HELD")
@@ -54,7 +37,7 @@ def check_many_names():
     assert feed.ask("ADD more 2 5") == "ERR held_full"
 
 
-def check_largest_items():
+def check_largest_items(server):
     names = [letter * 64 for letter in "abcde"]
     hold([f"{name} {n} {n}" for name in names for n in range(1, MAX_ADDENDA + 1)])
     client = Client()
@@ -79,10 +62,10 @@ def check_largest_items():
     assert without_times(client.list("HELD")) == [
         line for line in held if line.split()[1] in names[3:]
     ]
-    restart_and_compare()
+    restart_and_compare(server, all_lists())
 
 
-def check_move_when_full():
+def check_move_when_full(_server):
     hold([f"n-{n} 1 5" for n in range(1, MAX_HELD + 1)])
     client = Client()
     assert client.ask("MOVE n-1 right") == "MOVED 1"
@@ -91,7 +74,7 @@ def check_move_when_full():
     assert client.ask("ADD more 1 5") == "HELD"
 
 
-def check_largest_moves():
+def check_largest_moves(server):
     odd, even, twin, other, late, right, waiting = [letter * 64 for letter in "abcdefg"]
     numbers = range(1, MAX_ADDENDA + 1)
     hold([f"{name} {n} {n}" for n in numbers for name in (odd if n % 2 else even, other, late)])
@@ -124,15 +107,10 @@ def check_largest_moves():
         for line in without_times(held)
         if late in line
     ]
-    restart_and_compare()
+    restart_and_compare(server, all_lists())
     assert Client().ask(f"SUBMIT {right} 0 {MAX_ADDENDA} 0") == after.replace(waiting, right)
 
 
 for check in (check_many_names, check_largest_items, check_move_when_full, check_largest_moves):
-    server = start()
-    try:
-        check()
-    finally:
-        server.kill()
-        server.wait()
-        shutil.rmtree("records")
+    with fresh_server() as server:
+        check(server)

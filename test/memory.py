@@ -4,9 +4,8 @@
 Submissions and addenda then have to be refused and leave no trace, and waits have to end as usual.
 """
 import itertools
-import shutil
 
-from harness import Client, start
+from harness import Client, fresh_server, without_times
 
 LIMIT = "16M"
 FEEDS, BATCH = 40, 25
@@ -61,8 +60,7 @@ class Filler:
             self.send_until_refused(self.late_addendum, feeds)
 
 
-server = start(STET_MEMORY=LIMIT)
-try:
+with fresh_server(STET_MEMORY=LIMIT) as server:
     operator, clerks = Client(), [Client() for _ in range(5)]
     for i, clerk in enumerate(clerks):
         clerk.send(f"SUBMIT po-{i} 100 2 86400000")
@@ -76,33 +74,21 @@ try:
         assert clerk.hang_up() == ended[-1]
 
     filler.fill()
-    server.terminate()
+    server.stop()
     ended.append("CLEARED po-4 105 1/2 downgraded interrupted")
     assert clerks[-1].read() == ended[-1]
-    assert server.wait(60) == 0
 
-    server = start(STET_MEMORY=LIMIT)
+    server.start()
     assert sorted(Client().list("CLEARED")) == sorted(filler.cleared + ended)
-    late = [line.rpartition(" ")[0] for line in Client().list("LATE")]
-    assert sorted(late) == sorted(filler.late)
-finally:
-    server.kill()
-    server.wait()
+    assert sorted(without_times(Client().list("LATE"))) == sorted(filler.late)
 
 # Held addenda can fill it too. They can still be discarded then, and they all fit at a restart.
-shutil.rmtree("records")
-server = start(STET_MEMORY=LIMIT)
-try:
+with fresh_server(STET_MEMORY=LIMIT) as server:
     filler = Filler()
     for feeds in (filler.feeds, filler.feeds[:1]):
         filler.send_until_refused(filler.early_addendum, feeds)
     assert filler.feeds[0].ask(f"DISCARD {filler.held.pop().split()[1]}") == "DISCARDED 1"
-    server.terminate()
-    assert server.wait(60) == 0
+    server.stop()
 
-    server = start(STET_MEMORY=LIMIT)
-    held = [line.rpartition(" ")[0] for line in Client().list("HELD")]
-    assert sorted(held) == sorted(filler.held)
-finally:
-    server.kill()
-    server.wait()
+    server.start()
+    assert sorted(without_times(Client().list("HELD"))) == sorted(filler.held)

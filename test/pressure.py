@@ -7,7 +7,6 @@ its addenda and is told. To draw other rounds, give the first seed and the numbe
 import contextlib
 import itertools
 import random
-import signal
 import sys
 import time
 
@@ -47,16 +46,14 @@ def send_latecomers(rng, server):
     request, size = rng.choice(BATCHES), rng.choice([0, 40, 25_000, MAX_BEHIND, 500_000])
     is_rush, do_leave, clerks = rng.random() < 0.5, rng.random() < 0.3, []
     batches = [batch(request, size) for _ in range(20 if size > MAX_BEHIND else 400)]
-    if is_rush:
-        server.send_signal(signal.SIGSTOP)
-    for requests in batches:
-        clerks.append(Client())
-        with contextlib.suppress(ConnectionError, BlockingIOError):
-            clerks[-1].socket.setblocking(False)
-            clerks[-1].socket.send(requests)
-        if do_leave:
-            clerks.pop().close()
-    server.send_signal(signal.SIGCONT)
+    with server.paused() if is_rush else contextlib.nullcontext():
+        for requests in batches:
+            clerks.append(Client())
+            with contextlib.suppress(ConnectionError, BlockingIOError):
+                clerks[-1].socket.setblocking(False)
+                clerks[-1].socket.send(requests)
+            if do_leave:
+                clerks.pop().close()
     return clerks
 
 

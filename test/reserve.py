@@ -1,11 +1,10 @@
 #!/usr/bin/env python3
 """Fills the built server's memory with records. A waiting item must still get its addenda."""
-from harness import Client, add_records, start
+from harness import Client, add_records, fresh_server
 
 LIMIT = "16M"
 
-server = start(STET_MEMORY=LIMIT)
-try:
+with fresh_server(STET_MEMORY=LIMIT) as server:
     feed, clerk = Client(), Client()
     assert feed.ask("ADD typo 2 7") == "HELD"
     clerk.send("SUBMIT w 100 2 600000")
@@ -19,9 +18,5 @@ try:
     assert clerk.read() == "CLEARED w 112 2/2 full"
 
     server.kill()
-    server.wait()
-    server = start(STET_MEMORY=LIMIT)
+    server.start()
     assert Client().ask("STATUS w") == "CLEARED w 112 2/2 full"
-finally:
-    server.kill()
-    server.wait()

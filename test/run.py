@@ -1,11 +1,8 @@
 #!/usr/bin/env python3
 """Runs the built server on real sockets and a real disk, at the largest sizes that it allows."""
-import os
-import signal
-import subprocess
 import time
 
-from harness import PORT, Client, command, start
+from harness import PORT, Client, all_lists, exit_code, fresh_server, restart_and_compare
 
 MAX_ADDENDA = 10_000
 MAX_CENTS = 2**63 - 1
@@ -69,42 +66,30 @@ def check_hang_up_while_busy(server):
     clerk, feed = Client(), Client()
     clerk.send("SUBMIT stalled 3 1 600000")
     feed.await_status("stalled", "WAITING stalled 3 0/1")
-    server.send_signal(signal.SIGSTOP)  # as a long snapshot would hold it up
-    os.waitpid(server.pid, os.WUNTRACED)
-    feed.socket.sendall(b"ADD stalled")
-    clerk.close()
-    time.sleep(0.1)
-    feed.send(" 1 5")
-    time.sleep(0.1)
-    server.send_signal(signal.SIGCONT)
+    with server.paused():
+        feed.socket.sendall(b"ADD stalled")
+        clerk.close()
+        time.sleep(0.1)
+        feed.send(" 1 5")
+        time.sleep(0.1)
     assert (reply := feed.read()) == "LATE", reply
     assert feed.ask("STATUS stalled") == "CLEARED stalled 3 0/1 downgraded hangup"
 
 
-server = start()
-try:
+with fresh_server() as server:
     check_largest_item()
     check_many_clerks()
     check_hang_up_behind_a_batch()
     check_feed_that_leaves()
     check_hang_up_while_busy(server)
     assert Client().ask("SUBMIT brief 7 1 50") == "CLEARED brief 7 0/1 downgraded timeout"
-    assert subprocess.run(command(PORT + 1), timeout=60).returncode == 3, "the data isn't locked"
+    second = ["--listen", f"127.0.0.1:{PORT + 1}", "--data", "records"]
+    assert exit_code(*second) == 3, "the data isn't locked"
 
     clerk, operator = Client(), Client()
     clerk.send("SUBMIT cut-off 9 1 600000")
     operator.await_status("cut-off", "WAITING cut-off 9 0/1")
-    cleared = operator.list("CLEARED") + ["CLEARED cut-off 9 0/1 downgraded interrupted"]
-    late = operator.list("LATE")
-    assert (len(cleared), len(late)) == (CLERKS + 6, CLERKS // 2 + 2)
-
-    # After a kill the server reads its log, and after a SIGTERM its snapshot.
-    for stop, exit_code in [(subprocess.Popen.kill, -9), (subprocess.Popen.terminate, 0)]:
-        stop(server)
-        assert server.wait(60) == exit_code
-        server = start()
-        assert Client().list("CLEARED") == cleared
-        assert Client().list("LATE") == late
-finally:
-    server.kill()
-    server.wait()
+    lists = all_lists()
+    lists["CLEARED"].append("CLEARED cut-off 9 0/1 downgraded interrupted")
+    assert (len(lists["CLEARED"]), len(lists["LATE"])) == (CLERKS + 6, CLERKS // 2 + 2)
+    restart_and_compare(server, lists)

@@ -1,15 +1,11 @@
 #!/usr/bin/env python3
 """Starts the built server with good and bad options, and checks its exit codes and its folder."""
+import os
 import pathlib
-import subprocess
 
-from harness import PORT, PROGRAM, Client, fresh_server
+from harness import PORT, Client, exit_code, fresh_server
 
 LISTEN = ["--listen", f"127.0.0.1:{PORT}"]
-
-
-def exit_code(*options):
-    return subprocess.run([PROGRAM, *options], timeout=60).returncode
 
 
 def check_exit_codes():
@@ -23,15 +19,10 @@ def check_default_folder():
     """It's private, even under a umask that would let anyone in."""
     folder = pathlib.Path("data")
     assert not folder.exists()
-    server = subprocess.Popen([PROGRAM, *LISTEN], stdout=subprocess.PIPE, umask=0)
-    try:
-        assert server.stdout.readline().startswith(b"listening")
+    os.umask(0)
+    with fresh_server(folder=None) as server:
         assert Client().ask("SUBMIT a 2 0 0") == "CLEARED a 2 0/0 full"
-        server.terminate()
-        assert server.wait(60) == 0
-    finally:
-        server.kill()
-        server.wait()
+        server.stop()
 
     files = list(folder.rglob("*"))
     assert files

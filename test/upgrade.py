@@ -1,18 +1,6 @@
 #!/usr/bin/env python3
 """Starts the built server on the data that older builds left at a clean stop."""
-import os
-import shutil
-
-from harness import Client, start
-
-
-def lay_out(files):
-    shutil.rmtree("records", ignore_errors=True)
-    os.mkdir("records", 0o700)
-    for name, contents in files.items():
-        with open(f"records/{name}", "wb") as file:
-            file.write(contents)
-
+from harness import Client, fresh_server
 
 BEFORE_HOLDING = {
     "state_machine.0": b"\n" * 47 + bytes.fromhex(
@@ -36,12 +24,9 @@ LATE = [
     "LATE whole 1 250 repeat 2027-01-07T15:04:29.852196Z",
 ]
 
-lay_out(BEFORE_HOLDING)
-
-# The second start reads this build's own snapshot of those records.
-for run in range(2):
-    server = start()
-    try:
+# The second time around, it has read this build's own snapshot of those records.
+with fresh_server(BEFORE_HOLDING) as server:
+    for run in range(2):
         operator = Client()
         assert operator.ask("STATUS old") == CLEARED[0]
         assert operator.list("CLEARED") == CLEARED
@@ -49,11 +34,8 @@ for run in range(2):
         assert operator.list("HELD") == []
         assert operator.ask(f"SUBMIT new-{run} 1 0 0") == f"CLEARED new-{run} 1 0/0 full"
         CLEARED.append(f"CLEARED new-{run} 1 0/0 full")
-        server.terminate()
-        assert server.wait(60) == 0
-    finally:
-        server.kill()
-        server.wait()
+        server.stop()
+        server.start()
 
 BEFORE_MOVING = {
     "state_machine.0": b"\n" + b"-" * 62 + b"\n",
@@ -66,9 +48,7 @@ BEFORE_MOVING = {
     ),
 }
 
-lay_out(BEFORE_MOVING)
-server = start()
-try:
+with fresh_server(BEFORE_MOVING):
     operator = Client()
     assert operator.list("HELD") == ["HELD 0ld 1 5 2027-01-07T16:03:18.392113Z"]
     assert operator.ask("MOVE 0ld old") == "MOVED 1"
@@ -78,9 +58,6 @@ try:
         "LATE gone 1 7 discarded 2027-01-07T16:03:18.392749Z",
         "LATE whole 2 9 unexpected 2027-01-07T16:03:18.392973Z",
     ]
-finally:
-    server.kill()
-    server.wait()
 
 # This build had commands of its own for a waiting item's addenda, and `w` got one of each.
 WITH_AWAITED_COMMANDS = {
@@ -93,13 +70,8 @@ WITH_AWAITED_COMMANDS = {
     ),
 }
 
-lay_out(WITH_AWAITED_COMMANDS)
-server = start()
-try:
+with fresh_server(WITH_AWAITED_COMMANDS):
     operator = Client()
     assert operator.list("CLEARED") == ["CLEARED w 112 2/3 downgraded interrupted"]
     assert operator.list("HELD") == ["HELD kept 1 9 2027-01-07T19:57:49.683363Z"]
     assert operator.list("LATE") == ["LATE junk 1 1 discarded 2027-01-07T19:57:49.683521Z"]
-finally:
-    server.kill()
-    server.wait()
