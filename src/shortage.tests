@@ -1,4 +1,4 @@
-// Runs the server while its memory seems nearly full. The scripts in test/ really fill it.
+// Runs the server while its memory seems nearly full. test/memory_*.py really fill it.
 import runtime
 import tasks
 import server/scenarios { wait, write_bytes, write_bytes_until }

@@ -3,7 +3,6 @@
 The test runner starts each script in an empty folder, and sets PROGRAM and PORT.
 """
 import contextlib
-import itertools
 import os
 import pathlib
 import resource
@@ -143,23 +142,6 @@ def restart_and_compare(server, lists):
 def allow_many_clients():
     _, most_files = resource.getrlimit(resource.RLIMIT_NOFILE)
     resource.setrlimit(resource.RLIMIT_NOFILE, (most_files, most_files))
-
-
-def add_records(request, numbers, connections=12):
-    """Sends `request` with each number, until one is refused. Says whether they all fitted."""
-    feeds, batch = [Client() for _ in range(connections)], 100  # Their records share a sync.
-    numbers, replies = iter(numbers), []
-    while "ERR unavailable" not in replies:
-        batches = [(feed, list(itertools.islice(numbers, batch))) for feed in feeds]
-        for feed, some in batches:
-            feed.socket.sendall("".join(request.format(n) + "\n" for n in some).encode())
-        replies = [feed.read() for feed, some in batches for _ in some]
-        assert all(reply == "ERR unavailable" or reply[:3] != "ERR" for reply in replies), replies
-        if not replies:
-            break
-    for feed in feeds:
-        feed.close()
-    return not replies
 
 
 def is_let_in(clerk, item, operator):

@@ -4,11 +4,11 @@
 That may interrupt a clerk's wait, but mustn't downgrade the items that are queued behind it.
 """
 import contextlib
-import itertools
 import select
 import time
 
-from harness import Client, add_records, fresh_server, is_let_in
+from filling import HELD, Filler
+from harness import Client, fresh_server, is_let_in
 
 LIMIT = "16M"
 
@@ -34,7 +34,8 @@ def expect_interrupted(clerk, number, server):
 def check_stopped_by_the_runtime(server):
     """These batches are so large that the runtime stops a connection as the records grow."""
     clerks = [let_in_with_batch(number, 60_000) for number in range(2)]
-    add_records("ADD h{} 1 5", itertools.count())
+    with Filler() as filler:
+        filler.fill(HELD)
     sockets = [clerk.socket for clerk in clerks]
     ready, _, _ = select.select(sockets, [], [], 30)
     assert ready, "no wait was interrupted"
@@ -60,7 +61,8 @@ def check_wait_that_gives_up(server):
     lists that nobody reads take the rest."""
     clerk = let_in_with_batch(0, 4000)
     time.sleep(0.2)  # The whole batch is read once the wait has lasted 50 ms.
-    add_records("ADD h{} 1 5", itertools.count())
+    with Filler() as filler:
+        filler.fill(HELD)
     deadline = time.monotonic() + 60
     while not clerk.has_news():
         assert time.monotonic() < deadline, "the wait wasn't interrupted"

@@ -1,6 +1,7 @@
 #!/usr/bin/env python3
 """Fills the built server's memory with records. A waiting item must still get its addenda."""
-from harness import Client, add_records, fresh_server
+from filling import ITEM, Filler, late_for
+from harness import Client, fresh_server
 
 LIMIT = "16M"
 
@@ -9,9 +10,8 @@ with fresh_server(STET_MEMORY=LIMIT) as server:
     assert feed.ask("ADD typo 2 7") == "HELD"
     clerk.send("SUBMIT w 100 2 600000")
     feed.await_status("w", "WAITING w 100 0/2")
-    for connections in (12, 1):  # Many fill it quickly, but hold memory themselves.
-        for request in (f"SUBMIT f{connections}-{{}} 1 0 0", "ADD f12-1 1 5"):
-            assert not add_records(request, range(1, 500_000), connections)
+    filler = Filler()  # Closing its feeds would give some memory back.
+    filler.fill(ITEM, late_for("f1"))
 
     assert (reply := feed.ask("ADD w 1 5")) == "APPLIED", reply
     assert (reply := feed.ask("MOVE typo w")) == "MOVED 1", reply

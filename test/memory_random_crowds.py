@@ -10,11 +10,12 @@ import random
 import sys
 import time
 
-from harness import Client, add_records, allow_many_clients, fresh_server, is_let_in
+from filling import ITEM, LONG_DOWNGRADED, LONG_HELD, Filler, late_for
+from harness import Client, allow_many_clients, fresh_server, is_let_in
 
 MAX_BEHIND = 64_000
 EXPECTED = 10
-RECORDS = ["SUBMIT f{} 1 0 0", "SUBMIT {:064} 1 1 0", "ADD used {} 5", "ADD h{:063} 1 5"]
+RECORDS = [ITEM, LONG_DOWNGRADED, late_for("used"), LONG_HELD]
 BATCHES = ["SUBMIT {} 1 1 600000", "SUBMIT {} 1 0 600000", "ADD {} 1 5", "STATUS {}"]
 names = (f"n{n}" for n in itertools.count())
 
@@ -58,12 +59,14 @@ def send_latecomers(rng, server):
 
 
 def play(rng, server):
-    operator, numbers, latecomers = Client(), itertools.count(1), []
+    operator, latecomers = Client(), []
     assert operator.ask("SUBMIT used 1 0 0") == "CLEARED used 1 0/0 full"
-    add_records(rng.choice(RECORDS), itertools.islice(numbers, rng.choice([0, 5000, 20_000])))
+    with Filler() as filler:
+        filler.add(rng.choice(RECORDS), rng.choice([0, 5000, 20_000]))
     waiting, spare = let_clerks_in(rng, operator)
     if rng.random() < 0.7:
-        add_records(rng.choice(RECORDS), numbers)
+        with Filler() as filler:
+            filler.fill(rng.choice(RECORDS))
 
     for wave in range(2):
         latecomers += send_latecomers(rng, server)

@@ -1,13 +1,16 @@
 #!/usr/bin/env python3
 """Sends the built server more clerks than its memory has room for. Those who wait mustn't pay."""
-from harness import Client, add_records, allow_many_clients, fresh_server, is_let_in
+from filling import ITEM, Filler
+from harness import Client, allow_many_clients, fresh_server, is_let_in
 
 CLERKS = 1228
 
 
 def check(records, submissions):
     operator, feed = Client(), Client()
-    assert add_records("SUBMIT f{} 1 0 0", range(1, records + 1), connections=48)
+    with Filler(feeds=48) as filler:
+        filler.add(ITEM, records)
+    assert len(filler.accepted[ITEM]) == records
 
     clerks, waiting = [], []
     for i in range(CLERKS):
