@@ -120,7 +120,7 @@ Those items had short names and no addenda. No record is ever removed, so raise 
 A wait with up to 64 KB of requests behind it is safe from later clerks. One with more may be `interrupted` when memory is nearly used up. Its clerk is told so, and then gets `ERR server_full`.
 
 ## What's proved
-**The records.** These rules are about the records in memory, for a request that has reached them (src/item.stet, src/holds.stet, src/intake.stet, src/delivery.stet, src/book.stet and src/commands.stet).
+**The records.** These rules are about the records in memory, for a request that has reached them (src/item.stet, src/addendum.stet, src/holds.stet, src/intake.stet, src/delivery.stet, src/book.stet and src/commands.stet).
 - Once an item has cleared, its grade, total and addenda never change, and it's on the list of cleared items exactly once. That list and the late list only grow at the end.
 - An item has the full grade exactly when every addendum that it expected was applied.
 - A total is exactly the base amount plus the applied addenda.

@@ -4,6 +4,7 @@ must only panic explicitly
 
 import bytes { Bytes }
 import server/state_machine
+import ./addendum { Addendum, LateArrival, LateKind }
 import ./delivery { Delivery, first_refusal, is_delivered, late_from }
 import ./holds { Held, Holds, Serial }
 import ./intake { Intake, is_made_from, set_aside_from }
@@ -39,35 +40,6 @@ pub type Book {
       and @late.size >= old @late.size
       and @late[..old @late.size] == old @late
   }
-
-pub data Addendum { id: ItemId, sequence: Sequence, cents: Cents }
-
-pub type LateKind =
-  | unapplied   // It came after its item had cleared.
-  | repeat      // So did this, but it's a copy of one that was applied, so it's in the total.
-  | unexpected  // It was held, and its item expects fewer addenda than its number.
-  | overflow    // It was held, and would have overflowed its item's total.
-  | discarded   // It was held, and an operator discarded its name.
-
-pub data LateArrival { addendum: Addendum, kind: LateKind, at: Moment }
-
-pub fn LateArrival.after_clearing(item: Item, addendum: Addendum, now: Moment) -> LateArrival {
-  is_repeat = item.addenda.get(addendum.sequence) == addendum.cents
-  LateArrival { addendum, kind: if is_repeat { :repeat } else { :unapplied }, at: now }
-}
-
-pub LateArrival is Bytes {
-  version = 2
-
-  fn upgrade(take old: LateArrivalV1) -> LateArrival {
-    kind: LateKind = if old.is_repeat { :repeat } else { :unapplied }
-    LateArrival { addendum: old.addendum, kind, at: old.at }
-  }
-}
-
-data LateArrivalV1 { addendum: Addendum, is_repeat: Bool, at: Moment }
-
-pub LateArrivalV1 is Bytes
 
 // What clients are told about an item.
 pub data Status { id: ItemId, grade: Grade?, total: Cents, applied: Size, expected: Count }

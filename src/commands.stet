@@ -1,6 +1,7 @@
 // The commands that change the book. They're logged, and run again after a crash.
 import bytes { Bytes }
-import ./book { Addendum, Book, Status }
+import ./addendum { Addendum }
+import ./book { Book, Status }
 import ./item { Cents, Count, Ending, ItemId, Receipt, Sequence }
 import ./refusal { Refusal }
 

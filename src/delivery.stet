@@ -2,7 +2,7 @@
 // on a copy of the item, so a refusal partway through changes nothing.
 must only panic explicitly
 
-import ./book { Addendum, LateArrival, LateKind }
+import ./addendum { Addendum, LateArrival, LateKind }
 import ./holds { Held, could_be_held }
 import ./item { Item, Sequence }
 import ./refusal { Refusal }

@@ -1,7 +1,8 @@
 // Keeps the book on disk. Commands run one at a time, and are answered once they're saved.
 import error
 import server/state_machine
-import ./book { Addendum, Book, LateArrival, Status }
+import ./addendum { Addendum, LateArrival }
+import ./book { Book, Status }
 import ./commands { Answer, Command, WaitState }
 import ./holds { Held }
 import ./item { Cents, Count, Ending, ItemId, Receipt }

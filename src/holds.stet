@@ -2,7 +2,7 @@
 must only panic explicitly
 
 import sorted
-import ./book { Addendum }
+import ./addendum { Addendum }
 import ./item { ItemId, Receipt, Sequence, max_addenda }
 import ./refusal { Refusal }
 

@@ -1,7 +1,7 @@
 // What a submission makes of the addenda that were held for its item.
 must only panic explicitly
 
-import ./book { Addendum, LateArrival, LateKind }
+import ./addendum { Addendum, LateArrival, LateKind }
 import ./holds { Held, could_be_held }
 import ./item { Cents, Count, Item, full_grade_lacks_nothing }
 

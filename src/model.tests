@@ -1,6 +1,6 @@
 // A model that's written from the spec, and works everything out afresh. The book and the whole
 // server are both compared with it.
-import ./book { Addendum }
+import ./addendum { Addendum }
 import ./item { Cents, Ending, Grade, ItemId }
 
 pub type Name = a | b

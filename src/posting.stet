@@ -1,5 +1,5 @@
 // Brings addenda to an item, from a feed or by an operator's move, with a check of its wait first.
-import ./book { Addendum }
+import ./addendum { Addendum }
 import ./clearing
 import ./commands { WaitState }
 import ./engine

@@ -2,7 +2,8 @@
 must only panic explicitly
 
 import error
-import ./book { Addendum, LateArrival, Status }
+import ./addendum { Addendum, LateArrival }
+import ./book { Status }
 import ./holds { Held }
 import ./item { Cents, Count, ItemId, Receipt, Sequence }
 import ./refusal { Refusal }
