@@ -52,8 +52,8 @@ pub fn Book.new() -> Book {
 }
 
 // Every other name has the item, if any, and the held addenda that it had before.
-pub spec fn Book.keeps_other_items(self, before: Book, id: ItemId) -> Bool {
-  @held.keeps_other_names(before.held, id) and every other: ItemId {
+pub spec fn Book.keeps_items_and_held_except_one(self, before: Book, id: ItemId) -> Bool {
+  @held.keeps_held_except_one(before.held, id) and every other: ItemId {
     other == id or identical(@items.get(other), before.items.get(other))
   }
 }
@@ -81,7 +81,7 @@ pub fn Book.submit(edit self, id: ItemId, base: Cents, expected: Count, now: Mom
     succeeds and @has_submitted(old self, id, base, expected, now)
   }
 
-  claim @keeps_other_items(old self, id)
+  claim @keeps_items_and_held_except_one(old self, id)
 
   if @items.has(id) { fail Refusal.exists }
   Intake { item, set_aside } = Intake(base, expected, @held.release(id), now)
@@ -106,7 +106,7 @@ pub fn Book.submit_if_complete(edit self, id: ItemId, base: Cents, expected: Cou
     fails :incomplete and identical(self, old self)
   }
 
-  claim @keeps_other_items(old self, id)
+  claim @keeps_items_and_held_except_one(old self, id)
 
   if @items.has(id) { fail Refusal.exists }
   if not Intake(base, expected, @held.under(id), now).item.is_cleared() { fail Refusal.incomplete }
@@ -194,7 +194,7 @@ pub fn Book.post(edit self, addendum: Addendum, ending: Ending?, now: Moment) ->
   claim if succeeds and result is :duplicate | :held_again { identical(self, old self) }
   claim if succeeds and result is :late { @has_logged(old self, addendum, ending, now) }
   claim if succeeds and result is :held { @has_held(old self, addendum, now) }
-  claim @keeps_other_items(old self, addendum.id)
+  claim @keeps_items_and_held_except_one(old self, addendum.id)
 
   // **Late addenda.** Nothing is added to an item that has cleared or whose wait is over.
   claim if (old @items).get(addendum.id) is some(was) and (was.is_cleared() or ending is not none) {
@@ -225,7 +225,7 @@ pub fn Book.end_wait(edit self, id: ItemId, ending: Ending) {
     fails :unknown_item and identical(self, old self)
   }
 
-  claim @keeps_other_items(old self, id) and @late == old @late
+  claim @keeps_items_and_held_except_one(old self, id) and @late == old @late
 
   edit item = @items.get(id) else fail Refusal.unknown_item
   if item.is_cleared() { return }
@@ -249,7 +249,7 @@ pub fn Book.discard(edit self, id: ItemId, now: Moment) {
     succeeds and @has_discarded(old self, id, now)
   }
 
-  claim @keeps_other_items(old self, id)
+  claim @keeps_items_and_held_except_one(old self, id)
 
   if @items.has(id) { fail Refusal.exists }
   if @held.under(id).is_empty() { fail Refusal.unknown_item }
@@ -299,8 +299,14 @@ pub spec fn Book.has_moved(
   }
 }
 
-pub spec fn Book.keeps_items_but(self, before: Book, from: ItemId, to: ItemId) -> Bool {
-  @held.keeps_names_but(before.held, from, to) and every other: ItemId {
+// Only these two names' held addenda may have changed, and only the item of `to`.
+pub spec fn Book.keeps_items_and_held_except_two(
+  self,
+  before: Book,
+  from: ItemId,
+  to: ItemId,
+) -> Bool {
+  @held.keeps_held_except_two(before.held, from, to) and every other: ItemId {
     other == to or identical(@items.get(other), before.items.get(other))
   }
 }
@@ -321,7 +327,7 @@ pub fn Book.move(
     succeeds and @has_moved(old self, from, to, ending, now)
   }
 
-  claim @keeps_items_but(old self, from, to)
+  claim @keeps_items_and_held_except_two(old self, from, to)
 
   // Nothing is added to an item that has cleared or whose wait is over.
   claim if (old @items).get(to) is some(was) and (was.is_cleared() or ending is not none) {
@@ -454,7 +460,9 @@ pub Book is state_machine.InRows {
 
   fn restore(edit self, row: SavedRow) {
     claim if row is :item(id, item) {
-      identical(@items.get(id), item) and @keeps_other_items(old self, id) and @late == old @late
+      identical(@items.get(id), item)
+        and @keeps_items_and_held_except_one(old self, id)
+        and @late == old @late
     }
 
     claim if row is :late(arrival) {
@@ -466,7 +474,7 @@ pub Book is state_machine.InRows {
     claim if row is :held(held) {
       id = held.addendum.id
       @held.under(id) == (old @held).under(id) + [held]
-        and @keeps_other_items(old self, id)
+        and @keeps_items_and_held_except_one(old self, id)
         and @late == old @late
     }
 

@@ -108,9 +108,9 @@ pub fn execute(edit book: Book, command: Command) -> Answer {
   }
 
   claim if command is :move(from, to, _, _) {
-    book.keeps_items_but(old book, from, to)
+    book.keeps_items_and_held_except_two(old book, from, to)
   } else {
-    book.keeps_other_items(old book, command.item_id())
+    book.keeps_items_and_held_except_one(old book, command.item_id())
   }
 
   // No command alters an item that has cleared, or a line that an operator may have listed.

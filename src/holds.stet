@@ -58,7 +58,7 @@ pub fn Holds.new() -> Holds {
   Holds {}
 }
 
-pub spec fn Holds.keeps_other_names(self, before: Holds, id: ItemId) -> Bool {
+pub spec fn Holds.keeps_held_except_one(self, before: Holds, id: ItemId) -> Bool {
   every other: ItemId { other == id or @under(other) == before.under(other) }
 }
 
@@ -100,7 +100,7 @@ pub fn Holds.hold(edit self, addendum: Addendum, now: Moment) -> Receipt {
     succeeds and result == :held and @has_added(old self, addendum, now)
   }
 
-  claim @keeps_other_names(old self, addendum.id)
+  claim @keeps_held_except_one(old self, addendum.id)
 
   if not (1 <= addendum.sequence <= max_addenda) { fail Refusal.bad_sequence }
   if @under(addendum.id).first_where(held => held.addendum.sequence == addendum.sequence)
@@ -128,7 +128,7 @@ fn put_by_serial(edit by_serial: sorted.SortedMap<Int, Held>, held: Held) {
 // Removes and returns all that's held under a name, oldest first.
 pub fn Holds.release(edit self, id: ItemId) -> List<Held> {
   claim result == (old self).under(id) and could_be_held(result)
-  claim @under(id).size == 0 and @keeps_other_names(old self, id)
+  claim @under(id).size == 0 and @keeps_held_except_one(old self, id)
   claim @by_serial.size + result.size == (old @by_serial).size and @next_serial == old @next_serial
   claim every held in result { @by_serial.get(held.serial) is none }
 
@@ -173,7 +173,7 @@ pub spec fn Holds.has_moved(self, before: Holds, from: ItemId, to: ItemId) -> Bo
     }
 }
 
-pub spec fn Holds.keeps_names_but(self, before: Holds, from: ItemId, to: ItemId) -> Bool {
+pub spec fn Holds.keeps_held_except_two(self, before: Holds, from: ItemId, to: ItemId) -> Bool {
   every other: ItemId {
     other == from or other == to or @under(other) == before.under(other)
   }
@@ -189,7 +189,7 @@ pub fn Holds.move(edit self, from: ItemId, to: ItemId) -> List<Sequence> {
     succeeds and @has_moved(old self, from, to)
   }
 
-  claim @keeps_names_but(old self, from, to)
+  claim @keeps_held_except_two(old self, from, to)
   claim never panics
 
   arrivals = without_copies(@under(from), @under(to)).map(held => held.renamed(to))
@@ -237,7 +237,7 @@ fn Holds.admit(edit self, id: ItemId, arrivals: [Held]) {
     @under(id).has(held) == ((old self).under(id).has(held) or arrivals.has(held))
   }
 
-  claim @keeps_other_names(old self, id)
+  claim @keeps_held_except_one(old self, id)
   claim never panics
 
   @by_name[id] = merged(@under(id), arrivals)
@@ -303,7 +303,7 @@ pub fn Holds.each(self, visit: fn(Held)) {
 
 pub fn Holds.restore(edit self, held: Held) {
   claim @under(held.addendum.id) == (old self).under(held.addendum.id) + [held]
-  claim @keeps_other_names(old self, held.addendum.id)
+  claim @keeps_held_except_one(old self, held.addendum.id)
 
   @skip_to(held.serial)
   receipt = @hold(held.addendum, held.at) catch _ {
