@@ -1,93 +1,95 @@
 # Addendum Wait Server
 
-A TCP server where a submitter waits for a purchase item's addenda. If they all arrive, the item clears at full grade. If the wait runs out or the submitter hangs up, it clears downgraded with the addenda so far, and any that come afterward are logged as late. Any that come before the item are held for it. Records are kept on disk.
+Order clerks clear purchase items, but an item's addenda, such as quantity corrections and surcharges, often come minutes later from a separate feed. This TCP server lets a clerk submit an item and wait for them. If they all arrive, the item clears at full grade. If the wait runs out or the clerk hangs up, it clears downgraded with the addenda so far, and a later addendum never upgrades it. The records are kept on disk.
+
+## A first item
+Build the server and start it:
 
     stet build
-    tmp/main --listen 127.0.0.1:7000 --data data
+    tmp/main --listen 127.0.0.1:7000
 
-There's no sign-in, so listen only where everyone who can connect is trusted. SIGTERM stops the server. Stop it that way before an upgrade, since after a crash only the same build will open the data. A build from before held addenda can't open this one's data.
+Run `nc 127.0.0.1 7000` in two other terminals, one for a clerk and one for a feed, and type what follows each `>`. The clerk submits an item of 1,000 cents that expects two addenda, and will wait ten minutes for them. It hears nothing until the feed has sent both.
+
+    clerk> SUBMIT po-1 1000 2 600000
+    feed>  ADD po-1 1 250
+    feed<  APPLIED
+    feed>  STATUS po-1
+    feed<  WAITING po-1 1250 1/2
+    feed>  ADD po-1 2 -75
+    feed<  APPLIED
+    clerk< CLEARED po-1 1175 2/2 full
+
+## Running the server
+| Option | Meaning |
+|-|-|
+| `--listen HOST:PORT` | The address for clerks, feeds and operators. It's required. |
+| `--data FOLDER` | The folder for the records, which is `data` by default. A new one is private to the server's user. |
+| `--help` | This lists the options. |
+
+There's no sign-in, and anyone who can connect may send any request, so listen only where everyone is trusted. SIGTERM stops the server. After a stop or a crash, every item that was waiting clears downgraded, with the addenda that it had.
+
+| Exit code | Meaning |
+|-|-|
+| 0 | The server was stopped cleanly. |
+| 1 | It failed for a reason that isn't below, such as a port that's in use. |
+| 2 | An option is missing or wrong, or another build left the data at a crash. |
+| 3 | Another server is using the data. |
+| 4 | The data is damaged. |
+| 101, 102 | The server hit a bug of its own (101), or ran out of memory (102). |
+
+**To upgrade,** stop the old build with SIGTERM, and start the new one on the same folder. If the old build crashed, the new one refuses to start, so first start the old build and stop it with SIGTERM. The error also offers `DATA_NEW_RULES=1`. Don't use that, because the new build may be unable to read the old one's log, or may get other results from it. You can't go back to a build from before addenda were held.
 
 ## The protocol
-A request is one line of words, and any connection may send any request. Amounts are whole cents, which may be negative. With a submitter, a feed and an operator connected, as by `nc 127.0.0.1 7000`:
-
-    submitter> SUBMIT po-1 1000 2 60000
-    feed>      ADD po-1 1 250
-    feed<      APPLIED
-    submitter< CLEARED po-1 1250 1/2 downgraded timeout       (a minute later)
-    feed>      ADD po-1 2 -75
-    feed<      LATE
-    operator>  LIST LATE
-    operator<  LATE po-1 2 -75 unapplied 2027-01-07T09:01:30.250134Z
-    operator<  END 1
+A request is one line of words, of at most 256 bytes, which ends in LF or CR LF. A connection's requests are carried out in order.
 
 | Request | Reply |
 |-|-|
 | `SUBMIT item base expected wait_ms` | A clearing, once the item has cleared |
-| `ADD item sequence cents` | `APPLIED`, `DUPLICATE` or `LATE`, or `HELD` if nobody has submitted the item. An item's addenda are numbered from 1 to `expected` |
+| `ADD item sequence cents` | `APPLIED`, `DUPLICATE`, `LATE`, or `HELD` if nobody has submitted the item |
 | `STATUS item` | A clearing, or `WAITING item total applied/expected` |
-| `LIST CLEARED [skip]` | Each clearing, oldest first, and then `END count` |
-| `LIST LATE [skip]` | `LATE item sequence cents kind time` for each late arrival, oldest first, and then `END count` |
-| `LIST HELD [skip]` | `HELD item sequence cents time` for each addendum that's still held, oldest first, and then `END count` |
-| `DISCARD item` | `DISCARDED count`, once all that was held under that name is set aside |
-| `MOVE from to` | `MOVED count`, once all that was held under `from` has been given to `to` |
+| `LIST CLEARED [skip]` | Each clearing |
+| `LIST LATE [skip]` | `LATE item sequence cents kind time` for each late arrival |
+| `LIST HELD [skip]` | `HELD item sequence cents time` for each held addendum |
+| `DISCARD item` | `DISCARDED count` |
+| `MOVE from to` | `MOVED count` |
 
-A clearing is `CLEARED item total applied/expected` and then `full`, or `downgraded` and why: `timeout`, `hangup`, or `interrupted` if the server stopped or failed during the wait. An addendum that came after its item had cleared has the kind `repeat` if that very addendum is already in the total, and otherwise `unapplied`. A held one that was set aside has `unexpected`, `overflow` or `discarded`. `skip` leaves out that many lines from the start.
+An item's name is 1 to 64 printable ASCII characters, and can be submitted only once. An item may expect up to 10,000 addenda, numbered from 1 to `expected`, and wait up to 24 hours. One that expects none clears at once, at full grade. Amounts and totals are whole cents, which may be negative and have to fit in a signed 64-bit number.
 
-An item's name is 1 to 64 printable ASCII characters. It may expect up to 10,000 addenda, and wait up to 24 hours. Amounts and totals are signed 64-bit numbers.
+A clearing is `CLEARED item total applied/expected`, followed by `full`, or by `downgraded` and a reason. The reason is `timeout`, `hangup`, or `interrupted` if the server stopped or failed during the wait.
+
+A list comes oldest first, leaves out its first `skip` lines, and ends with `END count`. An addendum that came after its item had cleared has the kind `repeat` if that very addendum is in the total, and otherwise `unapplied`. A held one that was set aside has the kind `unexpected`, `overflow` or `discarded`, and the time when that happened.
 
 | `ERR` and then | Meaning |
 |-|-|
-| `exists`, `busy` | The item was submitted before, or another submission of it is under way. Ask with `STATUS` |
-| `unknown_item` | Nobody has submitted the item yet. For a `DISCARD`, or a `MOVE`'s `from`, nothing is held for it either |
-| `conflict` | That sequence number was applied or held with another amount |
-| `held_full` | The addendum would have to be held, and 50,000 already are |
-| `overflow` | The addendum would overflow the total |
-| `bad_arguments`, `bad_item`, `bad_amount`, `bad_count`, `bad_wait`, `bad_sequence`, `bad_skip` | That part is malformed or out of range |
-| `unavailable` | The disk is full or failing, memory is short, or the server is stopping. Try again later |
-| `unsure` | The request may have taken effect. Send an `ADD` again, follow a `SUBMIT` with `STATUS`, and a `DISCARD` or a `MOVE` with `LIST HELD` |
-| `unknown_command`, `line_too_long`, `server_full` | The server then closes the connection. A line may have 256 bytes |
+| `exists`, `busy` | The item was submitted before, or another submission of it is under way. Ask with `STATUS`. |
+| `unknown_item` | Nobody has submitted the item. For a `DISCARD`, or a `MOVE`'s `from`, nothing is held for it either. |
+| `conflict` | That sequence number was applied or held with another amount. |
+| `held_full` | The addendum would have to be held, and 50,000 already are. |
+| `overflow` | The addendum would overflow the total. |
+| `bad_arguments`, `bad_item`, `bad_amount`, `bad_count`, `bad_wait`, `bad_sequence`, `bad_skip` | That part of a command is malformed or out of range, whatever its bytes. |
+| `unavailable` | The disk is full or failing, memory is short, or the server is stopping. Try again later. |
+| `unsure` | The request may have taken effect. Send an `ADD` again, follow a `SUBMIT` with `STATUS`, and follow a `DISCARD` or a `MOVE` with `LIST HELD`. |
+| `unknown_command` | The line is blank, or its first word isn't a command in capitals. |
+| `line_too_long`, `server_full` | The line has over 256 bytes, or there's no room for the clerk or the connection. |
 
-A request that gets any error but `unsure` has changed nothing. A line whose first word is a command gets the error for its malformed part, whatever its bytes. Any other line, even a blank one, gets `unknown_command`.
+A request that gets any error but `unsure` has changed nothing. After `unknown_command`, `line_too_long` or `server_full`, the server closes the connection without carrying out the requests behind it.
 
-## Clerks who vanish
-A clerk whose machine or network vanishes counts as having hung up about three minutes later. That's within 200 seconds of when it vanished, or of the first reply that it missed, if that's later. A clerk who is only quiet goes on waiting, even if it leaves replies unread.
+### Addenda that come first
+An `ADD` for a name that nobody has submitted is held, and never expires. Its number must be 1 to 10,000. Sending it again gets `HELD` and changes nothing.
 
-But once a client has left so much unread that its own system takes no more, usually over 64 KB, it's treated as gone too. Unless it reads some within three minutes, its connection is reset, and an item that it's waiting for clears as `downgraded hangup`.
+An accepted `SUBMIT` takes all that's held under its name, in the order that it first arrived. An addendum whose number is above `expected`, or that would overflow the total at its turn, is set aside on the late list and doesn't count as received. If the item then has all that it expects, it clears at once at full grade, even if its wait is 0, its clerk has hung up or no more clerks can wait.
 
-## Addenda that come first
-    feed>      ADD po-2 1 100
-    feed<      HELD
-    submitter> SUBMIT po-2 500 1 0
-    submitter< CLEARED po-2 600 1/1 full
+A mistyped name is held like any other, so look through `LIST HELD` now and then. `DISCARD` sets aside all that's held under a name, oldest first. `MOVE` gives it all to another name, oldest first, and happens whole or not at all. Either one frees the old name, and gets `ERR exists` if that name has been submitted.
+- If nobody has submitted `to`, the moved addenda are held under it with their old times and places in the list, even when 50,000 are held.
+- Otherwise the item gets them as if the feed had just sent them, and that can't be undone. Any that reach it after it has cleared are listed as late, though the reply is still `MOVED`, so check `STATUS` first.
+- If `to` already holds or has applied the same number and amount, that addendum counts once, though `count` includes the copy.
+- If `to` can't take one of them, nothing is moved, and the error is what an `ADD` would have got for the first such one. A move from a name to itself gets `ERR bad_arguments`.
 
-An `ADD` for a name that nobody has submitted is saved, and never expires. Its number must be 1 to 10,000. The same number and amount again gets `HELD` and changes nothing. Holding doesn't submit the item, so `STATUS` still gets `ERR unknown_item`. The server holds at most 50,000 addenda in all, which take about 30 MB.
+### Clerks who vanish
+A clerk whose machine or network vanishes counts as having hung up within 200 seconds, counted from the first reply that it missed if that's later. A clerk who is only quiet goes on waiting. But a client that leaves so much unread that its own system takes no more, usually over 64 KB, is treated as gone unless it reads some within three minutes.
 
-An accepted `SUBMIT` takes all that's held under its name at once, in the order that it first arrived. One that's refused or turned away leaves it all held.
-- Each addendum is applied, unless its number is above `expected` or it would overflow the total at that point. Those are set aside: they go on the end of `LIST LATE`, as `unexpected` or `overflow`, with the time of the submission. They don't count as received, so an overflowing one's number can be sent again.
-- If the item then has every addendum that it expects, it clears at once at full grade, even if its wait is 0, its clerk has hung up or no place is free. Otherwise it waits for the rest.
-
-A mistyped name is held like any other, so look through `LIST HELD` now and then. It gives the time that each addendum first arrived. Without `skip`, one that stays held while the list is sent appears exactly once. `DISCARD` puts a name's addenda on the end of `LIST LATE`, oldest first, as `discarded` and with the time of the discard. The name and its numbers can then be used again. It gets `ERR exists` if the item has been submitted.
-
-## Moving addenda to the right name
-    feed>      ADD p0-3 1 100
-    feed<      HELD
-    operator>  MOVE p0-3 po-3
-    operator<  MOVED 1
-
-`MOVE` gives all that's held under `from` to `to`, oldest first, with the same numbers and amounts. It happens whole or not at all, even across a crash. Nothing is listed as discarded, and `from` can be used again.
-- If nobody has submitted `to`, they're held under it, beside any that it has. Each keeps its time and its place in `LIST HELD`. This works even when 50,000 are held.
-- Otherwise the item gets them at once, as if the feed had just sent them. If they're the last that it was waiting for, it clears at full grade. Any that reach it after it has cleared go on `LIST LATE`, so check `STATUS` first.
-- If `to` already holds or has applied the same number and amount, that addendum still counts once, and the one that was there stays as it was. `count` includes such copies.
-- If `to` can't take one of them, nothing is moved. The reply is the error that an `ADD` would have got for the first such one, at that point in the move: `bad_sequence`, `conflict` or `overflow`.
-
-It gets `ERR exists` if `from` has been submitted, `ERR unknown_item` if nothing is held under it, and `ERR bad_arguments` if the two names are the same.
-
-## How many clerks can wait
-Waiting clerks may hold three quarters, rounded down, of the connections that the server can take, which leaves room for feeds and operators. When they hold that many, a `SUBMIT` that would have to wait gets `ERR server_full`, and its connection is closed. Nothing is recorded and the requests behind it aren't carried out, so send them all again later. A `SUBMIT` that expects no addenda, whose addenda are all held, or whose wait is 0, is still carried out.
-
-Connections that aren't waiting can still fill the rest, and a feed that connects then gets `ERR server_full` too. So have clerks disconnect once they've been answered.
-
-The number of connections is set at the start, by the limit on open files or on memory, whichever allows fewer.
+## Limits on clerks and memory
+The number of connections is set at the start, by the limit on open files or on memory, whichever allows fewer. Waiting clerks may hold three quarters of them, rounded down, which leaves room for feeds and operators. Beyond that, a `SUBMIT` that would have to wait gets `ERR server_full`. Idle connections can still fill the rest, even from one address, so have clerks disconnect once they've been answered.
 
 | Limit | Connections | Waiting clerks |
 |-|-:|-:|
@@ -98,15 +100,11 @@ The number of connections is set at the start, by the limit on open files or on 
 | 64 MB of memory | 256 | 192 |
 | 256 MB of memory | 1,024 | 768 |
 
-To allow more, raise the hard limit on open files (`ulimit -Hn`, or `LimitNOFILE` under systemd) and restart the server. Allow about two files and 350 KB for each waiting clerk, beside the records. The memory limit is `STET_MEMORY`, as in `STET_MEMORY=2G`, or else the container's or the machine's.
+To allow more, raise the hard limit on open files (`ulimit -Hn`, or `LimitNOFILE` under systemd) or the memory limit, and restart. The memory limit is `STET_MEMORY`, as in `STET_MEMORY=2G`, or else the container's or the machine's. Allow about two files and 350 KB for each waiting clerk, and 30 MB for 50,000 held addenda.
 
-## When memory is short
-The records are all in memory, so fewer clerks fit as they grow. The server keeps 88 KB free for each waiting clerk, and 1.5 MB for them all. Counting that:
-- A new clerk is turned away with `ERR server_full` if the records would pass 62% of the limit, or all that's in use 68%. Those who are waiting go on waiting, and are told.
-- While anyone is waiting, memory is *short* once the records pass 66%, or all that's in use 76%. With nobody waiting, it's short once the records take 70%. Submissions then get `ERR unavailable`, as do addenda and moves that aren't for a waiting item. A clerk who has already waited on its connection is only refused then, and stays connected.
-- **A waiting item can still take 100 addenda by `ADD` while memory is short,** beside those that it had. Repeats and refusals don't count, and no other item can use them up. After that, its `ADD`s get `ERR unavailable` too. A `MOVE` to it always works, whatever its size.
+The records are all in memory and none is ever removed, so fewer clerks fit as they grow. A crowd of clerks can also leave less room for records until the next restart. Raise the limit before the records take half of it. These figures are for items with short names and no addenda:
 
-| Limit | Items on record | Waiting clerks, with one submission each | With 64 KB behind each wait |
+| Limit | Items on record | Waiting clerks | If each has sent 64 KB more |
 |-|-:|-:|-:|
 | 16 MB | 30,000 | about 17 | about 13 |
 | 16 MB | 33,000 | none | none |
@@ -115,59 +113,46 @@ The records are all in memory, so fewer clerks fit as they grow. The server keep
 | 64 MB | 160,000 | about 40 | about 40 |
 | 64 MB | 170,000 | none | none |
 
-Those items had short names and no addenda. No record is ever removed, so raise the limit before they take half of it.
+The server keeps 88 KB free for each waiting clerk and 1.5 MB for them all, and counts that in these shares of the limit:
+- A new clerk gets `ERR server_full` if the records would pass 62%, or all that's in use 68%.
+- Memory is *short* once the records pass 66% or all that's in use 76%, or with nobody waiting, once the records take 70%. `SUBMIT`, `ADD` and `MOVE` then get `ERR unavailable`, but waits still end and `DISCARD` still works.
+- While memory is short, a waiting item can still take any `MOVE`, and 100 more addenda by `ADD`. Repeats and refusals don't count, and no other item can use them up. Several feeds at once may get a few more in.
 
-A wait with up to 64 KB of requests behind it is safe from later clerks. One with more may be `interrupted` when memory is nearly used up. Its clerk is told so, and then gets `ERR server_full`.
+A clerk is let in for one wait at a time. Its next `SUBMIT` gets `ERR server_full` if another clerk has taken the last place, or `ERR unavailable` if it would make memory short.
+
+A wait with up to 64 KB of requests behind it is safe from later clerks. A larger batch can keep new clerks out, and its wait may be `interrupted` when memory is nearly used up. That clerk is told so, and then gets `ERR server_full`.
 
 ## What's proved
-**The records.** These rules are about the records in memory, for a request that has reached them (src/item.stet, src/addendum.stet, src/holds.stet, src/intake.stet, src/delivery.stet, src/book.stet and src/commands.stet).
-- Once an item has cleared, its grade, total and addenda never change, and it's on the list of cleared items exactly once. That list and the late list only grow at the end.
+The compiler proves these rules about the records in memory, for every request that reaches them:
+- An item that has cleared never changes, and is listed exactly once. The cleared and late lists only grow at the end.
 - An item has the full grade exactly when every addendum that it expected was applied.
-- A total is exactly the base amount plus the applied addenda.
-- A submission is accepted unless its name has been used. The server may first try to clear it without a wait, which works exactly when the name is unused and its held addenda give it the full grade.
-- A waiting item applies each expected addendum that's new to it, or refuses it if it would overflow the total. A repeated sequence number changes nothing.
-- An addendum for an item that has cleared, or whose wait the server knows is over, is listed as late and isn't applied. It's marked as a repeat exactly when that number and amount are in the total.
-- An addendum for a name that nobody has submitted is held, with its time, unless its number is out of range, that number is held with another amount, or 50,000 are held. There are never more, and holding one again changes nothing.
-- A submission takes its name's held addenda in order. Each is applied or put on the late list, by the rules above, and no cent is lost or counted twice. A discard puts them all on the late list. Nothing is ever held under a name that has been submitted.
-- A move is refused only for the reasons above, with the error given there. Otherwise it leaves nothing under `from`, and each addendum is held under `to`, in its total or on the late list.
-- Moved addenda that stay held keep their times and order, unless `to` already held a copy. An item gets moved addenda in order, and applies none once it has cleared or the server knows that its wait is over.
-- An item whose wait ends keeps the addenda that it has.
-- A request that the records refuse changes nothing. No request changes the item or the held addenda of a name that it doesn't give.
-- A status has the item's own total, grade and counts. Lists are read a page at a time, and each page has just the rows that were asked for, in order.
+- A total is exactly the base amount plus the applied addenda. A repeated number changes nothing, and no total overflows.
+- An addendum that comes once its item has cleared, or once the server knows that its wait is over, is listed as late and isn't applied.
+- A submission applies or sets aside each addendum that was held for it, and loses no cent and counts none twice. A discard lists them all as late. A move leaves each one held under the new name, in its item's total or on the late list. Nothing stays held under a submitted name.
+- The records refuse a request only for the reasons given above, and then nothing changes. No request changes the item or the held addenda of a name that it doesn't give.
+- A status has the item's own numbers and grade, and each page of a list has the right rows in order.
 - No change or lookup in the records can panic.
 
-**Waits** (src/waits.stet, src/submitter.stet, src/posting.stet, src/clearing.stet and src/main.stet). A *place* is room for one waiting clerk.
-- A wait is over from the moment of its deadline. Once the server has noted why a wait ended, that reason never changes.
-- An item's wait begins before the item is saved, unless its held addenda clear it at once.
-- Every addendum and every move is checked against its item's wait, and an item is downgraded only once the server has found that wait to be over.
-- The places are three quarters of the number of connections, rounded down, and no more are ever taken. A clerk keeps its place until the server notes that its wait is over, and no longer.
-- A submission that doesn't clear at once needs a place exactly when it expects addenda, its wait isn't 0 and no hang-up has been seen. It's denied one only when none is free or the server finds no memory for it, and never gets one without that check. Its item then isn't saved, and no other wait is touched.
-- A `MOVE` or an `ADD` is marked to go ahead when memory is short exactly when the server finds that its item is still waiting and, for an `ADD`, has some of its 100 left. Finding and counting those is only tested.
+It proves these about each step of a wait by itself, but not about the order in which different connections take their steps:
+- A wait is over from the moment of its deadline, and an item is downgraded only once the server has found its wait to be over. Every `ADD` and `MOVE` is checked against that wait first.
+- Waiting clerks never hold more than their three quarters of the connections. A submission that expects no addenda, or whose wait is 0, needs no place among them. One that's denied a place isn't saved, and disturbs no other wait.
+- The server's check for short memory never refuses a `MOVE` to an item whose clerk is waiting, or an `ADD` while the item has some of its 100 left. Counting those is only tested.
 
-**Requests and replies** (src/protocol.stet, src/talk.stet and src/engine.stet).
-- A `SUBMIT`, `ADD` or `MOVE` that's well formed and within the limits above is read with the names and numbers that were sent. A `MOVE` is one change to the records.
-- Such a `SUBMIT` or `ADD` fails only if the records refuse it, memory is short, or saving it or the connection fails. A `SUBMIT` may also fail because the server is stopping, no place is free or another clerk is waiting for that name.
-- A successful `SUBMIT` is answered with the clearing that it saved or that ended its wait, and a `STATUS` with the status that the records gave. The line for a status, a late arrival or a held addendum shows its own numbers and grade or kind.
-- The reply to a successful `ADD`, `DISCARD` or `MOVE` is made from the records' own answer. That it puts that answer in the right words is only tested.
+And it proves these about a single request:
+- A well-formed `SUBMIT`, `ADD` or `MOVE` is read with the names and numbers that were sent. A `SUBMIT` or an `ADD` fails only if the records refuse it, memory is short, or saving it or the connection fails. A `SUBMIT` may also find the server stopping, no place free or its name busy.
+- A successful `SUBMIT`, `ADD`, `STATUS`, `DISCARD` or `MOVE` is answered from what the records said. A clearing, a status or a listed line shows its own numbers. The words for the other replies are only tested.
 
-The proofs cover what the `state_machine` library is sent and the functions that it runs, but not the call that sets it up. They cover each step of a wait by itself, and not the order in which different connections take those steps.
+The proofs don't cover the call that connects the records to the library that saves them.
 
 ## What's only tested
-- Noticing a clerk who has vanished. That each connection asks the system for a limit on unanswered replies, before it reads a request, is proved.
-- Sending a `SUBMIT`'s reply ahead of the requests behind it.
-- Noticing a timeout, a hang-up or a shutdown, and ending a wait early for no other reason. Also working out a deadline, waking the submitter, and keeping a wait until its clearing is on disk.
-- Telling a clerk, within five seconds, of a clearing whose last addendum or move got `ERR unsure`.
-- That the places are worked out from the server's real number of connections. Also letting feeds and operators in past a crowd of clerks, from any address, closing a clerk who is turned away, and closing no quiet feed.
-- Noticing that an item's addenda are all held, so that it needs no place, and going on to wait if they turn out not to be. Other clerks are turned away without a wait for the disk (src/tally.stet).
-- Carrying out each line once and in order, including what a client sent before it left, and taking on no item that can't be waited for.
-- Reading a `STATUS`, `DISCARD` or `LIST` as it was sent, so that it acts on the right name or list, and joining a list's pages.
-- Which names are valid, refusing malformed requests, and the limits on lines and silent connections.
-- Sending the right error, including the choice between `ERR unavailable`, which says that nothing changed, and `ERR unsure`.
-- That a move stays whole through races, crashes and power cuts, and that no `STATUS` shows half of one.
-- Saving the records, held addenda included, bringing them back after a restart or a crash, and opening an older build's.
-- Judging when memory is short, and that what's kept for waiting clerks is enough. Those figures come from measuring the built server. That only submissions, addenda and moves are marked to be refused then is proved.
+- Saving the records is only tested. That includes getting them back after a stop, a crash or a power cut, keeping a move whole through those, and opening an older build's data. No real power cut has been tried.
+- Only tests show that the server notices a timeout, a hang-up, a vanished clerk or a shutdown, works out the right deadline, ends a wait early for no other reason, and tells the clerk promptly.
+- Only tests cover races between connections, finding the real number of connections, letting feeds in past a crowd, and noticing that an item's addenda are all held.
+- The figures for memory come from measuring the built server. Only tests show that it judges a shortage well, and keeps enough for waiting clerks.
+- Only tests cover taking each line once and in order, reading a `STATUS`, `DISCARD` or `LIST` as it was sent, joining a list's pages, and the limits on names, lines and silence. The same goes for sending the right error, including the choice between `unavailable` and `unsure`.
 
-The tests compare both the records and the whole server with a plain model, and run the server with scripted peers, races, crashes, power cuts and a full, failing or slow disk. test/run.py and test/held.py run the built server on real sockets at its largest sizes, test/upgrade.py starts it on older builds' data, test/crowd.py fills it with clerks, and the other scripts there fill its memory, with records, batches and drawn crowds. slow/vanish.py makes clerks' networks vanish. It takes five minutes, so it's run by hand.
+The tests compare the server with a plain model, and run it through simulated races, crashes, power cuts and disk faults. The scripts in test/ run the built server at its largest sizes and fill its memory. To check all of this, run `stet prove --thorough` and then `stet test --thorough --scripts`. slow/vanish.py takes five minutes, so it's run by hand.
 
-## What's checked at run time
-An item's total and grade are checked against its addenda whenever it's read from a snapshot, and the server won't start from a snapshot that has an item twice, or an addendum that couldn't have been held.
+A saved snapshot is also checked as it's read. The server won't start from one whose totals or grades don't match their addenda, or that has an item twice or an addendum that couldn't have been held.
+
+NOTES.md has the finer rules, and AGENTS.md says where things are in the code.

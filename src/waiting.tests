@@ -5,6 +5,17 @@ import ./scenes { receive, send, with_server }
 
 with scenarios
 
+test "README.md's first example runs as shown" {
+  with_server(() => {
+    expect send("clerk", "SUBMIT po-1 1000 2 600000\n") == ""
+    expect send("feed", "ADD po-1 1 250\n") == "APPLIED\n"
+    expect send("feed", "STATUS po-1\n") == "WAITING po-1 1250 1/2\n"
+    expect receive("clerk") == ""
+    expect send("feed", "ADD po-1 2 -75\n") == "APPLIED\n"
+    expect receive("clerk") == "CLEARED po-1 1175 2/2 full\n"
+  })
+}
+
 test "an item that expects no addenda clears at once" {
   with_server(() => {
     expect send("clerk", "SUBMIT po-1 1250 0 60000\n") == "CLEARED po-1 1250 0/0 full\n"
